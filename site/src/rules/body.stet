@@ -1,0 +1,121 @@
+// Her bones, and the calcium that they're made of. The nursery is sealed, so calcium only ever
+// moves: from food to her body, between her body and her bones, on to waste, and back to food by
+// way of the greenhouse. All of it is counted in whole milligrams.
+import ./anatomy { strut_count }
+import ./games { Presses }
+import ./strut { Mass, Strut, thickest, thinnest }
+
+pub const total_calcium = 72_000
+
+// Her body keeps a reserve that her bones can't have, and passes anything over its limit.
+pub const blood_reserve = 1000
+const blood_limit = 3000
+
+// Each night she passes this share of what's over her reserve, and this share of the waste is
+// composted.
+const passed_share = 10
+const composted_share = 40
+
+pub type Calcium = Int where 0 <= it <= total_calcium
+
+pub type Body {
+  pub readonly struts: List<Strut>,
+  pub readonly food: Calcium,
+  pub readonly blood: Calcium,
+  pub readonly waste: Calcium,
+}
+  claim @struts.size == strut_count
+  claim @food + @blood + bone_in(@struts) + @waste == total_calcium
+  claim @blood >= blood_reserve
+
+fn bone_in(struts: [Strut]) -> Int { struts.sum(strut => strut.mass) }
+
+pub fn Body.bone(self) -> Int { bone_in(@struts) }
+pub fn Body.masses(self) -> List<Int> { @struts.map(strut => strut.mass) }
+
+// Whatever isn't in her at birth is in the food store.
+pub fn Body.new(masses: [Mass]) -> Body {
+  require masses.size == strut_count
+
+  struts = masses.map(mass => Strut { mass })
+  blood = 2 * blood_reserve
+  Body { struts, food: total_calcium - blood - bone_in(struts), blood, waste: 0 }
+}
+
+// Takes the presses of one game.
+pub fn Body.bear(edit self, presses: Presses) {
+  claim every id in 0..strut_count {
+    before = old @struts[id]
+    @struts[id] == Strut { ..before, today: max(before.today, presses[id]) }
+  }
+
+  claim (@food, @blood, @waste) == old (@food, @blood, @waste)
+
+  for id in 0..strut_count { @struts[id].today = max(@struts[id].today, presses[id]) }
+}
+
+// The calcium that moved. `wanted` is what her struts asked for, which may be more than was built.
+pub data Flows {
+  eaten: Int = 0,
+  built: Int = 0,
+  thinned: Int = 0,
+  passed: Int = 0,
+  composted: Int = 0,
+  wanted: Int = 0,
+}
+
+// She has her supper, and her bones are rebuilt as she sleeps.
+pub fn Body.pass_night(edit self, ration: Calcium, has_rested: Bool) -> Flows {
+  // Each account changes by just what's reported.
+  claim @food == old @food - result.eaten + result.composted
+  claim @blood == old @blood + result.eaten + result.thinned - result.built - result.passed
+  claim @bone() == old @bone() + result.built - result.thinned
+  claim @waste == old @waste + result.passed - result.composted
+  claim result.eaten == min(ration, old @food)
+  claim every id in 0..strut_count { follows(old @struts[id], @struts[id]) }
+
+  eaten = min(ration, @food)
+  flows = remodel(edit @struts, @blood + eaten - blood_reserve, has_rested)
+  blood = @blood + eaten + flows.thinned - flows.built
+  passed = max((blood - blood_reserve) / passed_share, blood - blood_limit)
+  composted = @waste.ceil_div(composted_share)
+
+  @food = @food - eaten + composted
+  @blood = blood - passed
+  @waste = @waste - composted + passed
+  Flows { ..flows, eaten, passed, composted }
+}
+
+// What a night may do to a strut.
+pub spec fn follows(evening: Strut, morning: Strut) -> Bool {
+  hardest = max(evening.today, max(evening.yesterday, evening.day_before))
+  thickens_only_if_loaded = morning.mass <= max(evening.mass, hardest)
+  thins_if_unpressed = hardest > 0 or morning.mass < evening.mass or morning.mass == thinnest
+  keeps_if_used = hardest * 3 < evening.mass or morning.mass >= evening.mass
+  forgets =
+    (morning.today, morning.yesterday, morning.day_before) == (0, evening.today, evening.yesterday)
+  thickens_only_if_loaded and thins_if_unpressed and keeps_if_used and forgets
+}
+
+// If there's too little to spare, each strut gets the same fraction of what it asked for.
+fn remodel(edit struts: List<Strut>, spare: Int, has_rested: Bool) -> Flows {
+  require spare >= 0
+  claim struts.size == old struts.size
+  claim 0 <= result.built <= spare and result.thinned >= 0
+  claim bone_in(struts) == bone_in(old struts) + result.built - result.thinned
+  claim every id in 0..struts.size { follows(old struts[id], struts[id]) }
+
+  wanted = struts.sum(strut => strut.appetite(has_rested))
+  var built = 0, thinned = 0
+  for id in 0..struts.size {
+    appetite = struts[id].appetite(has_rested)
+    share = if wanted > spare { appetite * spare / wanted } else { appetite }
+    growth = min(share, spare - built)
+    loss = struts[id].loss()
+    struts[id] = struts[id].next_morning(struts[id].mass + growth - loss)
+    built += growth
+    thinned += loss
+  }
+
+  Flows { built, thinned, wanted }
+}
