@@ -1,0 +1,103 @@
+// A goat, and a day of her life: two playtimes or a rest, and then a night.
+import ./anatomy { StrutId, strut_count }
+import ./body { Body, Flows }
+import ./games { Manner, Offer, Presses, no_presses, offers, presses }
+import ./kid { Kid }
+import ./mood { Mood, Opinion, pick }
+import ./plan { Bags, Plan }
+import ./strut { Strut }
+
+pub data Goat { kid: Kid, body: Body, mood: Mood }
+
+pub fn Goat.new(kid: Kid) -> Goat {
+  Goat { kid, body: Body(kid.masses_at_birth()), mood: Mood {} }
+}
+
+pub fn Goat.opinions(self, plan: Plan) -> List<Opinion> {
+  offers(plan.floor).map(offer => @mood.opinion(@kid, offer, plan.bags))
+}
+
+pub fn Goat.manner(self, bags: Bags) -> Manner {
+  Manner { spared_side: @kid.spared_side, bags, vigor: @mood.vigor() }
+}
+
+pub type Pastime = play(Offer) | float | nap
+
+// One playtime. `goat` is how she was when it began.
+pub type Session {
+  pub readonly goat: Goat,
+  pub readonly pastime: Pastime,
+  pub readonly presses: Presses,
+}
+  // Only a game presses on her legs.
+  claim @pastime is :play(_) or @presses.all(press => press == 0)
+
+fn Goat.begin_session(self, plan: Plan, is_rest_day: Bool) -> Session {
+  claim (result.pastime == :nap) == is_rest_day
+  claim is_rest_day
+    or (match pick(@opinions(plan)) {
+      some(best) => result.pastime == :play(best.offer)
+      none => result.pastime == :float
+    })
+
+  if is_rest_day {
+    return Session { goat: self, pastime: :nap, presses: no_presses() }
+  }
+
+  best = pick(@opinions(plan))
+    else return Session { goat: self, pastime: :float, presses: no_presses() }
+  pressed = presses(best.offer.game, @manner(plan.bags), @body.masses())
+  Session { goat: self, pastime: :play(best.offer), presses: pressed }
+}
+
+fn Goat.spend_session(edit self, plan: Plan, is_rest_day: Bool) -> Session {
+  session = @begin_session(plan, is_rest_day)
+  @body.bear(session.presses)
+  match session.pastime {
+    :play(offer) => @mood.play(offer.game, plan.bags)
+    :float => @mood.float()
+    :nap => {}
+  }
+
+  session
+}
+
+pub data Day { morning: Session, afternoon: Session, flows: Flows, woke_as: Goat }
+
+pub fn Day.press_on(self, id: StrutId) -> Int { max(@morning.presses[id], @afternoon.presses[id]) }
+
+pub fn Goat.live_day(edit self, plan: Plan, is_rest_day: Bool) -> Day {
+  claim identical(result.woke_as, self) and leads_to(old self, result)
+
+  morning = @spend_session(plan, is_rest_day)
+  afternoon = @spend_session(plan, is_rest_day)
+  flows = @body.pass_night(plan.ration.calcium, is_rest_day)
+  @mood.sleep(offers(plan.floor), is_rest_day)
+  Day { morning, afternoon, flows, woke_as: self }
+}
+
+// Each strut has had a night that answers this day's play, and what it remembered from before.
+spec fn leads_to(before: Goat, day: Day) -> Bool {
+  every id in 0..strut_count {
+    strut = before.body.struts[id]
+    evening = Strut { ..strut, today: max(strut.today, day.press_on(id)) }
+    body.follows(evening, day.woke_as.body.struts[id])
+  }
+}
+
+// Take any four days in a row. A strut that gains on the last was pressed harder than it was built
+// for, by a game that she played on that day or on one of the two before it.
+pub proof fn thickens_only_after_play(goat: Goat, a: Day, b: Day, c: Day, d: Day, id: StrutId) {
+  require leads_to(goat, a) and leads_to(a.woke_as, b)
+  require leads_to(b.woke_as, c) and leads_to(c.woke_as, d)
+
+  spec mass = c.woke_as.body.struts[id].mass
+  claim if d.woke_as.body.struts[id].mass > mass {
+    loads(b, id, mass) or loads(c, id, mass) or loads(d, id, mass)
+  }
+}
+
+spec fn loads(day: Day, id: StrutId, mass: Int) -> Bool {
+  (day.morning.pastime is :play(_) and day.morning.presses[id] > mass)
+    or (day.afternoon.pastime is :play(_) and day.afternoon.presses[id] > mass)
+}
