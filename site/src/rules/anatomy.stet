@@ -31,10 +31,10 @@ pub table bone_name(end: End, bone: Bone) -> Str {
 
 // How far a bone's top is ahead of its bottom, for each unit of its height.
 pub table slope(end: End, bone: Bone) -> F64 {
-  :fore | :upper  => 0.14
+  :fore | :upper  => 0.12
   :fore | :middle => -0.08
-  :hind | :upper  => -0.16
-  :hind | :middle => 0.18
+  :hind | :upper  => -0.12
+  :hind | :middle => 0.14
   _     | :lower  => 0.0
 }
 

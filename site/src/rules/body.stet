@@ -91,7 +91,7 @@ pub spec fn follows(evening: Strut, morning: Strut) -> Bool {
   hardest = max(evening.today, max(evening.yesterday, evening.day_before))
   thickens_only_if_loaded = morning.mass <= max(evening.mass, hardest)
   thins_if_unpressed = hardest > 0 or morning.mass < evening.mass or morning.mass == thinnest
-  keeps_if_used = hardest * 3 < evening.mass or morning.mass >= evening.mass
+  keeps_if_used = hardest * 2 < evening.mass or morning.mass >= evening.mass
   forgets =
     (morning.today, morning.yesterday, morning.day_before) == (0, evening.today, evening.yesterday)
   thickens_only_if_loaded and thins_if_unpressed and keeps_if_used and forgets

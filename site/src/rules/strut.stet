@@ -22,7 +22,7 @@ pub type Trend = thickening | holding | thinning
 
 // A press loads a strut if it's more than the strut is built for.
 pub fn trend(mass: Int, press: Int) -> Trend {
-  if press > mass { :thickening } else if press * 3 >= mass { :holding } else { :thinning }
+  if press > mass { :thickening } else if press * 2 >= mass { :holding } else { :thinning }
 }
 
 pub fn Strut.trend(self) -> Trend { trend(@mass, @recent_press()) }
@@ -63,6 +63,6 @@ expect Strut { mass: 400, today: 402 }.appetite(true) == 2
 expect Strut { mass: 400, yesterday: 450 }.appetite(false) == 9
 expect Strut { mass: 400, day_before: 2000 }.appetite(false) == 18
 expect Strut { mass: 400, day_before: 2000 }.appetite(true) == 54
-expect Strut { mass: 600, today: 200 }.loss() == 0
-expect Strut { mass: 600, today: 199 }.loss() == 5
+expect Strut { mass: 600, today: 300 }.loss() == 0
+expect Strut { mass: 600, today: 299 }.loss() == 5
 expect Strut { mass: 152 }.loss() == 2

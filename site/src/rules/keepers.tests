@@ -1,0 +1,40 @@
+// Keepers who play by a fixed method, for tests of whole games.
+import ./advice { best_exercise }
+import ./anatomy { strut_count }
+import ./checkup { examine }
+import ./games { game_on }
+import ./goat { Goat }
+import ./kid { Kid }
+import ./plan { Bags, Plan, Ration, Toy, floor_of }
+import ./week { live_week }
+
+pub const two_rests: [Bool; 7] = [false, false, true, false, false, false, true]
+
+// The toys that the vet would advise for her weakest struts, leaving out any that bore her.
+pub fn advised_toys(goat: Goat) -> List<Toy> {
+  var toys = List<Toy>()
+  for id in List.filled_by(strut_count, id => id).sorted_by(id => goat.body.struts[id].mass) {
+    game = best_exercise(goat, id, Bags {}).game
+    toy = Toy.all.first_where(toy => game_on(toy) == game) else continue
+    if toys.size < 3 and not toys.has(toy) and goat.mood.novelty(game) > 50 { toys.push(toy) }
+  }
+
+  toys
+}
+
+// Follows the vet's advice, and keeps the rest of `habits`. Returns the plans that got her to pass.
+pub fn coach(kid: Kid, habits: Plan, most_weeks: Int) -> List<Plan>? {
+  var goat = Goat(kid), plans = List<Plan>()
+  while not examine(goat.body).is_passed() {
+    if plans.size == most_weeks { return none }
+    plan = Plan { ..habits, floor: floor_of(advised_toys(goat)) }
+    _ = live_week(edit goat, plan)
+    plans.push(plan)
+  }
+
+  plans
+}
+
+pub fn habits(stones: Int, rest_days: [Bool; 7] = two_rests, ration: Ration = :hearty) -> Plan {
+  Plan { bags: Bags { left: stones, right: stones }, ration, rest_days }
+}

@@ -1,0 +1,60 @@
+// One kid's whole story, from her birth to her trip.
+import json { Json }
+
+import ./checkup { Checkup, examine, names_weakest }
+import ./goat { Goat }
+import ./kid { Kid }
+import ./plan { Plan }
+import ./strut { earth_mass }
+import ./week { Week, live_week }
+
+pub type Nursery {
+  pub readonly goat: Goat,
+  pub readonly weeks: List<Week> = [],
+  pub readonly checkup: Checkup? = none,
+  pub readonly is_on_earth: Bool = false,
+}
+  // A checkup is never out of date.
+  claim if @checkup is some(checkup) { names_weakest(checkup, @goat.body) }
+  // She's never on Earth without one, or with a strut that can't hold her up there.
+  claim if @is_on_earth { @checkup is not none }
+  claim if @is_on_earth { @goat.body.struts.all(strut => strut.mass >= earth_mass) }
+
+pub fn Nursery.new(kid: Kid) -> Nursery { Nursery { goat: Goat(kid) } }
+
+// Everything that a keeper can do.
+pub type Deed = play_week(Plan) | examine | fly
+
+pub Deed is Json
+
+// A deed that isn't allowed changes nothing.
+pub fn Nursery.apply(edit self, deed: Deed) {
+  // The trip comes only after a checkup, and is never refused to a goat who's ready.
+  spec is_ready = old @goat.body.struts.all(strut => strut.mass >= earth_mass)
+  spec was_examined = old @checkup is not none
+  claim @is_on_earth == (old @is_on_earth or (deed == :fly and was_examined and is_ready))
+  claim deed is :play_week(_) or identical(@goat, old @goat)
+  claim if deed == :examine { @checkup is not none }
+
+  if @is_on_earth { return }
+  match deed {
+    :play_week(plan) => {
+      @checkup = none
+      @weeks.push(live_week(edit @goat, plan))
+    }
+    :examine => @checkup = examine(@goat.body)
+    :fly => @is_on_earth = @checkup is some(checkup) and checkup.is_passed()
+  }
+}
+
+// Only the keeper's deeds are saved. The goat is worked out from them again, by the same rules, so
+// no saved text can give her bone that she didn't earn.
+pub data Story { kid: Kid = :pebble, deeds: List<Deed> = [] }
+
+pub Story is Json
+
+pub fn Story.replay(self) -> Nursery {
+  var nursery = Nursery(@kid)
+  for deed in @deeds { nursery.apply(deed) }
+  nursery
+}

@@ -1,0 +1,40 @@
+// A week that she has lived, and the totals that the page shows for it.
+import ./anatomy { strut_count }
+import ./body { Flows }
+import ./games { Presses }
+import ./goat { Day, Goat, Session }
+import ./plan { Plan, days_in_week }
+
+pub data Week { plan: Plan, days: List<Day> }
+
+pub fn live_week(edit goat: Goat, plan: Plan) -> Week {
+  claim result.days.size == days_in_week
+
+  var days = List<Day>()
+  for is_rest_day in plan.rest_days { days.push(goat.live_day(plan, is_rest_day)) }
+  Week { plan, days }
+}
+
+pub fn Week.sessions(self) -> List<Session> { @days.flat_map(day => [day.morning, day.afternoon]) }
+
+pub fn Week.games_played(self) -> Int { @sessions().count(it => it.pastime is :play(_)) }
+pub fn Week.times_floated(self) -> Int { @sessions().count(it => it.pastime == :float) }
+pub fn Week.days_rested(self) -> Int { @plan.rest_days.count(it => it) }
+
+pub fn Week.first_goat(self) -> Goat { @days[0].morning.goat }
+pub fn Week.last_goat(self) -> Goat { @days[days_in_week - 1].woke_as }
+
+pub fn Week.hardest_presses(self) -> Presses {
+  List.filled_by(strut_count, id => @days.map(day => day.press_on(id)).max() else 0)
+}
+
+pub fn total_flows(days: [Day]) -> Flows {
+  Flows {
+    eaten: days.sum(day => day.flows.eaten),
+    built: days.sum(day => day.flows.built),
+    thinned: days.sum(day => day.flows.thinned),
+    passed: days.sum(day => day.flows.passed),
+    composted: days.sum(day => day.flows.composted),
+    wanted: days.sum(day => day.flows.wanted),
+  }
+}
