@@ -1,0 +1,29 @@
+// What the page tests share: ways to open the page, and to read it back.
+import test_tabs { BrowserTab, TestColor, css, open_blank_tab }
+
+import ./draw/lattice
+import ./draw/point { Point }
+
+pub fn open_nursery() -> BrowserTab {
+  tab = open_blank_tab()
+  tab.resize(1280, 900)
+  tab.set_frame_rate(4)
+  tab.visit("/")
+  tab
+}
+
+pub fn text_of(tab: BrowserTab, selector: Literal) -> Text { tab.texts(css(selector)).join(" | ") }
+
+fn on_screen(tab: BrowserTab, point: Point) -> Point {
+  point * (tab.bounding_box(css("#xray")).width / lattice.width)
+}
+
+pub fn click_xray(tab: BrowserTab, point: Point) {
+  tab.point_at(css("#xray"), on_screen(tab, point).x, on_screen(tab, point).y)
+  tab.pointer_down()
+  tab.pointer_up()
+}
+
+pub fn xray_color(tab: BrowserTab, point: Point) -> TestColor {
+  tab.color_at(css("#xray"), on_screen(tab, point).x, on_screen(tab, point).y)
+}
