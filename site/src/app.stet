@@ -1,9 +1,12 @@
 // The page's frame. The rules are in rules/, the pictures in draw/ and the panels in views/.
+import ./hand
 import ./keeper
+import ./views/shelf { Shelf }
+import ./views/stage { Stage }
 import ./views/xray_panel { XrayPanel }
 
 view Page() {
-  <div class="page dark">
+  <div class="page dark" on.keydown.escape={hand.let_go()}>
     <header class="masthead">
       <hgroup>
         <h1>"Raising a Moon Goat"</h1>
@@ -13,7 +16,10 @@ view Page() {
       </hgroup>
     </header>
     <main>
-      <div class="keeper-side"></div>
+      <div class="keeper-side">
+        <section class="panel" aria-label="Nursery"><Stage/></section>
+        <Shelf/>
+      </div>
       <div class="vet-side"><XrayPanel/></div>
     </main>
   </div>

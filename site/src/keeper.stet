@@ -1,9 +1,20 @@
-// The keeper's story, which is saved in the browser, and the nursery that follows from it.
+// What's saved in the browser: the keeper's story so far, and the plan for next week.
 import storage
 
 import ./rules/nursery { Story }
+import ./rules/plan { Pad, Plan, Toy, floor_of }
+
+const first_plan = Plan {
+  floor: floor_of([:climbing_ramp, :trampoline]),
+  rest_days: [false, false, false, false, false, false, true],
+}
 
 live story = storage.slot("moon-goat-story", Story {})
+live draft = storage.slot("moon-goat-plan", first_plan)
 
 pub live nursery = @story.value.replay()
 pub live name = @nursery.goat.kid.label
+pub live next_plan = @draft.value
+
+pub fn place(toy: Toy, pad: Pad) { @draft.change(it => it.floor.place(toy, pad)) }
+pub fn put_away(pad: Pad) { @draft.change(it => it.floor.clear(pad)) }

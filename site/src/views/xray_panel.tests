@@ -1,8 +1,8 @@
 import test_tabs { TestColor }
 
-import ./draw/lattice { along }
-import ./draw/point { at }
-import ./visits { click_xray, open_nursery, text_of, xray_color }
+import ../draw/lattice { along }
+import ../draw/point { at }
+import ../visits { click_xray, open_nursery, text_of, xray_color }
 
 with test_tabs
 

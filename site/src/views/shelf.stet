@@ -1,0 +1,57 @@
+// The shelf of toys to choose from.
+import browser
+
+import ../draw/pen { pen_for }
+import ../draw/point { at }
+import ../draw/toys
+import ../hand
+import ../keeper
+import ../rules/plan { Toy }
+
+table builds(toy: Toy) -> Str {
+  :climbing_ramp => "Hind legs push"
+  :trampoline    => "All legs land"
+  :skid_ramp     => "Forelegs brake"
+  :boulder       => "Forelegs push"
+  :tug_rope      => "Hind legs brake"
+  :seesaw        => "A little of all"
+}
+
+pub view Shelf() {
+  <section
+    class="shelf"
+    aria-label="Toys"
+    on.touchmove={if hand.drag.is_lifted { event.prevent_default() }}
+  >
+    for toy in Toy.all { <ToyCard toy={toy}/> }
+  </section>
+  if hand.drag.is_lifted and hand.held is some(toy) {
+    <div class="carried" style.left="{hand.drag.pointer.x}px" style.top="{hand.drag.pointer.y}px">
+      <ToyPicture toy={toy}/>
+    </div>
+  }
+}
+
+view ToyCard(toy: Toy) {
+  <button
+    class="plain toy"
+    class.out={keeper.next_plan.floor.pad_of(toy) is not none}
+    aria-label={toy.label}
+    aria-pressed={hand.held == toy}
+    on.pointerdown={hand.drag.begin(toy, event.handle)}
+    on.click={hand.pick_up_or_let_go(toy)}
+  >
+    <ToyPicture toy={toy}/>
+    <strong>{toy.label}</strong>
+    <small>{builds(toy)}</small>
+  </button>
+}
+
+view ToyPicture(toy: Toy) {
+  <canvas width="240" height="110" aria-hidden="true" on.mount={paint_toy(element, toy)}></canvas>
+}
+
+fn paint_toy(canvas: HTMLCanvasElement, toy: Toy) {
+  pen = pen_for(canvas) else return
+  pen.placed(at(60.0, 50.0), scale: 0.52, draw: () => toys.paint(pen, toy))
+}

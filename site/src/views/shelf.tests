@@ -1,0 +1,65 @@
+import test_tabs { BrowserTab, css }
+
+import ../visits { open_nursery }
+
+with test_tabs
+
+fn pads(tab: BrowserTab) -> List<Text> {
+  [0, 1, 2].map(pad => {
+    label = tab.attribute(css("#pad-{pad} .spot"), "aria-label") else panic("a pad has a label")
+    label.cut_text(": ").1 else ""
+  })
+}
+
+test "a toy is picked up and put on a pad, and is still there after a reload" {
+  tab = open_nursery()
+  expect pads(tab) == ["Climbing ramp", "Trampoline", "empty"]
+  tab.click("Boulder")
+  tab.click("Right pad: empty")
+  tab.click("Seesaw")
+  tab.click("Left pad: Climbing ramp")
+  tab.reload()
+  expect pads(tab) == ["Seesaw", "Trampoline", "Boulder"]
+}
+
+test "toys on the floor can be swapped, and put away" {
+  tab = open_nursery()
+  tab.click("Left pad: Climbing ramp")
+  tab.click("Middle pad: Trampoline")
+  expect pads(tab) == ["Trampoline", "Climbing ramp", "empty"]
+  tab.click("Put away Trampoline")
+  expect pads(tab) == ["empty", "Climbing ramp", "empty"]
+}
+
+test "a toy is let go by Escape, or by a second click" {
+  tab = open_nursery()
+  tab.click("Boulder")
+  expect tab.count(css(".inviting")) == 3
+  tab.press("escape")
+  expect tab.count(css(".inviting")) == 0
+  tab.click("Boulder")
+  tab.click("Boulder")
+  expect tab.count(css(".inviting")) == 0
+}
+
+test "a toy can be dragged to a pad, and one that's dropped elsewhere stays where it was" {
+  tab = open_nursery()
+  tab.drag("Tug rope", css("#pad-2"))
+  tab.drag("Left pad: Climbing ramp", css("#pad-1"))
+  tab.drag("Seesaw", css("h1"))
+  tab.drag("Right pad: Tug rope", css("h1"))
+  expect pads(tab) == ["Trampoline", "Climbing ramp", "Tug rope"]
+  expect tab.count(css(".inviting")) == 0
+}
+
+// An unsteady click moves far enough to begin a drag, and should still work as a click.
+test "a drag that ends where it began picks the toy up" {
+  tab = open_nursery()
+  tab.point_at("Left pad: Climbing ramp", 40.0, 60.0)
+  tab.pointer_down()
+  tab.point_at("Left pad: Climbing ramp", 90.0, 60.0)
+  expect tab.count(css(".carried")) == 1
+  tab.pointer_up()
+  expect tab.count(css(".carried")) == 0 and tab.count(css(".inviting")) == 3
+  expect pads(tab) == ["Climbing ramp", "Trampoline", "empty"]
+}

@@ -1,0 +1,65 @@
+// The picture of the nursery, with a button over each pad.
+import browser
+import icons { Icon }
+
+import ../draw/pen { pen_for, sharpness }
+import ../draw/scene
+import ../draw/scenery
+import ../hand
+import ../keeper
+import ../rules/plan { Pad, pad_count }
+
+fn animate(canvas: HTMLCanvasElement) {
+  pen = pen_for(canvas) else return
+  loop {
+    now = await Window.next_frame()
+    scene.paint(pen, keeper.next_plan, now / 1000.0)
+  }
+}
+
+pub view Stage() {
+  <div class="stage">
+    <canvas
+      id="nursery"
+      width={scenery.width * sharpness}
+      height={scenery.height * sharpness}
+      role="img"
+      aria-label="The nursery"
+      on.mount={await animate(element)}
+    ></canvas>
+    <div class="pads">
+      for pad in 0..pad_count { <PadButton pad={pad}/> }
+    </div>
+  </div>
+}
+
+table pad_name(pad: Pad) -> Str {
+  0    => "Left pad"
+  1    => "Middle pad"
+  else => "Right pad"
+}
+
+view PadButton(pad: Pad) {
+  live toy = keeper.next_plan.floor.toys[pad]
+
+  <div class="pad" id="pad-{pad}" class.inviting={hand.held is not none}>
+    <button
+      class="plain spot"
+      aria-label="{pad_name(pad)}: {@toy?.label else "empty"}"
+      disabled={@toy is none and hand.held is none}
+      on.pointerdown={if @toy is some(it) { hand.drag.begin(it, event.handle) }}
+      on.click={hand.touch_pad(pad)}
+    >
+      if hand.held is not none {
+        <span>"Put it here"</span>
+      } else if @toy is none {
+        <span class="hint">"Room for a toy"</span>
+      }
+    </button>
+    if @toy is some(it) and hand.held is none {
+      <button class="plain remove" aria-label="Put away {it.label}" on.click={keeper.put_away(pad)}>
+        <Icon name={icons.x}/>
+      </button>
+    }
+  </div>
+}
