@@ -1,6 +1,10 @@
 // The page's frame. The rules are in rules/, the pictures in draw/ and the panels in views/.
+import widgets/tooltips
+
 import ./hand
 import ./keeper
+import ./views/opinions { Opinions }
+import ./views/planner { Planner }
 import ./views/shelf { Shelf }
 import ./views/stage { Stage }
 import ./views/xray_panel { XrayPanel }
@@ -17,10 +21,12 @@ view Page() {
     </header>
     <main>
       <div class="keeper-side">
-        <section class="panel" aria-label="Nursery"><Stage/></section>
+        <section class="panel" aria-label="Nursery"><Stage/><Opinions/></section>
         <Shelf/>
+        <Planner/>
       </div>
       <div class="vet-side"><XrayPanel/></div>
     </main>
+    <tooltips.Tooltips/>
   </div>
 }

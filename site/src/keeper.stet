@@ -1,8 +1,9 @@
 // What's saved in the browser: the keeper's story so far, and the plan for next week.
 import storage
 
+import ./rules/anatomy { Side }
 import ./rules/nursery { Story }
-import ./rules/plan { Pad, Plan, Toy, floor_of }
+import ./rules/plan { Pad, Plan, Ration, Stones, Toy, Weekday, floor_of }
 
 const first_plan = Plan {
   floor: floor_of([:climbing_ramp, :trampoline]),
@@ -18,3 +19,12 @@ pub live next_plan = @draft.value
 
 pub fn place(toy: Toy, pad: Pad) { @draft.change(it => it.floor.place(toy, pad)) }
 pub fn put_away(pad: Pad) { @draft.change(it => it.floor.clear(pad)) }
+pub fn feed(ration: Ration) { @draft.change(it => it.ration = ration) }
+
+pub fn pack(side: Side, stones: Stones) {
+  @draft.change(it => if side == :left { it.bags.left = stones } else { it.bags.right = stones })
+}
+
+pub fn toggle_rest(day: Weekday) {
+  @draft.change(it => it.rest_days[day] = not it.rest_days[day])
+}

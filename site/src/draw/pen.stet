@@ -18,12 +18,19 @@ pub fn pen_for(canvas: HTMLCanvasElement) -> Pen? {
   Pen { context }
 }
 
-// Draws with the origin moved, and then turned and scaled.
-pub fn Pen.placed(self, origin: Point, draw: fn(), turn: F64 = 0.0, scale: F64 = 1.0) {
+// Draws something turned and scaled about a new origin. A `stretch` of -1 mirrors it.
+pub fn Pen.placed(
+  self,
+  origin: Point,
+  draw: fn(),
+  turn: F64 = 0.0,
+  scale: F64 = 1.0,
+  stretch: F64 = 1.0,
+) {
   @context.save()
   @context.translate(origin.x, origin.y)
+  @context.scale(scale * stretch, scale)
   @context.rotate(turn)
-  @context.scale(scale, scale)
   draw()
   @context.restore()
 }

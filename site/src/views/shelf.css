@@ -6,6 +6,8 @@
 .toy canvas { width: 5.4rem }
 .toy strong { font-size: 0.88rem }
 .toy small { color: var(--quiet); font-size: 0.76rem }
+.toy .novelty { color: var(--sky) }
+.toy .stale { color: var(--rose) }
 .toy.out::after { content: "Out"; position: absolute; top: 0.3rem; left: 0.3rem; padding: 0 0.35rem; border-radius: 1rem; background: var(--edge); font-size: 0.68rem }
 
 .carried { position: fixed; z-index: 10; width: 10rem; translate: -50% -60%; pointer-events: none; filter: drop-shadow(0 6px 8px rgb(0 0 0 / 0.5)) }

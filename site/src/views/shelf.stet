@@ -6,6 +6,7 @@ import ../draw/point { at }
 import ../draw/toys
 import ../hand
 import ../keeper
+import ../rules/games { game_on }
 import ../rules/plan { Toy }
 
 table builds(toy: Toy) -> Str {
@@ -33,6 +34,8 @@ pub view Shelf() {
 }
 
 view ToyCard(toy: Toy) {
+  live novelty = keeper.nursery.goat.mood.novelty(game_on(toy))
+
   <button
     class="plain toy"
     class.out={keeper.next_plan.floor.pad_of(toy) is not none}
@@ -44,6 +47,7 @@ view ToyCard(toy: Toy) {
     <ToyPicture toy={toy}/>
     <strong>{toy.label}</strong>
     <small>{builds(toy)}</small>
+    <small class="novelty" class.stale={@novelty < 50}>"Novelty {@novelty}"</small>
   </button>
 }
 

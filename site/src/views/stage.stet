@@ -13,7 +13,7 @@ fn animate(canvas: HTMLCanvasElement) {
   pen = pen_for(canvas) else return
   loop {
     now = await Window.next_frame()
-    scene.paint(pen, keeper.next_plan, now / 1000.0)
+    scene.paint(pen, keeper.nursery.goat.kid, keeper.next_plan, now / 1000.0)
   }
 }
 

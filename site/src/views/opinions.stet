@@ -1,0 +1,50 @@
+// Under her bed is her energy, and under each pad is what she thinks of its games.
+import ../keeper
+import ../rules/mood { Opinion, floating_appeal }
+import ../rules/plan { pad_count }
+
+live goat = keeper.nursery.goat
+live opinions = @goat.opinions(keeper.next_plan)
+
+pub view Opinions() {
+  <div class="opinions">
+    <div
+      class="energy"
+      data-tip="A tired kid is uncomfortable, and plays too softly to build much bone."
+    >
+      <p><strong>"Energy"</strong><span>{@goat.mood.energy}</span></p>
+      <div class="bar"><i style.width="{@goat.mood.energy}%"></i></div>
+      <p class="key"><span><span class="novelty">"Novelty"</span>" + "<span class="comfort">"comfort"</span>" →"</span></p>
+    </div>
+    for pad in 0..pad_count {
+      <div class="games">
+        for opinion in @opinions.filter(it => it.offer.pad == pad) key opinion.offer.game {
+          <Appeal opinion={opinion}/>
+        }
+      </div>
+    }
+  </div>
+}
+
+// Novelty and comfort each fill up to half of the bar.
+view Appeal(opinion: Opinion) {
+  <div
+    class="appeal"
+    class.spurned={opinion.appeal() <= floating_appeal}
+    data-tip="She picks the game with the most novelty plus comfort. At {floating_appeal} or less, she'd rather float."
+  >
+    <p>
+      <strong>{opinion.offer.game.label}</strong>
+      <span>
+        <b class="novelty">{opinion.novelty}</b>
+        " + "
+        <b class="comfort">{opinion.comfort}</b>
+      </span>
+    </p>
+    <div class="bar">
+      <i class="novelty" style.width="{F64(opinion.novelty) / 2.0}%"></i>
+      <i class="comfort" style.width="{F64(opinion.comfort) / 2.0}%"></i>
+      <i class="threshold" style.left="{floating_appeal / 2}%"></i>
+    </div>
+  </div>
+}

@@ -1,0 +1,75 @@
+// The rest of the week's plan: the saddlebags, the feed and the days of rest.
+import ../keeper
+import ../rules/anatomy { Side }
+import ../rules/plan { Ration, Weekday, days_in_week, most_stones }
+
+const day_names: List<Text> = [
+  "Monday", "Tuesday", "Wednesday", "Thursday", "Friday", "Saturday", "Sunday",
+]
+
+live shown_plan = keeper.next_plan
+
+pub view Planner() {
+  <section class="panel planner" aria-label="The week's plan">
+    <div class="choices">
+      <Saddlebag side={:left}/>
+      <Saddlebag side={:right}/>
+      <Feed/>
+    </div>
+    <div class="week">
+      <div class="days" role="group" aria-label="Days of rest">
+        for day in 0..days_in_week { <DayButton day={day}/> }
+      </div>
+    </div>
+  </section>
+}
+
+view Saddlebag(side: Side) {
+  <div class="choice">
+    <span data-tip="Moon rocks make every step press harder, mostly on their own side. They also cost comfort.">
+      "Rocks in {side.name} saddlebag"
+    </span>
+    <div class="segmented" role="group" aria-label="Rocks in {side.name} saddlebag">
+      for stones in 0..=most_stones {
+        <button
+          aria-label="{stones} in {side.name} bag"
+          aria-pressed={@shown_plan.bags.on(side) == stones}
+          on.click={keeper.pack(side, stones)}
+        >
+          {stones}
+        </button>
+      }
+    </div>
+  </div>
+}
+
+view Feed() {
+  <div class="choice feed">
+    <span data-tip="Bone is built from what she eats. What she doesn't use goes to waste, and the store can run out.">
+      "Feed: {@shown_plan.ration.calcium} mg of calcium a day"
+    </span>
+    <div class="segmented" role="group" aria-label="Feed">
+      for ration in Ration.all {
+        <button aria-pressed={@shown_plan.ration == ration} on.click={keeper.feed(ration)}>
+          {ration.label}
+        </button>
+      }
+    </div>
+  </div>
+}
+
+view DayButton(day: Weekday) {
+  live is_rest = @shown_plan.rest_days[day]
+
+  <button
+    class="plain day"
+    aria-label="Rest on {day_names[day]}"
+    aria-pressed={@is_rest}
+    on.click={keeper.toggle_rest(day)}
+  >
+    <strong>{day_names[day].first_bytes(3)}</strong>
+    <small>
+      if @is_rest { "Rest" } else { "Play" }
+    </small>
+  </button>
+}
