@@ -32,7 +32,7 @@ canvas { display: block; width: 100% }
 main { display: grid; grid-template-columns: minmax(0, 1.75fr) minmax(0, 1fr); gap: 0.75rem; align-items: start }
 .keeper-side, .vet-side { display: grid; grid-template-columns: minmax(0, 1fr); gap: 0.75rem }
 
-.panel { background: var(--panel); border: 1px solid var(--edge); border-radius: 14px; overflow: hidden }
+.panel { position: relative; background: var(--panel); border: 1px solid var(--edge); border-radius: 14px; overflow: hidden }
 
 @media (max-width: 60rem) {
   .page { padding-inline: 0.6rem }

@@ -3,6 +3,8 @@ import widgets/tooltips
 
 import ./hand
 import ./keeper
+import ./views/calcium { CalciumPanel }
+import ./views/stage_bar { StageBar }
 import ./views/opinions { Opinions }
 import ./views/planner { Planner }
 import ./views/shelf { Shelf }
@@ -21,11 +23,11 @@ view Page() {
     </header>
     <main>
       <div class="keeper-side">
-        <section class="panel" aria-label="Nursery"><Stage/><Opinions/></section>
+        <section class="panel" aria-label="Nursery"><StageBar/><Stage/><Opinions/></section>
         <Shelf/>
         <Planner/>
       </div>
-      <div class="vet-side"><XrayPanel/></div>
+      <div class="vet-side"><XrayPanel/><CalciumPanel/></div>
     </main>
     <tooltips.Tooltips/>
   </div>

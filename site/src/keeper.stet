@@ -2,7 +2,7 @@
 import storage
 
 import ./rules/anatomy { Side }
-import ./rules/nursery { Story }
+import ./rules/nursery { Deed, Story }
 import ./rules/plan { Pad, Plan, Ration, Stones, Toy, Weekday, floor_of }
 
 const first_plan = Plan {
@@ -28,3 +28,7 @@ pub fn pack(side: Side, stones: Stones) {
 pub fn toggle_rest(day: Weekday) {
   @draft.change(it => it.rest_days[day] = not it.rest_days[day])
 }
+
+fn record(deed: Deed) { @story.change(it => it.deeds.push(copy deed)) }
+
+pub fn play_week() { record(:play_week(@next_plan)) }

@@ -27,3 +27,10 @@ pub fn click_xray(tab: BrowserTab, point: Point) {
 pub fn xray_color(tab: BrowserTab, point: Point) -> TestColor {
   tab.color_at(css("#xray"), on_screen(tab, point).x, on_screen(tab, point).y)
 }
+
+pub fn play_week(tab: BrowserTab) { tab.click(css(".controls .primary")) }
+
+pub fn empty_the_nursery(tab: BrowserTab) {
+  tab.click("Put away Climbing ramp")
+  tab.click("Put away Trampoline")
+}

@@ -37,7 +37,7 @@ pub fn paint(pen: Pen, seconds: F64) {
     pen.disc(star.place, star.radius, "rgb(235 240 255 / {twinkle.to_fixed(2)})")
   }
 
-  pen.placed(at(716.0, 82.0), () => paint_earth(pen))
+  pen.placed(at(716.0, 116.0), () => paint_earth(pen))
   paint_hills(pen)
   paint_dome(pen)
   paint_floor(pen)

@@ -14,7 +14,11 @@ pub view Opinions() {
     >
       <p><strong>"Energy"</strong><span>{@goat.mood.energy}</span></p>
       <div class="bar"><i style.width="{@goat.mood.energy}%"></i></div>
-      <p class="key"><span><span class="novelty">"Novelty"</span>" + "<span class="comfort">"comfort"</span>" →"</span></p>
+      <p class="key">
+        <span>
+          <span class="novelty">"Novelty"</span>" + "<span class="comfort">"comfort"</span>" →"
+        </span>
+      </p>
     </div>
     for pad in 0..pad_count {
       <div class="games">

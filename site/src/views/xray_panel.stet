@@ -13,7 +13,7 @@ import ../rules/strut { percent_of_earth }
 var chosen: StrutId? = none
 
 live goat = keeper.nursery.goat
-live shown = film.of_change(@goat, @goat)
+live shown = film.of_change(keeper.nursery.weeks.last()?.first_goat() else @goat, @goat)
 
 pub fn choose(id: StrutId?) { @chosen = id }
 

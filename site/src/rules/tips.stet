@@ -1,0 +1,28 @@
+// What the keeper should learn from the week that has just ended.
+import ./plan { days_in_week, most_stones }
+import ./week { Week, total_flows }
+
+pub table Tip | words: Str {
+  no_games    | "She played no games, so nothing new pressed on her legs."
+  empty_store | "The food store ran out, and only compost refills it. Feed her less when she's building little."
+  tired       | "She got tired, and a tired kid steps too softly. Give her another day of rest."
+  bored       | "She'd often rather float. Put away a stale toy, and bring out a fresh one."
+  too_easy    | "Her struts are outgrowing these games. Add moon rocks to her saddlebags, or change the toys."
+  hungry      | "Her bones wanted more calcium than she could spare. Richer feed would help."
+  going_well  | "That went well. The Earth checkup will tell you which strut needs her next."
+}
+
+// The most pressing trouble comes first.
+pub fn tip_for(week: Week) -> Tip {
+  flows = total_flows(week.days)
+  weary_games = week.sessions().count(it => it.pastime is :play(_) and it.goat.mood.vigor() < 80)
+  has_full_bags = week.plan.bags.total() == 2 * most_stones
+
+  if week.games_played() == 0 { return :no_games }
+  if flows.eaten < days_in_week * week.plan.ration.calcium { return :empty_store }
+  if weary_games >= 3 { return :tired }
+  if week.times_floated() >= 3 { return :bored }
+  if flows.wanted < 1500 and not has_full_bags { return :too_easy }
+  if flows.built * 4 < flows.wanted * 3 and week.plan.ration != :rich { return :hungry }
+  :going_well
+}
