@@ -28,7 +28,10 @@ pub fn xray_color(tab: BrowserTab, point: Point) -> TestColor {
   tab.color_at(css("#xray"), on_screen(tab, point).x, on_screen(tab, point).y)
 }
 
-pub fn play_week(tab: BrowserTab) { tab.click(css(".controls .primary")) }
+pub fn skip_a_week(tab: BrowserTab) {
+  tab.click(css("#play"))
+  tab.click("Skip")
+}
 
 pub fn empty_the_nursery(tab: BrowserTab) {
   tab.click("Put away Climbing ramp")

@@ -30,7 +30,7 @@ pub fn Pose.toward(self, other: Pose, part: F64) -> Pose { self + (other - self)
 pub fn floating(seconds: F64) -> Pose {
   Pose {
     x: 420.0 + 250.0 * (seconds * 0.22 - 0.7).sin(),
-    y: 124.0 + 20.0 * (seconds * 0.7).sin(),
+    y: 146.0 + 18.0 * (seconds * 0.7).sin(),
     tilt: 0.32 * (seconds * 0.5).sin() - 0.12,
     facing: ((seconds * 0.22 - 0.7).cos() * 14.0).clamp(-1.0, 1.0),
     fore: 0.55,

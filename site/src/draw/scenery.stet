@@ -11,7 +11,7 @@ pub const floor_level = 334.0
 
 // The page's own buttons and labels are laid over columns of these widths.
 const bed_width = 150.0
-const pad_width = 230.0
+pub const pad_width = 230.0
 
 pub const bed = at(bed_width / 2.0 + 4.0, floor_level)
 

@@ -6,6 +6,7 @@ import ./point { Point, at }
 pub const ramp_height = 78.0
 pub const mat_height = 38.0
 pub const pivot_height = 34.0
+pub const seesaw_lean = 0.3
 
 // `motion` is how far she has sunk, rolled, pulled or tipped it, and is 0 for a toy at rest.
 pub fn paint(pen: Pen, toy: Toy, motion: F64 = 0.0) {
@@ -82,7 +83,7 @@ fn paint_tug_rope(pen: Pen, pulled: F64) {
 
 fn paint_seesaw(pen: Pen, tip: F64) {
   pen.shape("M-24 2 L-5 -34 H5 L24 2 Z", "#3f74c9")
-  pen.placed(at(0.0, -pivot_height), turn: tip - 0.3, draw: () => {
+  pen.placed(at(0.0, -pivot_height), turn: tip - seesaw_lean, draw: () => {
     pen.curve("M-92 0 H92", 10.0, "#ffd23f")
     pen.curve("M-92 0 H-74 M74 0 H92", 10.0, "#5c9dff")
   })

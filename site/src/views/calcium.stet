@@ -1,5 +1,5 @@
 // The calcium ledger: where every milligram is, and how it moved in the last week.
-import ../keeper
+import ../playback
 import ../rules/body { Body, total_calcium }
 import ../rules/week { total_flows }
 
@@ -19,8 +19,8 @@ fn Account.balance(self, body: Body) -> Int {
   }
 }
 
-live her = keeper.nursery.goat.body
-live days = keeper.nursery.weeks.last()?.days else []
+live her = playback.goat.body
+live days = playback.days_done
 
 pub view CalciumPanel() {
   live total = Account.all.sum(account => account.balance(@her))

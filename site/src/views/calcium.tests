@@ -1,5 +1,5 @@
 import test_tabs
-import ../visits { empty_the_nursery, open_nursery, play_week, text_of }
+import ../visits { empty_the_nursery, open_nursery, skip_a_week, text_of }
 
 with test_tabs
 
@@ -9,7 +9,7 @@ test "the ledger shows a week of floating on light feed, as worked out by hand" 
   expect text_of(tab, ".calcium dd") == "46,561 | 2,000 | 23,439 | 0"
   empty_the_nursery(tab)
   tab.click("Light")
-  play_week(tab)
+  skip_a_week(tab)
 
   // She eats 7 × 250, and each of her 48 struts loses 7 × 5. Her body fills to its limit of 3,000.
   expect text_of(tab, ".calcium dd") == "44,944 | 3,000 | 21,759 | 2,297"

@@ -1,10 +1,10 @@
 // Under her bed is her energy, and under each pad is what she thinks of its games.
-import ../keeper
+import ../playback
 import ../rules/mood { Opinion, floating_appeal }
 import ../rules/plan { pad_count }
 
-live goat = keeper.nursery.goat
-live opinions = @goat.opinions(keeper.next_plan)
+live goat = playback.goat
+live opinions = @goat.opinions(playback.plan)
 
 pub view Opinions() {
   <div class="opinions">

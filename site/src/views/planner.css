@@ -1,4 +1,4 @@
-.planner { display: grid; gap: 0.6rem; padding: 0.6rem 0.8rem 0.8rem }
+.planner { min-width: 0; margin: 0; display: grid; gap: 0.6rem; padding: 0.6rem 0.8rem 0.8rem }
 
 .choices { display: grid; grid-template-columns: 1fr 1fr 1.35fr; gap: 0.5rem 1rem }
 .choice { display: grid; gap: 0.2rem; align-content: end; min-width: 0 }
@@ -7,11 +7,11 @@
 .segmented button { flex: 1; min-width: 0; padding-inline: 0 }
 .segmented button[aria-pressed="true"] { background: #3a4a7d; color: white }
 
-.week { display: flex; flex-wrap: wrap; gap: 0.6rem 1rem }
-.days { flex: 1 1 21rem; display: grid; grid-template-columns: repeat(7, minmax(0, 1fr)); gap: 0.3rem }
+.days { display: grid; grid-template-columns: repeat(7, minmax(0, 1fr)); gap: 0.3rem }
 .day { display: grid; justify-items: center; gap: 0; padding: 0.3rem 0; border: 1px solid var(--edge); border-radius: 10px; background: var(--raised); line-height: 1.25 }
 .day strong { font-size: 0.88rem }
 .day small { color: var(--amber) }
+.day.today { border-color: var(--amber); outline: 1px solid var(--amber); opacity: 1 }
 .day:hover:enabled { border-color: var(--quiet) }
 .day[aria-pressed="true"] { background: var(--space) }
 .day[aria-pressed="true"] small { color: var(--sky) }

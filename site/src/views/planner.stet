@@ -1,27 +1,21 @@
 // The rest of the week's plan: the saddlebags, the feed and the days of rest.
+import ../beats { day_names }
 import ../keeper
+import ../playback
 import ../rules/anatomy { Side }
 import ../rules/plan { Ration, Weekday, days_in_week, most_stones }
 
-const day_names: List<Text> = [
-  "Monday", "Tuesday", "Wednesday", "Thursday", "Friday", "Saturday", "Sunday",
-]
-
-live shown_plan = keeper.next_plan
-
 pub view Planner() {
-  <section class="panel planner" aria-label="The week's plan">
+  <fieldset class="panel planner" aria-label="The week's plan" disabled={playback.is_playing}>
     <div class="choices">
       <Saddlebag side={:left}/>
       <Saddlebag side={:right}/>
       <Feed/>
     </div>
-    <div class="week">
-      <div class="days" role="group" aria-label="Days of rest">
-        for day in 0..days_in_week { <DayButton day={day}/> }
-      </div>
+    <div class="days" role="group" aria-label="Days of rest">
+      for day in 0..days_in_week { <DayButton day={day}/> }
     </div>
-  </section>
+  </fieldset>
 }
 
 view Saddlebag(side: Side) {
@@ -33,7 +27,7 @@ view Saddlebag(side: Side) {
       for stones in 0..=most_stones {
         <button
           aria-label="{stones} in {side.name} bag"
-          aria-pressed={@shown_plan.bags.on(side) == stones}
+          aria-pressed={playback.plan.bags.on(side) == stones}
           on.click={keeper.pack(side, stones)}
         >
           {stones}
@@ -46,11 +40,11 @@ view Saddlebag(side: Side) {
 view Feed() {
   <div class="choice feed">
     <span data-tip="Bone is built from what she eats. What she doesn't use goes to waste, and the store can run out.">
-      "Feed: {@shown_plan.ration.calcium} mg of calcium a day"
+      "Feed: {playback.plan.ration.calcium} mg of calcium a day"
     </span>
     <div class="segmented" role="group" aria-label="Feed">
       for ration in Ration.all {
-        <button aria-pressed={@shown_plan.ration == ration} on.click={keeper.feed(ration)}>
+        <button aria-pressed={playback.plan.ration == ration} on.click={keeper.feed(ration)}>
           {ration.label}
         </button>
       }
@@ -59,10 +53,11 @@ view Feed() {
 }
 
 view DayButton(day: Weekday) {
-  live is_rest = @shown_plan.rest_days[day]
+  live is_rest = playback.plan.rest_days[day]
 
   <button
     class="plain day"
+    class.today={playback.beat?.weekday == day}
     aria-label="Rest on {day_names[day]}"
     aria-pressed={@is_rest}
     on.click={keeper.toggle_rest(day)}

@@ -5,7 +5,7 @@ import ../draw/pen { pen_for }
 import ../draw/point { at }
 import ../draw/toys
 import ../hand
-import ../keeper
+import ../playback
 import ../rules/games { game_on }
 import ../rules/plan { Toy }
 
@@ -34,14 +34,15 @@ pub view Shelf() {
 }
 
 view ToyCard(toy: Toy) {
-  live novelty = keeper.nursery.goat.mood.novelty(game_on(toy))
+  live novelty = playback.goat.mood.novelty(game_on(toy))
 
   <button
     class="plain toy"
-    class.out={keeper.next_plan.floor.pad_of(toy) is not none}
+    class.out={playback.plan.floor.pad_of(toy) is not none}
     aria-label={toy.label}
     aria-pressed={hand.held == toy}
-    on.pointerdown={hand.drag.begin(toy, event.handle)}
+    disabled={playback.is_playing}
+    on.pointerdown={if not playback.is_playing { hand.drag.begin(toy, event.handle) }}
     on.click={hand.pick_up_or_let_go(toy)}
   >
     <ToyPicture toy={toy}/>

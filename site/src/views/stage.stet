@@ -3,17 +3,33 @@ import browser
 import icons { Icon }
 
 import ../draw/pen { pen_for, sharpness }
-import ../draw/scene
+import ../draw/scene { Scene }
 import ../draw/scenery
 import ../hand
 import ../keeper
-import ../rules/plan { Pad, pad_count }
+import ../playback
+import ../rules/plan { Bags, Pad, pad_count }
+
+fn current_scene() -> Scene {
+  pastime = playback.beat?.pastime else :float
+  is_asleep = pastime == :nap and playback.has_arrived
+  Scene {
+    kid: playback.goat.kid,
+    floor: playback.plan.floor,
+    bags: if pastime == :nap { Bags {} } else { playback.plan.bags },
+    move: playback.move,
+    pad_in_use: if pastime is :play(offer) { offer.pad } else { none },
+    is_asleep,
+    darkness: playback.darkness,
+    seconds: playback.clock,
+  }
+}
 
 fn animate(canvas: HTMLCanvasElement) {
   pen = pen_for(canvas) else return
   loop {
-    now = await Window.next_frame()
-    scene.paint(pen, keeper.nursery.goat.kid, keeper.next_plan, now / 1000.0)
+    scene.paint(pen, current_scene())
+    _ = await Window.next_frame()
   }
 }
 
@@ -27,9 +43,11 @@ pub view Stage() {
       aria-label="The nursery"
       on.mount={await animate(element)}
     ></canvas>
-    <div class="pads">
-      for pad in 0..pad_count { <PadButton pad={pad}/> }
-    </div>
+    if not playback.is_playing {
+      <div class="pads">
+        for pad in 0..pad_count { <PadButton pad={pad}/> }
+      </div>
+    }
   </div>
 }
 

@@ -1,25 +1,61 @@
 // What's happening in the nursery, in words, and the button that plays a week.
 import icons { Icon }
 
+import ../beats { Beat, day_names }
 import ../hand
 import ../keeper
+import ../playback
 import ../rules/tips { tip_for }
 
 pub view StageBar() {
   <div class="stage-bar">
-    <div class="caption" role="status"><Report/></div>
-    <div class="controls">
-      <button class="primary" on.click={play()}>
-        <Icon name={icons.play}/>
-        "Play week {keeper.nursery.weeks.size + 1}"
-      </button>
+    <div class="caption" role="status" aria-busy={playback.is_playing}>
+      if playback.beat is some(beat) { <Commentary beat={beat}/> } else { <Report/> }
     </div>
+    <Controls/>
+  </div>
+}
+
+// Skip is never where Play is, so that a late click on it can't play another week.
+view Controls() {
+  live weeks = keeper.nursery.weeks.size
+
+  <div class="controls">
+    if playback.is_playing {
+      <button aria-pressed={playback.is_fast} on.click={playback.toggle_speed()}>"Fast"</button>
+      <button on.click={skip()}>"Skip"</button>
+    }
+    <button id="play" class="primary" disabled={playback.is_playing} on.click={play()}>
+      <Icon name={icons.play}/>
+      if playback.is_playing { "Week {@weeks}…" } else { "Play week {@weeks + 1}" }
+    </button>
   </div>
 }
 
 fn play() {
   hand.let_go()
-  keeper.play_week()
+  playback.play_week()
+}
+
+fn skip() {
+  playback.skip()
+  Window.focus("play")
+}
+
+view Commentary(beat: Beat) {
+  <strong>"{day_names[beat.weekday]} {beat.part.name}"</strong>
+  <span>
+    match beat.pastime {
+      :play(
+        offer
+      ) => "{offer.game.label} loads {beat.film.count(:thickening).with_noun("strut", "struts")}."
+      :float => "No game tempts her, so she floats."
+      :nap
+        if beat.part
+          == :night => "Struts: {beat.film.count(:thickening)} thicker, {beat.film.count(:thinning)} thinner."
+      :nap => "She rests, and tonight her struts can build three times as fast."
+    }
+  </span>
 }
 
 view Report() {

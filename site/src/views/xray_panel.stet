@@ -7,13 +7,19 @@ import ../draw/point { at }
 import ../draw/xray
 import ../film
 import ../keeper
+import ../playback
 import ../rules/anatomy { StrutId, strut_count, strut_name }
 import ../rules/strut { percent_of_earth }
 
 var chosen: StrutId? = none
 
-live goat = keeper.nursery.goat
-live shown = film.of_change(keeper.nursery.weeks.last()?.first_goat() else @goat, @goat)
+live goat = playback.goat
+
+live shown = playback.beat?.film
+  else film.of_change(keeper.nursery.weeks.last()?.first_goat() else @goat, @goat)
+
+// During a game, the marks pulse with her steps.
+live glow = if playback.beat?.pastime is some(:play(_)) { playback.move.strain } else { 1.0 }
 
 pub fn choose(id: StrutId?) { @chosen = id }
 
@@ -24,23 +30,25 @@ fn choose_at(event: PointerEvent) {
 fn keep_painted(canvas: HTMLCanvasElement) {
   pen = pen_for(canvas) else return
   loop {
-    seen = (@shown, @chosen)
-    xray.paint(pen, @shown, 1.0, @chosen)
-    await until (@shown, @chosen) != seen
+    seen = (@shown, @glow, @chosen)
+    xray.paint(pen, @shown, @glow, @chosen)
+    await until (@shown, @glow, @chosen) != seen
   }
 }
 
 pub view XrayPanel() {
   <section class="panel xray" aria-label="X-ray">
-    <canvas
-      id="xray"
-      width={lattice.width * sharpness}
-      height={lattice.height * sharpness}
-      role="img"
-      aria-label="An X-ray of her four legs"
-      on.click={choose_at(event)}
-      on.mount={await keep_painted(element)}
-    ></canvas>
+    // For the keyboard, the list below does what a click here does.
+    <div role="presentation" on.click={choose_at(event)}>
+      <canvas
+        id="xray"
+        width={lattice.width * sharpness}
+        height={lattice.height * sharpness}
+        role="img"
+        aria-label="An X-ray of her four legs"
+        on.mount={await keep_painted(element)}
+      ></canvas>
+    </div>
     <ul class="legend">
       <li class="loaded">"Thickening"</li>
       <li class="thinning">"Thinning"</li>
