@@ -6,10 +6,15 @@ import ./keeper
 import ./rules/plan { Pad, Toy, pad_count }
 
 pub var held: Toy? = none
+var pointed_at: Toy? = none
+
+// The X-ray previews this toy.
+pub live considered: Toy? = if @held is none { @pointed_at } else { @held }
 
 pub live drag = dragging.drag<Toy>(on.lift: @held = value, on.drop: drop(), on.cancel: let_go())
 
-pub fn let_go() { @held = none }
+pub fn let_go() { (@held, @pointed_at) = (none, none) }
+pub fn point_at(toy: Toy?) { @pointed_at = toy }
 
 pub fn pick_up_or_let_go(toy: Toy) {
   @held = if @held == toy { none } else { toy }

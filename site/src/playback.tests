@@ -15,6 +15,7 @@ test "the week is shown beat by beat, and the panels follow it" {
   wait(3s)
   expect text_of(tab, ".caption strong") == "Monday afternoon"
   expect text_of(tab, ".energy p:first-child span") == "85"
+  expect text_of(tab, ".picked strong") == "Bouncing"
   expect text_of(tab, "b.novelty") == "100 | 84 | 100"
 
   wait(2500ms)

@@ -15,12 +15,21 @@ const hoof_color = "#3d5f8f"
 pub fn paint(pen: Pen, film: Film, glow: F64, chosen: StrutId?) {
   pen.wash(at(0.0, 0.0), at(width, height), "#040a18", "#0a1c38")
   for leg in Leg.all { paint_flesh(pen, leg) }
-  pen.faded(glow, () => {
-    for id in 0..strut_count { paint_mark(pen, id, film.masses[id], film.marks[id]) }
-  })
 
-  for id in 0..strut_count { paint_strut(pen, id, film.masses[id]) }
-  if chosen is some(id) { paint_chosen(pen, id, film.masses[id]) }
+  // The faint band behind a strut is the thickness that Earth asks of it.
+  every_strut: List<StrutId> = List.filled_by(strut_count, id => id)
+  for id in every_strut {
+    stroke(pen, id, thickness(earth_mass), "rgb(150 190 255 / 0.13)")
+  }
+
+  paint_struts(pen, film, glow, every_strut)
+
+  if chosen is some(id) {
+    stroke(pen, id, 21.0, "white")
+    stroke(pen, id, 17.5, "#0a1630")
+    paint_struts(pen, film, glow, [id])
+  }
+
   for leg in Leg.all { paint_joints(pen, leg) }
 }
 
@@ -31,10 +40,12 @@ fn stroke(pen: Pen, id: StrutId, line_width: F64, color: Str) {
   pen.line([bottom, top], line_width, color)
 }
 
-// The faint band behind a strut is the thickness that Earth asks of it.
-fn paint_strut(pen: Pen, id: StrutId, mass: Int) {
-  stroke(pen, id, thickness(earth_mass), "rgb(150 190 255 / 0.13)")
-  stroke(pen, id, thickness(mass), if mass >= earth_mass { ready_bone } else { young_bone })
+fn paint_struts(pen: Pen, film: Film, glow: F64, ids: [StrutId]) {
+  pen.faded(glow, () => for id in ids { paint_mark(pen, id, film.masses[id], film.marks[id]) })
+  for id in ids {
+    mass = film.masses[id]
+    stroke(pen, id, thickness(mass), if mass >= earth_mass { ready_bone } else { young_bone })
+  }
 }
 
 fn paint_mark(pen: Pen, id: StrutId, mass: Int, mark: Trend) {
@@ -46,12 +57,6 @@ fn paint_mark(pen: Pen, id: StrutId, mass: Int, mark: Trend) {
 
   pen.faded(0.16, () => stroke(pen, id, thickness(mass) + 13.0, color))
   stroke(pen, id, thickness(mass) + 4.5, color)
-}
-
-fn paint_chosen(pen: Pen, id: StrutId, mass: Int) {
-  stroke(pen, id, 17.0, "#ff6b8b")
-  stroke(pen, id, 13.0, "#1a1030")
-  paint_strut(pen, id, mass)
 }
 
 fn paint_flesh(pen: Pen, leg: Leg) {

@@ -1,5 +1,5 @@
 // Keepers who play by a fixed method, for tests of whole games.
-import ./advice { best_exercise }
+import ./advice { advise }
 import ./anatomy { strut_count }
 import ./checkup { examine }
 import ./games { game_on }
@@ -14,9 +14,9 @@ pub const two_rests: [Bool; 7] = [false, false, true, false, false, false, true]
 pub fn advised_toys(goat: Goat) -> List<Toy> {
   var toys = List<Toy>()
   for id in List.filled_by(strut_count, id => id).sorted_by(id => goat.body.struts[id].mass) {
-    game = best_exercise(goat, id, Bags {}).game
-    toy = Toy.all.first_where(toy => game_on(toy) == game) else continue
-    if toys.size < 3 and not toys.has(toy) and goat.mood.novelty(game) > 50 { toys.push(toy) }
+    toy = advise(goat, id, Bags {}).toy
+    if not toys.has(toy) and goat.mood.novelty(game_on(toy)) > 50 { toys.push(toy) }
+    if toys.size == 3 { break }
   }
 
   toys

@@ -9,6 +9,7 @@ b { font-weight: 600 }
 .novelty { color: var(--sky) }
 .comfort { color: var(--amber) }
 .energy i { color: var(--mint) }
+.picked { border-radius: 2px; background: #33426f; box-shadow: 0 0 0 4px #33426f }
 .spurned strong { color: var(--rose); text-decoration: line-through }
 
 .bar { position: relative; display: flex; height: 0.4rem; border-radius: 1rem; background: var(--raised) }

@@ -1,5 +1,6 @@
 // Under her bed is her energy, and under each pad is what she thinks of its games.
 import ../playback
+import ../rules/goat { Pastime }
 import ../rules/mood { Opinion, floating_appeal }
 import ../rules/plan { pad_count }
 
@@ -34,6 +35,7 @@ pub view Opinions() {
 view Appeal(opinion: Opinion) {
   <div
     class="appeal"
+    class.picked={playback.beat?.pastime == Pastime.play(opinion.offer)}
     class.spurned={opinion.appeal() <= floating_appeal}
     data-tip="She picks the game with the most novelty plus comfort. At {floating_appeal} or less, she'd rather float."
   >

@@ -43,6 +43,8 @@ view ToyCard(toy: Toy) {
     aria-pressed={hand.held == toy}
     disabled={playback.is_playing}
     on.pointerdown={if not playback.is_playing { hand.drag.begin(toy, event.handle) }}
+    on.pointerenter={hand.point_at(toy)}
+    on.pointerleave={hand.point_at(none)}
     on.click={hand.pick_up_or_let_go(toy)}
   >
     <ToyPicture toy={toy}/>

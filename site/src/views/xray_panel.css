@@ -7,7 +7,4 @@ canvas { cursor: crosshair }
 .legend .thinning::before { border: 2px solid #b45cff }
 .legend .ready::before { background: var(--mint) }
 
-.inspector { display: grid; gap: 0.4rem; padding: 0.7rem 0.9rem; font-size: 0.9rem }
-.inspector select { width: 100%; background-color: var(--raised); border-color: var(--edge) }
-.inspector p { margin: 0 }
-.reading { display: flex; justify-content: space-between }
+.exposure { margin: 0; padding: 0.45rem 0.6rem 0; background: #040a18; color: #c4dcff; font-size: 0.83rem; text-align: center }

@@ -1,44 +1,70 @@
-// The X-ray, and what it says about the strut that's chosen.
+// The X-ray. It shows the week as it's played, or what a toy would do, or how she changed last
+// week.
 import browser
 
 import ../draw/lattice
 import ../draw/pen { pen_for, sharpness }
 import ../draw/point { at }
 import ../draw/xray
-import ../film
+import ../film { Film }
+import ../hand
 import ../keeper
 import ../playback
-import ../rules/anatomy { StrutId, strut_count, strut_name }
-import ../rules/strut { percent_of_earth }
+import ../rules/advice { forecast }
+import ../rules/plan { Toy }
+import ./inspector { Inspector }
 
-var chosen: StrutId? = none
+data Exposure { film: Film, caption: Text }
 
-live goat = playback.goat
-
-live shown = playback.beat?.film
-  else film.of_change(keeper.nursery.weeks.last()?.first_goat() else @goat, @goat)
+live exposure = if playback.beat is some(beat) {
+  Exposure { film: beat.film, caption: "Live X-ray" }
+} else if hand.considered is some(toy) {
+  preview(toy)
+} else {
+  after_week(keeper.nursery.weeks.size)
+}
 
 // During a game, the marks pulse with her steps.
 live glow = if playback.beat?.pastime is some(:play(_)) { playback.move.strain } else { 1.0 }
 
-pub fn choose(id: StrutId?) { @chosen = id }
+fn preview(toy: Toy) -> Exposure {
+  loads = film.of_presses(playback.goat, forecast(playback.goat, toy, playback.plan.bags))
+  struts = loads.count(:thickening).with_noun("strut", "struts")
+  Exposure {
+    film: loads,
+    caption: "When she's fresh, the {toy.label.lower_ascii()} loads {struts}",
+  }
+}
+
+fn after_week(number: Int) -> Exposure {
+  week = keeper.nursery.weeks.get(number - 1) else {
+    caption = "X-ray at birth. Point at a toy to see what it loads."
+    return Exposure { film: film.of_change(playback.goat, playback.goat), caption }
+  }
+
+  changes = film.of_change(week.first_goat(), week.last_goat())
+  counts = "{changes.count(:thickening)} thicker, {changes.count(:thinning)} thinner"
+  Exposure { film: changes, caption: "X-ray after week {number}: {counts}" }
+}
 
 fn choose_at(event: PointerEvent) {
-  choose(lattice.strut_near(at(event.x, event.y) * (lattice.width / event.width)))
+  inspector.choose(lattice.strut_near(at(event.x, event.y) * (lattice.width / event.width)))
 }
 
 fn keep_painted(canvas: HTMLCanvasElement) {
   pen = pen_for(canvas) else return
   loop {
-    seen = (@shown, @glow, @chosen)
-    xray.paint(pen, @shown, @glow, @chosen)
-    await until (@shown, @glow, @chosen) != seen
+    painted = (@exposure, @glow, inspector.chosen)
+    xray.paint(pen, @exposure.film, @glow, inspector.chosen)
+    await until (@exposure, @glow, inspector.chosen) != painted
   }
 }
 
 pub view XrayPanel() {
   <section class="panel xray" aria-label="X-ray">
-    // For the keyboard, the list below does what a click here does.
+    <p class="exposure">{@exposure.caption}</p>
+
+    // For the keyboard, the inspector's list does what a click here does.
     <div role="presentation" on.click={choose_at(event)}>
       <canvas
         id="xray"
@@ -50,30 +76,10 @@ pub view XrayPanel() {
       ></canvas>
     </div>
     <ul class="legend">
-      <li class="loaded">"Thickening"</li>
+      <li class="loaded">"Loaded, so thickening"</li>
       <li class="thinning">"Thinning"</li>
       <li class="ready">"Ready for Earth"</li>
     </ul>
     <Inspector/>
   </section>
-}
-
-view Inspector() {
-  <div class="inspector">
-    <select
-      aria-label="Strut"
-      value={@chosen.map(id => "{id}") else ""}
-      on.change={choose(value.to_int().map(id => StrutId.of(id)) else none)}
-    >
-      <option value="">"Click a strut, or choose one here"</option>
-      for id in 0..strut_count { <option value="{id}">{strut_name(id)}</option> }
-    </select>
-    if @chosen is some(id) {
-      mass = @goat.body.struts[id].mass
-      <p class="reading">
-        <strong>"{percent_of_earth(mass)}% of Earth strength"</strong>
-        <span class="muted">"{mass.with_commas()} mg"</span>
-      </p>
-    }
-  </div>
 }

@@ -1,23 +1,74 @@
-import test_tabs { TestColor }
+import test_tabs { BrowserTab, css }
 
 import ../draw/lattice { along }
 import ../draw/point { at }
-import ../visits { click_xray, open_nursery, text_of, xray_color }
+import ../visits { click_xray, empty_the_nursery, open_nursery, skip_a_week, text_of, xray_color }
 
 with test_tabs
 
 test "the X-ray reads out a strut that's chosen from the list, or clicked" {
   tab = open_nursery()
   tab.type("Strut", "Left hind leg, shin, forward brace")
-  expect text_of(tab, ".reading > *") == "40% of Earth strength | 401 mg"
+  expect text_of(tab, ".reading > *") == "40% of Earth strength | 401 of 1,000 mg"
   click_xray(tab, at(240.0, 380.0))
   expect text_of(tab, ".reading > *") == ""
 
   // The leftmost leg is her left hind, and this is the top right of the cross in its middle bone.
   click_xray(tab, at(88.0, 161.0))
-  expect text_of(tab, ".reading > *") == "40% of Earth strength | 401 mg"
+  expect text_of(tab, ".reading > *") == "40% of Earth strength | 401 of 1,000 mg"
 }
 
-test "a newborn's struts are drawn pale" {
-  expect xray_color(open_nursery(), along(20, 0.5)) == TestColor { r: 196, g: 220, b: 255, a: 255 }
+// The color this far to the right of the middle of a wall. Struts 8 and 32 are the front walls of
+// her left fore and hind cannons, and she's born with 521 and 459 mg in them.
+fn beside(tab: BrowserTab, id: Int, distance: F64) -> (Int, Int, Int) {
+  color = xray_color(tab, along(id, 0.5) + at(distance, 0.0))
+  (color.r, color.g, color.b)
+}
+
+const pale = (196, 220, 255)
+const amber = (255, 157, 46)
+const violet = (180, 92, 255)
+
+test "pointing at a toy marks what it would load, in the saddlebags that are packed" {
+  tab = open_nursery()
+  tab.hover("Trampoline")
+  expect beside(tab, 8, 3.3) == amber and beside(tab, 32, 3.0) == amber
+
+  // The boulder presses her fore cannon's front wall with about 520, and the hind one with
+  // about 200.
+  tab.click("3 in left bag")
+  tab.hover("Boulder")
+  expect beside(tab, 8, 3.3) == amber and beside(tab, 32, 3.0) != amber
+  expect text_of(tab, ".exposure").starts_with("When she's fresh, the boulder loads ")
+  tab.hover(css("h1"))
+  expect beside(tab, 8, 3.3) != amber
+}
+
+test "a week of floating shows every strut as thinning" {
+  tab = open_nursery()
+  empty_the_nursery(tab)
+  skip_a_week(tab)
+  expect text_of(tab, ".exposure") == "X-ray after week 1: 0 thicker, 48 thinner"
+  expect beside(tab, 8, 3.1) == violet
+  tab.type("Strut", "Left foreleg, cannon, front wall")
+  expect text_of(tab, ".reading > *") == "48% of Earth strength | 486 of 1,000 mg"
+}
+
+test "a strut that has been bounced on is drawn thicker" {
+  tab = open_nursery()
+  expect beside(tab, 8, 0.0) == pale and beside(tab, 8, 2.6) != pale
+  tab.click("Rich")
+  tab.click("Rest on Wednesday")
+  skip_a_week(tab)
+  skip_a_week(tab)
+  expect beside(tab, 8, 2.6) == pale
+}
+
+test "the advice for a strut names its toy, and follows the saddlebags" {
+  tab = open_nursery()
+  tab.type("Strut", "Left hind leg, cannon, backward brace")
+  expect text_of(tab, ".advice b") == "tug rope"
+  expect text_of(tab, ".advice").ends_with("add rocks to her saddlebags, left side first.")
+  tab.click("2 in left bag")
+  expect text_of(tab, ".advice").ends_with("that can take it all the way.")
 }
