@@ -38,3 +38,5 @@ main { display: grid; grid-template-columns: minmax(0, 1.75fr) minmax(0, 1fr); g
   .page { padding-inline: 0.6rem }
   main { grid-template-columns: minmax(0, 1fr) }
 }
+
+dialog { border: 1px solid var(--edge); background: var(--panel) }

@@ -9,6 +9,8 @@ import ./views/opinions { Opinions }
 import ./views/planner { Planner }
 import ./views/shelf { Shelf }
 import ./views/stage { Stage }
+import ./views/ending { Ending }
+import ./views/vet { Readiness }
 import ./views/xray_panel { XrayPanel }
 
 view Page() {
@@ -20,12 +22,17 @@ view Page() {
           "{keeper.name}'s bones thicken only where they're used. Get her ready to stand on Earth."
         </p>
       </hgroup>
+      <Readiness/>
     </header>
     <main>
       <div class="keeper-side">
-        <section class="panel" aria-label="Nursery"><StageBar/><Stage/><Opinions/></section>
-        <Shelf/>
-        <Planner/>
+        if keeper.nursery.is_on_earth {
+          <Ending/>
+        } else {
+          <section class="panel" aria-label="Nursery"><StageBar/><Stage/><Opinions/></section>
+          <Shelf/>
+          <Planner/>
+        }
       </div>
       <div class="vet-side"><XrayPanel/><CalciumPanel/></div>
     </main>

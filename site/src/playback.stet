@@ -7,6 +7,7 @@ import ./beats { Beat, beats_of, seconds_for }
 import ./draw/choreography { Move, asleep, leap, playing }
 import ./draw/pose { floating }
 import ./keeper
+import ./motion
 import ./rules/week { Week }
 
 const leap_seconds = 0.65
@@ -83,7 +84,7 @@ task keep_time {
     // A hidden tab gets no frames, so a long gap counts as a short one.
     seconds = min(now - last_frame, 250.0) / 1000.0
     last_frame = now
-    if not Window.matches_media("(prefers-reduced-motion: reduce)") { @clock += seconds }
+    if not motion.is_unwanted() { @clock += seconds }
     @elapsed += if @is_fast and @is_playing { seconds * fast_speed } else { seconds }
     if @is_playing and @elapsed >= @duration { go_to(@position + 1) }
   }

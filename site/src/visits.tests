@@ -1,15 +1,25 @@
 // What the page tests share: ways to open the page, and to read it back.
+import json
 import test_tabs { BrowserTab, TestColor, css, open_blank_tab }
 
 import ./draw/lattice
 import ./draw/point { Point }
+import ./rules/keepers { coach, habits }
+import ./rules/nursery { Story }
 
-pub fn open_nursery() -> BrowserTab {
+pub fn open_nursery(story: Story? = none) -> BrowserTab {
   tab = open_blank_tab()
   tab.resize(1280, 900)
   tab.set_frame_rate(4)
   tab.visit("/")
+  if story is some(it) { tab.store(:local, "moon-goat-story", json.encode(it)) }
   tab
+}
+
+// Pebble is strong enough after this, but hasn't had her checkup.
+pub fn well_raised() -> Story {
+  plans = coach(:pebble, habits(2, ration: :rich), 16) else panic("the vet's advice didn't work")
+  Story { deeds: plans.map(plan => :play_week(plan)) }
 }
 
 pub fn text_of(tab: BrowserTab, selector: Literal) -> Text { tab.texts(css(selector)).join(" | ") }

@@ -44,14 +44,14 @@ pub fn leap(from: Pose, to: Pose, t: F64) -> Pose {
 fn ease(t: F64) -> F64 { t * t * (3.0 - 2.0 * t) }
 
 // How far t has got through the stretch from `start` to `end`.
-fn within(t: F64, start: F64, end: F64) -> F64 { ((t - start) / (end - start)).clamp(0.0, 1.0) }
+pub fn within(t: F64, start: F64, end: F64) -> F64 { ((t - start) / (end - start)).clamp(0.0, 1.0) }
 
 fn airborne(place: Point) -> Pose {
   Pose { x: place.x, y: place.y, fore: 0.8, hind: -0.7, bend: 0.35, ear_lift: 1.2 }
 }
 
 // Puts her hooves on the ground at this point.
-fn standing(ground: Point, pose: Pose) -> Pose {
+pub fn standing(ground: Point, pose: Pose) -> Pose {
   height = hip_drop + 3.0 + 2.0 * leg_half * pose.bend.cos() * pose.fore.cos()
   Pose { ..pose, x: ground.x + height * pose.tilt.sin(), y: ground.y - height * pose.tilt.cos() }
 }

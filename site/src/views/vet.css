@@ -1,0 +1,16 @@
+.readiness { display: grid; gap: 0.2rem; min-width: 9.5rem; font-size: 0.85rem }
+.bar { height: 0.4rem; border-radius: 1rem; background: var(--raised); overflow: hidden }
+.bar i { display: block; height: 100%; background: var(--mint); transition: width 0.4s }
+
+.checkup { border-color: var(--mint); background: none; color: var(--mint) }
+.checkup.due { background: var(--mint); color: #04261a; font-weight: 700 }
+
+.report { display: grid; gap: 0.7rem }
+.report canvas { border-radius: 10px }
+.report h2, .report p { margin: 0 }
+.report p { color: var(--quiet); font-size: 0.9rem }
+.report .weakest { display: grid; padding: 0.5rem 0.8rem; border-radius: 10px; background: var(--raised); font-size: 1rem }
+.weakest strong { color: white }
+.weakest span { color: var(--rose) }
+.passed .weakest span { color: var(--mint) }
+footer { display: flex; flex-wrap: wrap; justify-content: end; gap: 0.5rem }

@@ -1,0 +1,59 @@
+import test_tabs { css, wait }
+
+import ../draw/lattice { along }
+import ../rules/nursery { Story }
+import ../visits { open_nursery, skip_a_week, text_of, well_raised, xray_color }
+
+with test_tabs
+
+test "a newborn's checkup names her weakest strut, outlines it, and refuses the trip" {
+  tab = open_nursery()
+  expect text_of(tab, ".readiness span") == "0 of 48 struts ready"
+  tab.click("Earth checkup")
+
+  // Of the masses that she's born with, the least is the 401 of strut 30.
+  expect text_of(tab, ".weakest > *")
+    == "Her weakest strut | Left hind leg, shin, forward brace | 40% of Earth strength"
+  expect text_of(tab, "dialog .advice b") == "climbing ramp"
+  expect tab.is_visible("Not yet, Pebble") and tab.is_disabled("Fly to Earth")
+  tab.click("Back to the nursery")
+  expect tab.value("Strut") == "30" and not tab.is_visible("Not yet, Pebble")
+}
+
+test "a strong goat is examined, flies, and is still on Earth after a reload" {
+  set_time_limit(2m)
+  story = well_raised()
+  tab = open_nursery(story)
+  expect text_of(tab, ".readiness span") == "48 of 48 struts ready"
+  expect xray_color(tab, along(8, 0.5)).g == 242  // A strut that's ready is green.
+  expect not tab.is_visible("Fly to Earth")
+  tab.click("Earth checkup")
+  expect tab.is_visible("Pebble is cleared for Earth")
+  tab.click("Fly to Earth")
+  wait(8s)
+  tab.reload()
+  expect tab.is_visible("Pebble is standing on Earth") and tab.count(css("#play")) == 0
+
+  // Each week had two days of rest, and ten playtimes.
+  [weeks, games, floats, rests] =
+    tab.texts(css(".ending dd")).filter_map(it => it.to_int()) else panic("there are four figures")
+  expect weeks == story.deeds.size and games + floats == weeks * 10 and rests == weeks * 2
+  expect games > floats
+}
+
+test "a pass doesn't outlast weeks of floating" {
+  set_time_limit(2m)
+  tab = open_nursery(well_raised())
+  tab.click("Earth checkup")
+  tab.press("escape")
+  tab.click("Put away Climbing ramp")
+  tab.click("Put away Trampoline")
+  for _ in 0..4 { skip_a_week(tab) }
+  tab.click("Earth checkup")
+  expect tab.is_visible("Not yet, Pebble") and tab.is_disabled("Fly to Earth")
+}
+
+test "a saved story that claims a trip doesn't get a weak goat to Earth" {
+  tab = open_nursery(Story { deeds: [:examine, :fly] })
+  expect tab.is_visible("Play week 1") and not tab.is_visible("Pebble is standing on Earth")
+}
