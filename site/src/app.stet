@@ -9,6 +9,7 @@ import ./views/opinions { Opinions }
 import ./views/planner { Planner }
 import ./views/shelf { Shelf }
 import ./views/stage { Stage }
+import ./views/diary { Diary }
 import ./views/ending { Ending }
 import ./views/vet { Readiness }
 import ./views/xray_panel { XrayPanel }
@@ -35,6 +36,7 @@ view Page() {
         }
       </div>
       <div class="vet-side"><XrayPanel/><CalciumPanel/></div>
+      <Diary/>
     </main>
     <tooltips.Tooltips/>
   </div>

@@ -1,7 +1,6 @@
 // A week that she has lived, and the totals that the page shows for it.
-import ./anatomy { strut_count }
 import ./body { Flows }
-import ./games { Presses }
+import ./games { Game }
 import ./goat { Day, Goat, Session }
 import ./plan { Plan, days_in_week }
 
@@ -21,12 +20,12 @@ pub fn Week.games_played(self) -> Int { @sessions().count(it => it.pastime is :p
 pub fn Week.times_floated(self) -> Int { @sessions().count(it => it.pastime == :float) }
 pub fn Week.days_rested(self) -> Int { @plan.rest_days.count(it => it) }
 
+pub fn Week.times_played(self, game: Game) -> Int {
+  @sessions().count(it => it.pastime is :play(offer) and offer.game == game)
+}
+
 pub fn Week.first_goat(self) -> Goat { @days[0].morning.goat }
 pub fn Week.last_goat(self) -> Goat { @days[days_in_week - 1].woke_as }
-
-pub fn Week.hardest_presses(self) -> Presses {
-  List.filled_by(strut_count, id => @days.map(day => day.press_on(id)).max() else 0)
-}
 
 pub fn total_flows(days: [Day]) -> Flows {
   Flows {

@@ -1,4 +1,5 @@
 // What the X-ray says about one strut.
+import ../keeper
 import ../playback
 import ../rules/advice { advise }
 import ../rules/anatomy { StrutId, site_of, strut_count, strut_name }
@@ -8,8 +9,23 @@ pub var chosen: StrutId? = none
 
 pub fn choose(id: StrutId?) { @chosen = id }
 
-pub view Inspector() {
+// The keeper can look back at the X-ray of an earlier week. Week 0 is her birth.
+var weeks_back = 0
+
+pub live week_viewed = max(keeper.nursery.weeks.size - @weeks_back, 0)
+
+pub fn view_week(number: Int) { @weeks_back = max(keeper.nursery.weeks.size - number, 0) }
+pub fn view_latest() { @weeks_back = 0 }
+
+task follow_the_story {
+  restart on keeper.nursery.weeks.size
+
+  view_latest()
+}
+
+pub view Inspector(masses: [Int]) {
   <div class="inspector">
+    <TimeLapse/>
     <select
       aria-label="Strut"
       value={@chosen.map(id => "{id}") else ""}
@@ -19,14 +35,34 @@ pub view Inspector() {
       for id in 0..strut_count { <option value="{id}">{strut_name(id)}</option> }
     </select>
     if @chosen is some(id) {
-      mass = playback.goat.body.struts[id].mass
+      mass = masses[id]
       <p class="reading">
         <strong>"{percent_of_earth(mass)}% of Earth strength"</strong>
         <span>"{mass.with_commas()} of {earth_mass.with_commas()} mg"</span>
       </p>
-      <Advice id={id}/>
+      if @weeks_back == 0 and not keeper.nursery.is_on_earth { <Advice id={id}/> }
     }
   </div>
+}
+
+view TimeLapse() {
+  live weeks = keeper.nursery.weeks.size
+
+  if @weeks > 0 {
+    <div class="time-lapse">
+      "Birth"
+      <input
+        type="range"
+        aria-label="Week of the X-ray"
+        min="0"
+        max={@weeks}
+        disabled={playback.is_playing}
+        value={@week_viewed}
+        on.input={view_week(value)}
+      />
+      "Now"
+    </div>
+  }
 }
 
 pub view Advice(id: StrutId) {

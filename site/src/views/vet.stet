@@ -19,6 +19,7 @@ var is_open = false
 fn begin() {
   hand.let_go()
   keeper.examine()
+  inspector.view_latest()
   inspector.choose(keeper.nursery.checkup?.weakest)
   @is_open = true
 }

@@ -11,6 +11,7 @@ import ../hand
 import ../keeper
 import ../playback
 import ../rules/advice { forecast }
+import ../rules/goat { Goat }
 import ../rules/plan { Toy }
 import ./inspector { Inspector }
 
@@ -21,7 +22,7 @@ live exposure = if playback.beat is some(beat) {
 } else if hand.considered is some(toy) {
   preview(toy)
 } else {
-  after_week(keeper.nursery.weeks.size)
+  after_week(inspector.week_viewed)
 }
 
 // During a game, the marks pulse with her steps.
@@ -38,8 +39,14 @@ fn preview(toy: Toy) -> Exposure {
 
 fn after_week(number: Int) -> Exposure {
   week = keeper.nursery.weeks.get(number - 1) else {
-    caption = "X-ray at birth. Point at a toy to see what it loads."
-    return Exposure { film: film.of_change(playback.goat, playback.goat), caption }
+    newborn = Goat(keeper.nursery.goat.kid)
+    hint = if keeper.nursery.weeks.is_empty() {
+      ". Point at a toy to see what it loads."
+    } else {
+      ""
+    }
+
+    return Exposure { film: film.of_change(newborn, newborn), caption: "X-ray at birth{hint}" }
   }
 
   changes = film.of_change(week.first_goat(), week.last_goat())
@@ -80,6 +87,6 @@ pub view XrayPanel() {
       <li class="thinning">"Thinning"</li>
       <li class="ready">"Ready for Earth"</li>
     </ul>
-    <Inspector/>
+    <Inspector masses={@exposure.film.masses}/>
   </section>
 }

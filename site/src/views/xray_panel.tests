@@ -2,6 +2,8 @@ import test_tabs { BrowserTab, css }
 
 import ../draw/lattice { along }
 import ../draw/point { at }
+import ../rules/nursery { Story }
+import ../rules/plan { Plan }
 import ../visits { click_xray, empty_the_nursery, open_nursery, skip_a_week, text_of, xray_color }
 
 with test_tabs
@@ -71,4 +73,18 @@ test "the advice for a strut names its toy, and follows the saddlebags" {
   expect text_of(tab, ".advice").ends_with("add rocks to her saddlebags, left side first.")
   tab.click("2 in left bag")
   expect text_of(tab, ".advice").ends_with("that can take it all the way.")
+}
+
+test "the slider looks back at earlier X-rays, until another week is played" {
+  tab = open_nursery(Story { deeds: [:play_week(Plan {}), :play_week(Plan {})] })
+  tab.type("Strut", "Left foreleg, cannon, front wall")
+  expect text_of(tab, ".reading span") == "451 of 1,000 mg"
+  tab.type("Week of the X-ray", "1")
+  expect text_of(tab, ".exposure") == "X-ray after week 1: 0 thicker, 48 thinner"
+  expect text_of(tab, ".reading span") == "486 of 1,000 mg"
+  tab.type("Week of the X-ray", "0")
+  expect text_of(tab, ".exposure, .reading span") == "X-ray at birth | 521 of 1,000 mg"
+  skip_a_week(tab)
+  expect text_of(tab, ".exposure").starts_with("X-ray after week 3")
+  expect tab.value("Week of the X-ray") == "3"
 }

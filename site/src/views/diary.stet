@@ -1,0 +1,81 @@
+// A table of the weeks that she has lived.
+import fields
+import extra/data_table
+
+import ../keeper
+import ../playback
+import ../rules/checkup { examine }
+import ../rules/games { Game }
+import ../rules/strut { percent_of_earth }
+import ../rules/week { Week }
+
+data Entry {
+  week: Int,
+  games: Text,
+  floats: Int,
+  rests: Int,
+  rocks: Text,
+  feed: Text,
+  bone: Int,
+  weakest: Int,
+}
+
+pub Entry is fields.Fields
+
+fn entry_for(number: Int, week: Week) -> Entry {
+  Entry {
+    week: number,
+    games: tally(week),
+    floats: week.times_floated(),
+    rests: week.days_rested(),
+    rocks: "{week.plan.bags.left} left, {week.plan.bags.right} right",
+    feed: week.plan.ration.label,
+    bone: week.last_goat().body.bone() - week.first_goat().body.bone(),
+    weakest: percent_of_earth(examine(week.last_goat().body).mass),
+  }
+}
+
+fn tally(week: Week) -> Text {
+  played = Game.all.filter(game => week.times_played(game) > 0)
+  if played.is_empty() { return "None" }
+  played.map(game => "{game.label} ×{week.times_played(game)}").join(", ")
+}
+
+pub view Diary() {
+  // A week that's still being shown isn't given away.
+  live finished = keeper.nursery.weeks.size - (if playback.is_playing { 1 } else { 0 })
+  live entries = List.filled_by(max(@finished, 0), i => entry_for(i + 1, keeper.nursery.weeks[i]))
+  live columns = [
+    data_table.column("week", "Week", numeric: true),
+    data_table.column("games", "Games", sortable: false),
+    data_table.column("floats", "Floats", numeric: true),
+    data_table.column("rests", "Rest days", numeric: true),
+    data_table.column("rocks", "Rocks", sortable: false),
+    data_table.column("feed", "Feed", sortable: false),
+    data_table.column("bone", "Bone gained", numeric: true),
+    data_table.column("weakest", "Weakest strut", numeric: true),
+  ]
+
+  live table = data_table.table(
+    @entries,
+    entry => "{entry.week}",
+    @columns,
+    default_sort: "-week",
+    is_paged: false,
+  )
+
+  if not @entries.is_empty() {
+    <section class="panel diary">
+      <h2>"The keeper's diary"</h2>
+      <data_table.Table table={@table} label="The keeper's diary">
+        view cell(entry, field) {
+          match field {
+            "bone" => "{entry.bone.with_commas()} mg"
+            "weakest" => "{entry.weakest}%"
+            else => "{@table.cell_text(entry, field)}"
+          }
+        }
+      </data_table.Table>
+    </section>
+  }
+}

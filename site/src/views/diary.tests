@@ -1,0 +1,26 @@
+import test_tabs { css }
+
+import ../visits { empty_the_nursery, open_nursery, skip_a_week, text_of }
+
+with test_tabs
+
+test "the diary has a row for each finished week, with the latest first" {
+  set_time_limit(2m)
+  tab = open_nursery()
+  expect tab.count(css(".diary")) == 0
+  empty_the_nursery(tab)
+  tab.click("1 in right bag")
+  skip_a_week(tab)
+
+  // Each of 48 struts lost 35 mg, which takes the weakest from 401 to 366.
+  floated = "1 | None | 12 | 1 | 0 left, 1 right | Hearty | -1,680 mg | 36%"
+  expect text_of(tab, ".diary tbody :is(td, th)") == floated
+
+  // With five days of rest, she has just four playtimes, and the ramp is still fresh for them all.
+  tab.drag("Climbing ramp", css("#pad-1"))
+  for day in ["Wednesday", "Thursday", "Friday", "Saturday"] { tab.click("Rest on {day}") }
+  tab.click("Play week 2")
+  expect text_of(tab, ".diary tbody :is(td, th)") == floated
+  tab.click("Skip")
+  expect text_of(tab, ".diary tbody :is(td, th)").starts_with("2 | Climbing ×4 | 0 | 5 | ")
+}
