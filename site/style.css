@@ -26,6 +26,7 @@ canvas { display: block; width: 100% }
 
 .masthead { display: flex; flex-wrap: wrap; align-items: center; gap: 0.5rem 1rem; margin-bottom: 0.75rem }
 .masthead hgroup { flex: 1 1 22rem }
+.masthead .row { --gap: 0 }
 .masthead h1 { font-size: 1.5rem; line-height: 1.2 }
 .masthead p { margin: 0; color: var(--quiet); font-size: 0.9rem }
 
@@ -40,3 +41,4 @@ main { display: grid; grid-template-columns: minmax(0, 1.75fr) minmax(0, 1fr); g
 }
 
 dialog { border: 1px solid var(--edge); background: var(--panel) }
+dialog button:not(.primary, .danger, .plain) { background: #33426f }

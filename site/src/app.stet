@@ -1,30 +1,25 @@
 // The page's frame. The rules are in rules/, the pictures in draw/ and the panels in views/.
+import widgets/dialog
 import widgets/tooltips
 
 import ./hand
 import ./keeper
 import ./views/calcium { CalciumPanel }
-import ./views/stage_bar { StageBar }
+import ./views/diary { Diary }
+import ./views/ending { Ending }
+import ./views/handbook { Handbook }
+import ./views/litter { Litter }
 import ./views/opinions { Opinions }
 import ./views/planner { Planner }
 import ./views/shelf { Shelf }
 import ./views/stage { Stage }
-import ./views/diary { Diary }
-import ./views/ending { Ending }
+import ./views/stage_bar { StageBar }
 import ./views/vet { Readiness }
 import ./views/xray_panel { XrayPanel }
 
 view Page() {
   <div class="page dark" on.keydown.escape={hand.let_go()}>
-    <header class="masthead">
-      <hgroup>
-        <h1>"Raising a Moon Goat"</h1>
-        <p>
-          "{keeper.name}'s bones thicken only where they're used. Get her ready to stand on Earth."
-        </p>
-      </hgroup>
-      <Readiness/>
-    </header>
+    <Masthead/>
     <main>
       <div class="keeper-side">
         if keeper.nursery.is_on_earth {
@@ -38,6 +33,27 @@ view Page() {
       <div class="vet-side"><XrayPanel/><CalciumPanel/></div>
       <Diary/>
     </main>
+    <Litter/>
+    <dialog.ConfirmDialog/>
     <tooltips.Tooltips/>
   </div>
+}
+
+view Masthead() {
+  var shows_handbook = false
+
+  <header class="masthead">
+    <hgroup>
+      <h1>"Raising a Moon Goat"</h1>
+      <p>
+        "{keeper.name}'s bones thicken only where they're used. Get her ready to stand on Earth."
+      </p>
+    </hgroup>
+    <div class="row">
+      <button class="ghost" on.click={@shows_handbook = true}>"How to play"</button>
+      <button class="ghost" on.click={litter.open()}>"New kid"</button>
+    </div>
+    <Readiness/>
+    if @shows_handbook { <Handbook on.close={@shows_handbook = false}/> }
+  </header>
 }

@@ -2,6 +2,7 @@
 import storage
 
 import ./rules/anatomy { Side }
+import ./rules/kid { Kid }
 import ./rules/nursery { Deed, Story }
 import ./rules/plan { Pad, Plan, Ration, Stones, Toy, Weekday, floor_of }
 
@@ -34,3 +35,8 @@ fn record(deed: Deed) { @story.change(it => it.deeds.push(copy deed)) }
 pub fn play_week() { record(:play_week(@next_plan)) }
 pub fn examine() { if @nursery.checkup is none { record(:examine) } }
 pub fn fly() { record(:fly) }
+
+pub fn start_over(kid: Kid) {
+  @story.set(Story { kid })
+  @draft.set(first_plan)
+}

@@ -6,6 +6,7 @@ import ../draw/pen { sharpness }
 import ../draw/scenery
 import ../keeper
 import ../motion
+import ./litter
 
 pub view Ending() {
   live weeks = keeper.nursery.weeks
@@ -32,6 +33,7 @@ pub view Ending() {
         <div><dt>"Floats"</dt><dd>{@weeks.sum(week => week.times_floated())}</dd></div>
         <div><dt>"Days of rest"</dt><dd>{@weeks.sum(week => week.days_rested())}</dd></div>
       </dl>
+      <button class="primary" on.click={litter.open()}>"Raise another kid"</button>
     </div>
   </section>
 }

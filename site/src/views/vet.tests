@@ -39,6 +39,10 @@ test "a strong goat is examined, flies, and is still on Earth after a reload" {
     tab.texts(css(".ending dd")).filter_map(it => it.to_int()) else panic("there are four figures")
   expect weeks == story.deeds.size and games + floats == weeks * 10 and rests == weeks * 2
   expect games > floats
+
+  tab.click("Raise another kid")
+  tab.click("Raise Toffee")
+  expect tab.is_visible("Toffee would rather float")
 }
 
 test "a pass doesn't outlast weeks of floating" {
