@@ -28,7 +28,7 @@ canvas { display: block; width: 100% }
 .masthead hgroup { flex: 1 1 22rem }
 .masthead .row { --gap: 0 }
 .masthead h1 { font-size: 1.5rem; line-height: 1.2 }
-.masthead p { margin: 0; color: var(--quiet); font-size: 0.9rem }
+.masthead hgroup p { margin: 0; color: var(--quiet); font-size: 0.9rem }
 
 main { display: grid; grid-template-columns: minmax(0, 1.75fr) minmax(0, 1fr); gap: 0.75rem; align-items: start }
 .keeper-side, .vet-side { display: grid; grid-template-columns: minmax(0, 1fr); gap: 0.75rem }
@@ -38,7 +38,16 @@ main { display: grid; grid-template-columns: minmax(0, 1.75fr) minmax(0, 1fr); g
 @media (max-width: 60rem) {
   .page { padding-inline: 0.6rem }
   main { grid-template-columns: minmax(0, 1fr) }
+  .vet-side { grid-template-columns: repeat(auto-fit, minmax(min(20rem, 100%), 1fr)); align-items: start }
+
+  /* The plan is locked while a week is shown, so it makes way for the X-ray. */
+  .playing .keeper-side > :not(:first-child) { display: none }
 }
 
 dialog { border: 1px solid var(--edge); background: var(--panel) }
 dialog button:not(.primary, .danger, .plain) { background: #33426f }
+
+@media (max-width: 40rem) {
+  .masthead { justify-content: space-between; gap: 0.3rem 1rem }
+  .masthead .row { order: 1; flex-basis: 100%; justify-content: center }
+}

@@ -4,6 +4,7 @@ import widgets/tooltips
 
 import ./hand
 import ./keeper
+import ./playback
 import ./views/calcium { CalciumPanel }
 import ./views/diary { Diary }
 import ./views/ending { Ending }
@@ -20,7 +21,7 @@ import ./views/xray_panel { XrayPanel }
 view Page() {
   <div class="page dark" on.keydown.escape={hand.let_go()}>
     <Masthead/>
-    <main>
+    <main class.playing={playback.is_playing}>
       <div class="keeper-side">
         if keeper.nursery.is_on_earth {
           <Ending/>

@@ -35,3 +35,13 @@ test "the handbook opens and closes" {
   tab.click("Got it")
   expect not tab.is_visible("About Pebble")
 }
+
+test "the page fits a phone, and shows the X-ray right under the nursery during a week" {
+  set_time_limit(2m)
+  tab = open_nursery()
+  tab.resize(360, 800)
+  skip_a_week(tab)
+  expect not tab.overflows_horizontally(css("html")) and tab.is_visible("Boulder")
+  tab.click("Play week 2")
+  expect not tab.overflows_horizontally(css("html")) and not tab.is_visible("Boulder")
+}

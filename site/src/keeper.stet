@@ -33,7 +33,11 @@ pub fn toggle_rest(day: Weekday) {
 fn record(deed: Deed) { @story.change(it => it.deeds.push(copy deed)) }
 
 pub fn play_week() { record(:play_week(@next_plan)) }
-pub fn examine() { if @nursery.checkup is none { record(:examine) } }
+
+pub fn examine() {
+  if @nursery.checkup is none { record(:examine) }
+}
+
 pub fn fly() { record(:fly) }
 
 pub fn start_over(kid: Kid) {

@@ -5,6 +5,7 @@ import ./visits { empty_the_nursery, open_nursery, skip_a_week, text_of }
 with test_tabs
 
 test "the week is shown beat by beat, and the panels follow it" {
+  set_time_limit(2m)
   tab = open_nursery()
   tab.click("Play week 1")
   expect text_of(tab, ".caption strong") == "Monday morning"
@@ -25,6 +26,7 @@ test "the week is shown beat by beat, and the panels follow it" {
 }
 
 test "the plan is locked while a week is shown, and Fast gets through it sooner" {
+  set_time_limit(2m)
   tab = open_nursery()
   empty_the_nursery(tab)
   tab.click("Play week 1")

@@ -46,7 +46,10 @@ fn paint_sky(pen: Pen, seconds: F64) {
 
   for (x, y) in [(120.0, 140.0), (480.0, 70.0), (760.0, 160.0)] {
     pen.placed(at((x + seconds * 5.0).floor_mod(width + 160.0) - 80.0, y), () => {
-      pen.shape("M-52 14 a16 16 0 0 1 6 -30 a26 26 0 0 1 48 -8 a20 20 0 0 1 32 10 a14 14 0 0 1 8 28 Z", "white")
+      pen.shape(
+        "M-52 14 a16 16 0 0 1 6 -30 a26 26 0 0 1 48 -8 a20 20 0 0 1 32 10 a14 14 0 0 1 8 28 Z",
+        "white",
+      )
     })
   }
 }
@@ -78,7 +81,10 @@ fn paint_meadow(pen: Pen, seconds: F64) {
 }
 
 fn paint_rocket(pen: Pen, is_burning: Bool, seconds: F64) {
-  if is_burning { pen.shape("M-24 -16 Q0 {90.0 + 20.0 * (seconds * 14.0).sin()} 24 -16 Z", "#ffb24d") }
+  if is_burning {
+    pen.shape("M-24 -16 Q0 {90.0 + 20.0 * (seconds * 14.0).sin()} 24 -16 Z", "#ffb24d")
+  }
+
   pen.shape("M-48 -84 Q-86 -50 -78 2 L-40 -22 Z M48 -84 Q86 -50 78 2 L40 -22 Z", "#e2556f")
   pen.shape("M-46 -8 Q-84 -130 0 -204 Q84 -130 46 -8 Z", "#f4f7ff")
   pen.shape("M-36 -162 Q-22 -186 0 -204 Q22 -186 36 -162 Q0 -172 -36 -162 Z", "#e2556f")
@@ -89,6 +95,9 @@ fn paint_rocket(pen: Pen, is_burning: Bool, seconds: F64) {
 
 fn paint_butterfly(pen: Pen, seconds: F64) {
   spread = 2.0 + 5.0 * (seconds * 9.0).sin().abs()
-  for side in [-1.0, 1.0] { pen.oval(at(side * spread, 0.0), spread, 7.0, "#ff9d2e", turn: 0.4 * side) }
+  for side in [-1.0, 1.0] {
+    pen.oval(at(side * spread, 0.0), spread, 7.0, "#ff9d2e", turn: 0.4 * side)
+  }
+
   pen.curve("M0 -5 V6", 2.0, "#54403a")
 }

@@ -16,7 +16,12 @@ pub fn paint(pen: Pen, kid: Kid, weakest_mass: Int, seconds: F64) {
   shortfall = F64(max(earth_mass - weakest_mass, 0)) / F64(earth_mass)
   pull = min(seconds, 1.0)
   wobble = shortfall * pull * 0.22 * (seconds * 16.0).sin()
-  pose = Pose { bend: 0.15 + shortfall.sqrt() * 1.1 * pull, stride: wobble, nod: shortfall - 0.2, ear_lift: 0.8 - 1.4 * shortfall }
+  pose = Pose {
+    bend: 0.15 + shortfall.sqrt() * 1.1 * pull,
+    stride: wobble,
+    nod: shortfall - 0.2,
+    ear_lift: 0.8 - 1.4 * shortfall,
+  }
 
   pen.wash(at(0.0, 0.0), at(width, height), "#17324a", "#285a70")
   pen.curve("M44 32 v28 M30 46 h28", 9.0, "#ff8aa3")
@@ -30,7 +35,11 @@ pub fn paint(pen: Pen, kid: Kid, weakest_mass: Int, seconds: F64) {
 fn paint_dial(pen: Pen, pull: F64) {
   pen.placed(at(338.0, 66.0), () => {
     pen.shape("M-40 6 V0 A40 40 0 0 1 40 0 V6 Z", "#f4f7ff")
-    pen.placed(at(0.0, 0.0), turn: 2.4 * pull - 1.2, draw: () => pen.curve("M0 0 V-32", 3.0, "#e2556f"))
+    pen.placed(
+      at(0.0, 0.0),
+      turn: 2.4 * pull - 1.2,
+      draw: () => pen.curve("M0 0 V-32", 3.0, "#e2556f"),
+    )
     pen.disc(at(0.0, 0.0), 4.0, "#27305a")
     pen.write("Moon", at(-28.0, 18.0), 11, "#c4dcff")
     pen.write("Earth", at(28.0, 18.0), 11, "#c4dcff")

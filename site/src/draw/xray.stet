@@ -25,15 +25,15 @@ pub fn paint(pen: Pen, film: Film, glow: F64, chosen: StrutId?) {
   paint_struts(pen, film, glow, every_strut)
 
   if chosen is some(id) {
-    stroke(pen, id, 21.0, "white")
-    stroke(pen, id, 17.5, "#0a1630")
+    stroke(pen, id, 18.5, "white")
+    stroke(pen, id, 15.0, "#0a1630")
     paint_struts(pen, film, glow, [id])
   }
 
   for leg in Leg.all { paint_joints(pen, leg) }
 }
 
-fn thickness(mass: Int) -> F64 { F64(mass) / 100.0 - 1.0 }
+fn thickness(mass: Int) -> F64 { F64(mass) / 125.0 - 1.0 }
 
 fn stroke(pen: Pen, id: StrutId, line_width: F64, color: Str) {
   (bottom, top) = ends(id)
@@ -55,8 +55,8 @@ fn paint_mark(pen: Pen, id: StrutId, mass: Int, mark: Trend) {
     :holding => return
   }
 
-  pen.faded(0.16, () => stroke(pen, id, thickness(mass) + 13.0, color))
-  stroke(pen, id, thickness(mass) + 4.5, color)
+  pen.faded(0.16, () => stroke(pen, id, thickness(mass) + 12.0, color))
+  stroke(pen, id, thickness(mass) + 4.0, color)
 }
 
 fn paint_flesh(pen: Pen, leg: Leg) {

@@ -1,8 +1,10 @@
 // What the keeper should learn from the week that has just ended.
+import ./checkup { examine }
 import ./plan { days_in_week, most_stones }
 import ./week { Week, total_flows }
 
 pub table Tip | words: Str {
+  ready       | "Every strut looks strong enough. Take her for her Earth checkup!"
   no_games    | "She played no games, so nothing new pressed on her legs."
   empty_store | "The food store ran out, and only compost refills it. Feed her less when she's building little."
   tired       | "She got tired, and a tired kid steps too softly. Give her another day of rest."
@@ -12,14 +14,16 @@ pub table Tip | words: Str {
   going_well  | "That went well. The Earth checkup will tell you which strut needs her next."
 }
 
-// The most pressing trouble comes first.
+// The most pressing news comes first.
 pub fn tip_for(week: Week) -> Tip {
   flows = total_flows(week.days)
   weary_games = week.sessions().count(it => it.pastime is :play(_) and it.goat.mood.vigor() < 80)
+  missed_supper = flows.eaten < days_in_week * week.plan.ration.calcium
   has_full_bags = week.plan.bags.total() == 2 * most_stones
 
+  if examine(week.last_goat().body).is_passed() { return :ready }
   if week.games_played() == 0 { return :no_games }
-  if flows.eaten < days_in_week * week.plan.ration.calcium { return :empty_store }
+  if missed_supper and flows.built < flows.wanted { return :empty_store }
   if weary_games >= 3 { return :tired }
   if week.times_floated() >= 3 { return :bored }
   if flows.wanted < 1500 and not has_full_bags { return :too_easy }

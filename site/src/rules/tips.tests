@@ -3,6 +3,7 @@ import ./body { Body, total_calcium }
 import ./goat { Goat }
 import ./keepers { habits }
 import ./plan { Plan, Toy, floor_of }
+import ./strut { Mass }
 import ./week { live_week }
 
 const three: List<Toy> = [:climbing_ramp, :boulder, :trampoline]
@@ -17,10 +18,13 @@ expect tip([:boulder], habits(2)) == :bored
 expect tip(three, habits(2, ration: :light)) == :hungry
 expect tip(three, habits(2, ration: :rich)) == :going_well
 
-test "a strong goat is told to carry more" {
-  strong = Goat { ..Goat(:pebble), body: Body(List.filled(strut_count, 1100)) }
-  expect tip(three, habits(0), strong) == :too_easy
+fn grown_to(mass: Mass) -> Goat {
+  Goat { ..Goat(:pebble), body: Body(List.filled(strut_count, mass)) }
 }
+
+expect tip([:climbing_ramp, :boulder, :seesaw], habits(0), grown_to(950)) == :too_easy
+expect tip([], habits(0), grown_to(1035)) == :ready
+expect tip([], habits(0), grown_to(1034)) == :no_games
 
 test "a missed supper is reported" {
   var goat = Goat(:pebble)

@@ -46,7 +46,7 @@ pub view Diary() {
   live finished = keeper.nursery.weeks.size - (if playback.is_playing { 1 } else { 0 })
   live entries = List.filled_by(max(@finished, 0), i => entry_for(i + 1, keeper.nursery.weeks[i]))
   live columns = [
-    data_table.column("week", "Week", numeric: true),
+    data_table.column("week", "Week"),
     data_table.column("games", "Games", sortable: false),
     data_table.column("floats", "Floats", numeric: true),
     data_table.column("rests", "Rest days", numeric: true),
@@ -56,13 +56,7 @@ pub view Diary() {
     data_table.column("weakest", "Weakest strut", numeric: true),
   ]
 
-  live table = data_table.table(
-    @entries,
-    entry => "{entry.week}",
-    @columns,
-    default_sort: "-week",
-    is_paged: false,
-  )
+  live table = data_table.table(@entries, entry => "{entry.week}", @columns, default_sort: "-week")
 
   if not @entries.is_empty() {
     <section class="panel diary">
@@ -70,12 +64,14 @@ pub view Diary() {
       <data_table.Table table={@table} label="The keeper's diary">
         view cell(entry, field) {
           match field {
+            "week" => "Week {entry.week}"
             "bone" => "{entry.bone.with_commas()} mg"
             "weakest" => "{entry.weakest}%"
             else => "{@table.cell_text(entry, field)}"
           }
         }
       </data_table.Table>
+      if @table.page_count > 1 { <data_table.Footer table={@table}/> }
     </section>
   }
 }

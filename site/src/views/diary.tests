@@ -13,7 +13,7 @@ test "the diary has a row for each finished week, with the latest first" {
   skip_a_week(tab)
 
   // Each of 48 struts lost 35 mg, which takes the weakest from 401 to 366.
-  floated = "1 | None | 12 | 1 | 0 left, 1 right | Hearty | -1,680 mg | 36%"
+  floated = "Week 1 | None | 12 | 1 | 0 left, 1 right | Hearty | -1,680 mg | 36%"
   expect text_of(tab, ".diary tbody :is(td, th)") == floated
 
   // With five days of rest, she has just four playtimes, and the ramp is still fresh for them all.
@@ -22,5 +22,13 @@ test "the diary has a row for each finished week, with the latest first" {
   tab.click("Play week 2")
   expect text_of(tab, ".diary tbody :is(td, th)") == floated
   tab.click("Skip")
-  expect text_of(tab, ".diary tbody :is(td, th)").starts_with("2 | Climbing ×4 | 0 | 5 | ")
+  expect text_of(tab, ".diary tbody :is(td, th)").starts_with("Week 2 | Climbing ×4 | 0 | 5 | ")
+}
+
+test "the diary's last column is in view on a tablet" {
+  tab = open_nursery()
+  tab.resize(820, 900)
+  skip_a_week(tab)
+  last = tab.bounding_box(css(".diary tbody td:last-child"))
+  expect last.x + last.width < 820.0
 }

@@ -18,15 +18,15 @@ pub view Ending() {
       height={scenery.height * sharpness}
       role="img"
       aria-label="{keeper.name} stands in a meadow, beside her rocket"
-      on.mount={
-        await motion.play(element, earth.settled, (pen, seconds) => {
-          earth.paint(pen, keeper.nursery.goat.kid, seconds)
-        })
-      }
+      on.mount={await motion.play(element, earth.settled, (pen, seconds) => {
+        earth.paint(pen, keeper.nursery.goat.kid, seconds)
+      })}
     ></canvas>
     <div class="ending">
       <h2 tabindex="-1" autofocus>"{keeper.name} is standing on Earth"</h2>
-      <p>"Everything here is heavy, and the floor is made of food. She thinks that she might stay."</p>
+      <p>
+        "Everything here is heavy, and the floor is made of food. She thinks that she might stay."
+      </p>
       <dl>
         <div><dt>"Weeks"</dt><dd>{@weeks.size}</dd></div>
         <div><dt>"Games played"</dt><dd>{@weeks.sum(week => week.games_played())}</dd></div>

@@ -21,7 +21,12 @@ action adopt(kid: Kid) {
   weeks = keeper.nursery.weeks.size
   if weeks > 0 and not keeper.nursery.is_on_earth {
     detail = "{keeper.name}'s {weeks.with_noun("week", "weeks")} of play will be forgotten."
-    if not await dialog.confirm("Start over?", detail: detail, accept: "Start over", is_destructive: true) {
+    if not await dialog.confirm(
+      "Start over?",
+      detail: detail,
+      accept: "Start over",
+      is_destructive: true,
+    ) {
       return
     }
   }
@@ -48,7 +53,12 @@ pub view Litter() {
 
 view KidCard(kid: Kid) {
   <button class="plain kid" aria-label="Raise {kid.label}" on.click={adopt(kid)}>
-    <canvas width="240" height="220" aria-hidden="true" on.mount={paint_portrait(element, kid)}></canvas>
+    <canvas
+      width="240"
+      height="220"
+      aria-hidden="true"
+      on.mount={paint_portrait(element, kid)}
+    ></canvas>
     <span>
       <strong>{kid.label}</strong>
       "Loves {kid.favorite.label.lower_ascii()}, dislikes {kid.least_favorite.label.lower_ascii()}, "

@@ -17,7 +17,7 @@ pub view Opinions() {
       <div class="bar"><i style.width="{@goat.mood.energy}%"></i></div>
       <p class="key">
         <span>
-          <span class="novelty">"Novelty"</span>" + "<span class="comfort">"comfort"</span>" →"
+          <span class="novelty">"Novelty"</span>" + "<span class="comfort">"comfort"</span>
         </span>
       </p>
     </div>

@@ -1,10 +1,10 @@
 .shelf { display: grid; grid-template-columns: repeat(6, minmax(0, 1fr)); gap: 0.5rem }
 
-.toy { position: relative; display: grid; justify-items: center; gap: 0; padding: 0.4rem 0.3rem; border: 1px solid var(--edge); border-radius: 12px; background: var(--panel); line-height: 1.25; text-align: center; cursor: grab; user-select: none }
+.toy { position: relative; display: grid; justify-items: center; align-content: start; gap: 0; padding: 0.4rem 0.3rem; border: 1px solid var(--edge); border-radius: 12px; background: var(--panel); line-height: 1.25; text-align: center; cursor: grab; user-select: none }
 .toy:hover:enabled { background: var(--raised) }
 .toy[aria-pressed="true"] { border-color: var(--amber); outline: 1px solid var(--amber); background: var(--raised) }
 .toy canvas { width: 5.4rem }
-.toy strong { font-size: 0.88rem }
+.toy strong { font-size: clamp(0.76rem, 1.1vw, 0.88rem) }
 .toy small { color: var(--quiet); font-size: 0.76rem }
 .toy .novelty { color: var(--sky) }
 .toy .stale { color: var(--rose) }

@@ -40,6 +40,7 @@ view ToyCard(toy: Toy) {
     class="plain toy"
     class.out={playback.plan.floor.pad_of(toy) is not none}
     aria-label={toy.label}
+    aria-description="{builds(toy)}. Novelty {@novelty}."
     aria-pressed={hand.held == toy}
     disabled={playback.is_playing}
     on.pointerdown={if not playback.is_playing { hand.drag.begin(toy, event.handle) }}

@@ -14,3 +14,7 @@
 
 .remove { position: absolute; right: 0; bottom: 0; display: grid; place-items: center; width: 1.6rem; height: 1.6rem; min-height: 0; padding: 0; border-radius: 50%; background: rgb(40 24 8 / 0.6); color: white }
 .remove:hover { background: rgb(40 24 8 / 0.9) }
+
+@media (max-width: 40rem) {
+  .pads { top: 40% }
+}

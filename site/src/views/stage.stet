@@ -71,7 +71,7 @@ view PadButton(pad: Pad) {
       if hand.held is not none {
         <span>"Put it here"</span>
       } else if @toy is none {
-        <span class="hint">"Room for a toy"</span>
+        <span class="hint">"Empty pad"</span>
       }
     </button>
     if @toy is some(it) and hand.held is none {

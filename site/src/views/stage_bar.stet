@@ -67,7 +67,7 @@ view Report() {
   } else {
     <strong>"{keeper.name} would rather float"</strong>
     <span>
-      "But floating builds no bone. Drag a toy from the shelf onto a pad, and then play her first week."
+      "But floating builds no bone. Pick a toy below, put it on a pad, and then play her first week."
     </span>
   }
 }

@@ -1,8 +1,9 @@
-.readiness { display: grid; gap: 0.2rem; min-width: 9.5rem; font-size: 0.85rem }
-.bar { height: 0.4rem; border-radius: 1rem; background: var(--raised); overflow: hidden }
-.bar i { display: block; height: 100%; background: var(--mint); transition: width 0.4s }
+.readiness { display: grid; gap: 0.1rem; font-size: 0.8rem }
+.bars { display: flex; align-items: end; gap: 1px; height: 1.2rem; background: var(--panel) }
+.bars i { width: 2px; background: #7f9bd0; transition: height 0.4s }
+.bars .ready { background: var(--mint) }
 
-.checkup { border-color: var(--mint); background: none; color: var(--mint) }
+.checkup { border: 1px solid var(--mint); background: none; color: var(--mint) }
 .checkup.due { background: var(--mint); color: #04261a; font-weight: 700 }
 
 .report { display: grid; gap: 0.7rem }

@@ -35,7 +35,12 @@ pub view Readiness() {
 
   <div class="readiness">
     <span>"{@ready} of {strut_count} struts ready"</span>
-    <div class="bar"><i style.width="{@ready * 100 / strut_count}%"></i></div>
+    <div class="bars" aria-hidden="true">
+      for rank, mass in playback.goat.body.masses().sorted().reversed() key rank {
+        percent = min(percent_of_earth(mass), 100)
+        <i class.ready={percent == 100} style.height="{percent}%"></i>
+      }
+    </div>
   </div>
   if not keeper.nursery.is_on_earth {
     <button

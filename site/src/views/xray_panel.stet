@@ -83,7 +83,7 @@ pub view XrayPanel() {
       ></canvas>
     </div>
     <ul class="legend">
-      <li class="loaded">"Loaded, so thickening"</li>
+      <li class="loaded">"Thickening"</li>
       <li class="thinning">"Thinning"</li>
       <li class="ready">"Ready for Earth"</li>
     </ul>

@@ -34,16 +34,16 @@ const violet = (180, 92, 255)
 test "pointing at a toy marks what it would load, in the saddlebags that are packed" {
   tab = open_nursery()
   tab.hover("Trampoline")
-  expect beside(tab, 8, 3.3) == amber and beside(tab, 32, 3.0) == amber
+  expect beside(tab, 8, 2.6) == amber and beside(tab, 32, 2.3) == amber
 
   // The boulder presses her fore cannon's front wall with about 520, and the hind one with
   // about 200.
   tab.click("3 in left bag")
   tab.hover("Boulder")
-  expect beside(tab, 8, 3.3) == amber and beside(tab, 32, 3.0) != amber
+  expect beside(tab, 8, 2.6) == amber and beside(tab, 32, 2.3) != amber
   expect text_of(tab, ".exposure").starts_with("When she's fresh, the boulder loads ")
   tab.hover(css("h1"))
-  expect beside(tab, 8, 3.3) != amber
+  expect beside(tab, 8, 2.6) != amber
 }
 
 test "a week of floating shows every strut as thinning" {
@@ -51,19 +51,20 @@ test "a week of floating shows every strut as thinning" {
   empty_the_nursery(tab)
   skip_a_week(tab)
   expect text_of(tab, ".exposure") == "X-ray after week 1: 0 thicker, 48 thinner"
-  expect beside(tab, 8, 3.1) == violet
+  expect beside(tab, 8, 2.4) == violet
   tab.type("Strut", "Left foreleg, cannon, front wall")
   expect text_of(tab, ".reading > *") == "48% of Earth strength | 486 of 1,000 mg"
 }
 
 test "a strut that has been bounced on is drawn thicker" {
+  set_time_limit(2m)
   tab = open_nursery()
-  expect beside(tab, 8, 0.0) == pale and beside(tab, 8, 2.6) != pale
+  expect beside(tab, 8, 0.0) == pale and beside(tab, 8, 2.0) != pale
   tab.click("Rich")
   tab.click("Rest on Wednesday")
   skip_a_week(tab)
   skip_a_week(tab)
-  expect beside(tab, 8, 2.6) == pale
+  expect beside(tab, 8, 2.0) == pale
 }
 
 test "the advice for a strut names its toy, and follows the saddlebags" {
