@@ -74,6 +74,12 @@ pub fn Body.pass_night(edit self, ration: Calcium, has_rested: Bool) -> Flows {
   claim result.eaten == min(ration, old @food)
   claim every id in 0..strut_count { follows(old @struts[id], @struts[id]) }
 
+  // While she has the calcium to spare, no loaded strut is left out.
+  spec spare = old @blood + result.eaten - blood_reserve
+  claim if (old @struts).sum(strut => strut.appetite(has_rested)) <= spare {
+    every id in 0..strut_count { grows_if_loaded(old @struts[id], @struts[id]) }
+  }
+
   eaten = min(ration, @food)
   flows = remodel(edit @struts, @blood + eaten - blood_reserve, has_rested)
   blood = @blood + eaten + flows.thinned - flows.built
@@ -97,6 +103,11 @@ pub spec fn follows(evening: Strut, morning: Strut) -> Bool {
   thickens_only_if_loaded and thins_if_unpressed and keeps_if_used and forgets
 }
 
+spec fn grows_if_loaded(evening: Strut, morning: Strut) -> Bool {
+  hardest = max(evening.today, max(evening.yesterday, evening.day_before))
+  hardest <= evening.mass or morning.mass > evening.mass or morning.mass == thickest
+}
+
 // If there's too little to spare, each strut gets the same fraction of what it asked for.
 fn remodel(edit struts: List<Strut>, spare: Int, has_rested: Bool) -> Flows {
   require spare >= 0
@@ -104,10 +115,20 @@ fn remodel(edit struts: List<Strut>, spare: Int, has_rested: Bool) -> Flows {
   claim 0 <= result.built <= spare and result.thinned >= 0
   claim bone_in(struts) == bone_in(old struts) + result.built - result.thinned
   claim every id in 0..struts.size { follows(old struts[id], struts[id]) }
+  claim if (old struts).sum(strut => strut.appetite(has_rested)) <= spare {
+    every id in 0..struts.size { grows_if_loaded(old struts[id], struts[id]) }
+  }
 
   wanted = struts.sum(strut => strut.appetite(has_rested))
   var built = 0, thinned = 0
+  spec evening = struts
   for id in 0..struts.size {
+    invariant every done in 0..id { follows(evening[done], struts[done]) }
+    invariant if wanted <= spare {
+      built == evening[..id].sum(strut => strut.appetite(has_rested))
+        and every done in 0..id { grows_if_loaded(evening[done], struts[done]) }
+    }
+
     appetite = struts[id].appetite(has_rested)
     share = if wanted > spare { appetite * spare / wanted } else { appetite }
     growth = min(share, spare - built)

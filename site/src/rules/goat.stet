@@ -77,7 +77,7 @@ pub fn Goat.live_day(edit self, plan: Plan, is_rest_day: Bool) -> Day {
 }
 
 // Each strut has had a night that answers this day's play, and what it remembered from before.
-spec fn leads_to(before: Goat, day: Day) -> Bool {
+pub spec fn leads_to(before: Goat, day: Day) -> Bool {
   every id in 0..strut_count {
     strut = before.body.struts[id]
     evening = Strut { ..strut, today: max(strut.today, day.press_on(id)) }

@@ -24,6 +24,8 @@ pub data Opinion { offer: Offer, novelty: Percent, comfort: Percent }
 pub fn Opinion.appeal(self) -> Int { @novelty + @comfort }
 
 pub fn Mood.opinion(self, kid: Kid, offer: Offer, bags: Bags) -> Opinion {
+  claim result.offer == offer and result.novelty == @novelty(offer.game)
+
   game = offer.game
   taste = if game == kid.favorite { 10 } else if game == kid.least_favorite { -10 } else { 0 }
   warmth = if offer.pad == warm_pad { 12 } else { 0 }

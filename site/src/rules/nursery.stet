@@ -6,7 +6,7 @@ import ./goat { Goat }
 import ./kid { Kid }
 import ./plan { Plan }
 import ./strut { earth_mass }
-import ./week { Week, live_week }
+import ./week { Week, is_week_between, live_week }
 
 pub type Nursery {
   pub readonly goat: Goat,
@@ -33,8 +33,14 @@ pub fn Nursery.apply(edit self, deed: Deed) {
   spec is_ready = old @goat.body.struts.all(strut => strut.mass >= earth_mass)
   spec was_examined = old @checkup is not none
   claim @is_on_earth == (old @is_on_earth or (deed == :fly and was_examined and is_ready))
-  claim deed is :play_week(_) or identical(@goat, old @goat)
   claim if deed == :examine { @checkup is not none }
+
+  // Only a week in the nursery changes her.
+  claim if deed is :play_week(_) and not old @is_on_earth {
+    @weeks.last() is some(week) and is_week_between(old @goat, week, @goat)
+  } else {
+    identical(@goat, old @goat)
+  }
 
   if @is_on_earth { return }
   match deed {

@@ -1,17 +1,26 @@
 // A week that she has lived, and the totals that the page shows for it.
 import ./body { Flows }
 import ./games { Game }
-import ./goat { Day, Goat, Session }
+import ./goat { Day, Goat, Session, leads_to }
 import ./plan { Plan, days_in_week }
 
 pub data Week { plan: Plan, days: List<Day> }
 
 pub fn live_week(edit goat: Goat, plan: Plan) -> Week {
-  claim result.days.size == days_in_week
+  claim is_week_between(old goat, result, goat)
 
   var days = List<Day>()
   for is_rest_day in plan.rest_days { days.push(goat.live_day(plan, is_rest_day)) }
   Week { plan, days }
+}
+
+// Her struts change in seven days, each of which follows from the last, and in no other way.
+pub spec fn is_week_between(before: Goat, week: Week, after: Goat) -> Bool {
+  days = week.days
+  days.size == days_in_week
+    and leads_to(before, days[0])
+    and (every day in 1..days_in_week { leads_to(days[day - 1].woke_as, days[day]) })
+    and identical(days[days_in_week - 1].woke_as, after)
 }
 
 pub fn Week.sessions(self) -> List<Session> { @days.flat_map(day => [day.morning, day.afternoon]) }
