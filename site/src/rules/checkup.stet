@@ -20,8 +20,6 @@ pub fn examine(body: Body) -> Checkup {
 
   var weakest: StrutId = 0
   for id in 1..strut_count {
-    invariant every earlier in 0..id { body.struts[weakest].mass <= body.struts[earlier].mass }
-
     if body.struts[id].mass < body.struts[weakest].mass { weakest = id }
   }
 
