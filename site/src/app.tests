@@ -45,3 +45,9 @@ test "the page fits a phone, and shows the X-ray right under the nursery during 
   tab.click("Play week 2")
   expect not tab.overflows_horizontally(css("html")) and not tab.is_visible("Boulder")
 }
+
+test "random clicks and reloads never break the page" {
+  set_time_limit(2m)
+  tab = open_nursery()
+  tab.run_random_steps(60)
+}

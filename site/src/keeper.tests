@@ -1,0 +1,53 @@
+import test_tabs { css, open_tab, wait }
+
+import ./rules/keepers { habits }
+import ./visits { open_nursery, skip_a_week, text_of }
+
+with test_tabs
+
+test "two tabs keep one goat, even when both play a week at once" {
+  set_time_limit(2m)
+  first = open_nursery()
+  second = open_nursery()
+  first.click("Play week 1")
+  second.click("Play week 2")
+  first.click("Skip")
+  second.click("Skip")
+  expect first.is_visible("Play week 3") and second.is_visible("Play week 3")
+  expect text_of(first, ".calcium dd") == text_of(second, ".calcium dd")
+}
+
+test "a week that's being shown outlasts a fresh start in another tab" {
+  set_time_limit(2m)
+  tab = open_nursery()
+  tab.click("Play week 1")
+  tab.store(:local, "moon-goat-story", `{"kid":"cinder"}`)
+  wait(3s)
+  tab.click("Skip")
+  expect tab.is_visible("Cinder would rather float")
+}
+
+test "a damaged save starts a new game" {
+  tab = open_nursery()
+  tab.store(:local, "moon-goat-story", `{"deeds":[{"play_week":{"bags":{"left":99}}}]}`)
+  tab.store(:local, "moon-goat-plan", `{"floor":{"toys":["boulder","boulder",null]}}`)
+  tab.reload()
+  expect tab.is_visible("Play week 1") and tab.is_visible("Left pad: Climbing ramp")
+}
+
+test "the game goes on when the browser's storage is full" {
+  set_time_limit(2m)
+  tab = open_nursery()
+  tab.set_storage_full(true)
+  skip_a_week(tab)
+  skip_a_week(tab)
+  expect tab.is_visible("Play week 3")
+}
+
+test "two years of weeks are replayed" {
+  set_time_limit(2m)
+  week = Deed.play_week(Plan { ..habits(1), floor: floor_of([:boulder, :tug_rope, :trampoline]) })
+  tab = open_nursery(Story { deeds: List.filled(104, week) })
+  skip_a_week(tab)
+  expect tab.is_visible("Play week 106") and text_of(tab, ".total") == "72,000 mg in all"
+}
