@@ -15,6 +15,7 @@ test "her opinions follow the toys, the lamp and the saddlebags" {
 
   // Four rocks cost 12, and being two out of balance costs 6.
   expect text_of(tab, "b.comfort") == "42 | 68 | 46"
+  expect tab.attribute(css(".games:nth-child(2) i.comfort"), "style") == "width: 21%;"
   tab.drag("Left pad: Climbing ramp", css("#pad-1"))
   expect text_of(tab, ".appeal strong") == "Bouncing | Climbing"
   expect text_of(tab, "b.comfort") == "56 | 54"
