@@ -9,6 +9,8 @@ with test_tabs
 test "a newborn's checkup names her weakest strut, outlines it, and refuses the trip" {
   tab = open_nursery()
   expect text_of(tab, ".readiness span") == "0 of 48 struts ready"
+  expect tab.attribute(css(".bars i:first-child"), "style") == "height: 57%;"
+  expect tab.attribute(css(".bars i:last-child"), "style") == "height: 40%;"
   tab.click("Earth checkup")
 
   // Of the masses that she's born with, the least is the 401 of strut 30.

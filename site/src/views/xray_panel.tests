@@ -41,7 +41,9 @@ test "pointing at a toy marks what it would load, in the saddlebags that are pac
   tab.click("3 in left bag")
   tab.hover("Boulder")
   expect beside(tab, 8, 2.6) == amber and beside(tab, 32, 2.3) != amber
-  expect text_of(tab, ".exposure").starts_with("When she's fresh, the boulder loads ")
+
+  // This count was worked out apart from the page, by the force method.
+  expect text_of(tab, ".exposure") == "When she's fresh, the boulder loads 14 struts"
   tab.hover(css("h1"))
   expect beside(tab, 8, 2.6) != amber
 }
