@@ -5,5 +5,12 @@ p { margin: 0 }
 .reading span, .advice { color: var(--quiet); font-size: 0.9em }
 .advice b { color: var(--amber) }
 
-.time-lapse { display: flex; align-items: center; gap: 0.6rem; color: var(--quiet); font-size: 0.8rem }
+.time-lapse {
+  display: flex;
+  align-items: center;
+  gap: 0.6rem;
+  color: var(--quiet);
+  font-size: 0.8rem;
+}
+
 .time-lapse input { flex: 1; min-width: 0; min-height: 0; height: 1.2rem }

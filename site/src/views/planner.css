@@ -8,7 +8,18 @@
 .segmented button[aria-pressed="true"] { background: #3a4a7d; color: white }
 
 .days { display: grid; grid-template-columns: repeat(7, minmax(0, 1fr)); gap: 0.3rem }
-.day { display: grid; justify-items: center; gap: 0; padding: 0.3rem 0; border: 1px solid var(--edge); border-radius: 10px; background: var(--raised); line-height: 1.25 }
+
+.day {
+  display: grid;
+  justify-items: center;
+  gap: 0;
+  padding: 0.3rem 0;
+  border: 1px solid var(--edge);
+  border-radius: 10px;
+  background: var(--raised);
+  line-height: 1.25;
+}
+
 .day strong { font-size: 0.88rem }
 .day small { color: var(--amber) }
 .day.today { border-color: var(--amber); outline: 1px solid var(--amber); opacity: 1 }

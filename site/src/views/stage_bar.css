@@ -1,6 +1,25 @@
 /* On a wide screen the bar lies over the nursery's sky. */
-.stage-bar { position: absolute; z-index: 1; inset: 0 0 auto; display: flex; align-items: start; justify-content: space-between; gap: 0.6rem; padding: 0.6rem; pointer-events: none }
-.caption { display: grid; max-width: 21rem; padding: 0.35rem 0.65rem; border-radius: 10px; background: rgb(11 16 32 / 0.72); line-height: 1.35 }
+.stage-bar {
+  position: absolute;
+  z-index: 1;
+  inset: 0 0 auto;
+  display: flex;
+  align-items: start;
+  justify-content: space-between;
+  gap: 0.6rem;
+  padding: 0.6rem;
+  pointer-events: none;
+}
+
+.caption {
+  display: grid;
+  max-width: 21rem;
+  padding: 0.35rem 0.65rem;
+  border-radius: 10px;
+  background: rgb(11 16 32 / 0.72);
+  line-height: 1.35;
+}
+
 .caption span { color: #cbd5f0; font-size: 0.83rem }
 .controls { display: flex; flex: none; gap: 0.4rem; pointer-events: auto }
 .controls .primary { min-width: 9.2rem; font-weight: 700 }

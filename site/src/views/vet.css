@@ -10,7 +10,15 @@
 .report canvas { border-radius: 10px }
 .report h2, .report p { margin: 0 }
 .report p { color: var(--quiet); font-size: 0.9rem }
-.report .weakest { display: grid; padding: 0.5rem 0.8rem; border-radius: 10px; background: var(--raised); font-size: 1rem }
+
+.report .weakest {
+  display: grid;
+  padding: 0.5rem 0.8rem;
+  border-radius: 10px;
+  background: var(--raised);
+  font-size: 1rem;
+}
+
 .weakest strong { color: white }
 .weakest span { color: var(--rose) }
 .passed .weakest span { color: var(--mint) }
