@@ -4,7 +4,7 @@ import storage
 import ./rules/anatomy { Side }
 import ./rules/kid { Kid }
 import ./rules/nursery { Deed, Story }
-import ./rules/plan { Pad, Plan, Ration, Stones, Toy, Weekday, floor_of }
+import ./rules/plan { Pad, Plan, Ration, Rocks, Toy, Weekday, floor_of }
 
 const first_plan = Plan {
   floor: floor_of([:climbing_ramp, :trampoline]),
@@ -22,8 +22,8 @@ pub fn place(toy: Toy, pad: Pad) { @draft.change(it => it.floor.place(toy, pad))
 pub fn put_away(pad: Pad) { @draft.change(it => it.floor.clear(pad)) }
 pub fn feed(ration: Ration) { @draft.change(it => it.ration = ration) }
 
-pub fn pack(side: Side, stones: Stones) {
-  @draft.change(it => if side == :left { it.bags.left = stones } else { it.bags.right = stones })
+pub fn pack(side: Side, rocks: Rocks) {
+  @draft.change(it => if side == :left { it.bags.left = rocks } else { it.bags.right = rocks })
 }
 
 pub fn toggle_rest(day: Weekday) {

@@ -1,6 +1,6 @@
 // Paints the goat. She's drawn facing right, about the middle of her body.
 import ../rules/kid { Kid }
-import ../rules/plan { Bags, Stones }
+import ../rules/plan { Bags, Rocks }
 import ./pen { Pen }
 import ./point { Point, at }
 import ./pose { Pose, hip_drop, leg_half }
@@ -59,15 +59,15 @@ fn paint_body(pen: Pen, pose: Pose, coat: Coat) {
   pen.curve("M-8 16 Q2 18 9 16", 3.0, coat.shade)
 }
 
-fn paint_harness(pen: Pen, stones: Stones) {
+fn paint_harness(pen: Pen, rocks: Rocks) {
   pen.curve("M0 -18 Q3 0 0 18", 4.0, "#7a4326")
   pen.shape("M-14 -18 Q0 -22 14 -18 L14 -7 H-14 Z", "#e2556f")
-  if stones > 0 { pen.placed(at(0.0, -5.0), () => paint_bag(pen, stones)) }
+  if rocks > 0 { pen.placed(at(0.0, -5.0), () => paint_bag(pen, rocks)) }
 }
 
-fn paint_bag(pen: Pen, stones: Stones) {
-  for stone in 0..stones {
-    top = at((F64(stone) - F64(stones - 1) / 2.0) * 8.0, -3.0 - F64(stone % 2) * 2.5)
+fn paint_bag(pen: Pen, rocks: Rocks) {
+  for rock in 0..rocks {
+    top = at((F64(rock) - F64(rocks - 1) / 2.0) * 8.0, -3.0 - F64(rock % 2) * 2.5)
     pen.disc(top, 5.6, "#5d647e")
     pen.disc(top, 4.4, "#c5cadb")
   }

@@ -11,7 +11,7 @@ pub const total_calcium = 72_000
 pub const blood_reserve = 1000
 const blood_limit = 3000
 
-// Each night she passes this share of what's over her reserve, and this share of the waste is
+// Each night she passes a tenth of what's over her reserve, and a fortieth of the waste is
 // composted.
 const passed_share = 10
 const composted_share = 40

@@ -35,6 +35,6 @@ pub fn coach(kid: Kid, habits: Plan, most_weeks: Int) -> List<Plan>? {
   plans
 }
 
-pub fn habits(stones: Int, rest_days: [Bool; 7] = two_rests, ration: Ration = :hearty) -> Plan {
-  Plan { bags: Bags { left: stones, right: stones }, ration, rest_days }
+pub fn habits(rocks: Int, rest_days: [Bool; 7] = two_rests, ration: Ration = :hearty) -> Plan {
+  Plan { bags: Bags { left: rocks, right: rocks }, ration, rest_days }
 }

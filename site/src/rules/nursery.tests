@@ -31,8 +31,8 @@ test "a newborn fails her checkup, and stays on the moon" {
 }
 
 test "without rest days, the same advice doesn't get her there" {
-  stones = each(0..=3)
-  expect coach(:pebble, habits(stones, rest_days: [false; 7]), 30) is none
+  rocks = each(0..=3)
+  expect coach(:pebble, habits(rocks, rest_days: [false; 7]), 30) is none
 }
 
 test "without saddlebags, it doesn't either" { expect coach(:pebble, habits(0), 30) is none }

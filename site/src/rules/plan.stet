@@ -21,19 +21,19 @@ pub table Ration | label: Str | calcium: Int {
 
 pub const pad_count = 3
 pub const days_in_week = 7
-pub const most_stones = 3
+pub const most_rocks = 3
 
 // The pads are numbered from left to right, and the sun lamp hangs over the middle one.
 pub type Pad = Int where 0 <= it < pad_count
 pub const warm_pad = 1
 
 pub type Weekday = Int where 0 <= it < days_in_week
-pub type Stones = Int where 0 <= it <= most_stones
+pub type Rocks = Int where 0 <= it <= most_rocks
 
 // The moon rocks in each of her two saddlebags.
-pub data Bags { left: Stones = 0, right: Stones = 0 }
+pub data Bags { left: Rocks = 0, right: Rocks = 0 }
 
-pub fn Bags.on(self, side: Side) -> Stones {
+pub fn Bags.on(self, side: Side) -> Rocks {
   if side == :left { @left } else { @right }
 }
 

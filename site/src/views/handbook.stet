@@ -12,28 +12,32 @@ pub view Handbook(on.close) {
   <dialog.Dialog class="handbook" aria-label="The keeper's handbook" on.close={on.close()}>
     <h2 tabindex="-1" autofocus>"The keeper's handbook"</h2>
     <p>
-      "{@kid.label}'s legs have {strut_count} struts. Each needs {earth_mass.with_commas()} mg of calcium before she can stand on Earth. "
-      "You plan her week, and she decides what to do with it."
+      "{@kid.label}'s legs have {strut_count} struts. Each needs {earth_mass.with_commas()} mg of "
+      "calcium before she can stand on Earth. You plan her week, and she decides what to do with "
+      "it."
     </p>
     <dl>
       <dt>"Bone follows load"</dt>
       <dd>
-        "A strut thickens at night only if a game in the last three days pressed it harder than it's built for. "
-        "With less than half of that, it thins. Each toy presses along different lines, and the stronger she gets, the more rocks she needs to carry."
+        "A strut thickens at night only if a game in the last three days pressed it harder than "
+        "it's built for. With less than half of that, it thins. Each toy presses along different "
+        "lines, and the stronger she gets, the more rocks she needs to carry."
       </dd>
       <dt>"She chooses"</dt>
       <dd>
-        "Twice a day she picks the game with the most novelty plus comfort, or floats if none is over {floating_appeal}. "
-        "Novelty wears off with play, and comes back fastest on the shelf. "
-        "Rocks and tiredness cost comfort, and the lamp over the middle pad adds some."
+        "Twice a day she picks the game with the most novelty plus comfort, or floats if none is "
+        "over {floating_appeal}. Novelty wears off with play, and comes back fastest on the "
+        "shelf. Rocks and tiredness cost comfort, and the lamp over the middle pad adds some."
       </dd>
       <dt>"Rest builds"</dt>
       <dd>
-        "A day of rest restores her energy, and that night a loaded strut can grow three times as fast. Two rests a week is a good start."
+        "A day of rest restores her energy, and that night a loaded strut can grow three times as "
+        "fast. Two rests a week is a good start."
       </dd>
       <dt>"About {@kid.label}"</dt>
       <dd>
-        "She loves {@kid.favorite.label.lower_ascii()}, dislikes {@kid.least_favorite.label.lower_ascii()}, and spares her {@kid.spared_side.name} legs. "
+        "She loves {@kid.favorite.label.lower_ascii()}, dislikes "
+        "{@kid.least_favorite.label.lower_ascii()}, and spares her {@kid.spared_side.name} legs. "
         "Put the trampoline just right of the climbing ramp, and she can dive."
       </dd>
     </dl>

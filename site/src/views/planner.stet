@@ -3,7 +3,7 @@ import ../beats { day_names }
 import ../keeper
 import ../playback
 import ../rules/anatomy { Side }
-import ../rules/plan { Ration, Weekday, days_in_week, most_stones }
+import ../rules/plan { Ration, Weekday, days_in_week, most_rocks }
 
 pub view Planner() {
   <fieldset class="panel planner" aria-label="The week's plan" disabled={playback.is_playing}>
@@ -24,13 +24,13 @@ view Saddlebag(side: Side) {
       "Rocks in {side.name} saddlebag"
     </span>
     <div class="segmented" role="group" aria-label="Rocks in {side.name} saddlebag">
-      for stones in 0..=most_stones {
+      for rocks in 0..=most_rocks {
         <button
-          aria-label="{stones} in {side.name} bag"
-          aria-pressed={playback.plan.bags.on(side) == stones}
-          on.click={keeper.pack(side, stones)}
+          aria-label="{rocks} in {side.name} bag"
+          aria-pressed={playback.plan.bags.on(side) == rocks}
+          on.click={keeper.pack(side, rocks)}
         >
-          {stones}
+          {rocks}
         </button>
       }
     </div>

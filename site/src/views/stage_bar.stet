@@ -44,18 +44,17 @@ fn skip() {
 
 view Commentary(beat: Beat) {
   <strong>"{day_names[beat.weekday]} {beat.part.name}"</strong>
-  <span>
-    match beat.pastime {
-      :play(
-        offer
-      ) => "{offer.game.label} loads {beat.film.count(:thickening).with_noun("strut", "struts")}."
-      :float => "No game tempts her, so she floats."
-      :nap
-        if beat.part
-          == :night => "Struts: {beat.film.count(:thickening)} thicker, {beat.film.count(:thinning)} thinner."
-      :nap => "She rests, and tonight her struts can build three times as fast."
-    }
-  </span>
+  <span>{describe(beat)}</span>
+}
+
+fn describe(beat: Beat) -> Text {
+  (thickening, thinning) = (beat.film.count(:thickening), beat.film.count(:thinning))
+  if beat.part == :night { return "Struts: {thickening} thicker, {thinning} thinner." }
+  match beat.pastime {
+    :play(offer) => "{offer.game.label} loads {thickening.with_noun("strut", "struts")}."
+    :float => "No game tempts her, so she floats."
+    :nap => "She rests, and tonight her struts can build three times as fast."
+  }
 }
 
 view Report() {

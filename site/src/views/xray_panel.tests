@@ -36,8 +36,7 @@ test "pointing at a toy marks what it would load, in the saddlebags that are pac
   tab.hover("Trampoline")
   expect beside(tab, 8, 2.6) == amber and beside(tab, 32, 2.3) == amber
 
-  // The boulder presses her fore cannon's front wall with about 520, and the hind one with
-  // about 200.
+  // The boulder is hard on her forelegs, but not on her hind legs.
   tab.click("3 in left bag")
   tab.hover("Boulder")
   expect beside(tab, 8, 2.6) == amber and beside(tab, 32, 2.3) != amber
