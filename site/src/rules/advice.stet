@@ -10,7 +10,8 @@ pub fn forecast(goat: Goat, toy: Toy, bags: Bags) -> Presses {
   presses(game_on(toy), Manner { ..goat.manner(bags), vigor: 100 }, goat.body.masses())
 }
 
-pub type Outlook = already_ready | too_light | part_way | all_the_way
+// If even full bags press a strut too little, it's shielded by thicker struts beside it.
+pub type Outlook = already_ready | too_light | part_way | shielded | all_the_way
 
 // The toy that presses a strut hardest, and how far that press could take it.
 pub data Advice { toy: Toy, press: Int, outlook: Outlook }
@@ -18,18 +19,20 @@ pub data Advice { toy: Toy, press: Int, outlook: Outlook }
 pub fn advise(goat: Goat, id: StrutId, bags: Bags) -> Advice {
   toy = Toy.all.max_by(toy => forecast(goat, toy, bags)[id]) else panic("there are toys")
   press = forecast(goat, toy, bags)[id]
-  Advice { toy, press, outlook: outlook(goat.body.struts[id].mass, press) }
+  Advice { toy, press, outlook: outlook(goat.body.struts[id].mass, press, bags) }
 }
 
-fn outlook(mass: Int, press: Int) -> Outlook {
+fn outlook(mass: Int, press: Int, bags: Bags) -> Outlook {
   if mass >= earth_mass { return :already_ready }
-  if press <= mass { :too_light } else if press < earth_mass { :part_way } else { :all_the_way }
+  if press >= earth_mass { return :all_the_way }
+  if bags.are_full() { :shielded } else if press <= mass { :too_light } else { :part_way }
 }
 
-expect outlook(1000, 0) == :already_ready
-expect outlook(800, 800) == :too_light
-expect outlook(800, 999) == :part_way
-expect outlook(800, 1000) == :all_the_way
+expect outlook(1000, 0, Bags {}) == :already_ready
+expect outlook(800, 800, Bags {}) == :too_light
+expect outlook(800, 999, Bags { left: 3, right: 2 }) == :part_way
+expect outlook(800, 999, Bags { left: 3, right: 3 }) == :shielded
+expect outlook(800, 1000, Bags {}) == :all_the_way
 
 // These are the four struts of her left fore cannon, and then of her left hind one.
 expect [8, 9, 10, 11, 32, 33, 34, 35].map(id => advise(Goat(:pebble), id, Bags {}).toy) == [

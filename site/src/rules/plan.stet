@@ -38,6 +38,7 @@ pub fn Bags.on(self, side: Side) -> Rocks {
 }
 
 pub fn Bags.total(self) -> Int { @left + @right }
+pub fn Bags.are_full(self) -> Bool { @left == most_rocks and @right == most_rocks }
 
 pub type Floor { pub readonly toys: [Toy?; 3] = [none; 3] }
   // The nursery has just one of each toy.

@@ -1,6 +1,6 @@
 // What the keeper should learn from the week that has just ended.
 import ./checkup { examine }
-import ./plan { days_in_week, most_rocks }
+import ./plan { days_in_week }
 import ./week { Week, total_flows }
 
 pub table Tip | words: Str {
@@ -24,14 +24,13 @@ pub fn tip_for(week: Week) -> Tip {
   weary_games =
     week.sessions().count(it => it.pastime is :play(_) and it.goat.mood.vigor() < weary_vigor)
   missed_supper = flows.eaten < days_in_week * week.plan.ration.calcium
-  has_full_bags = week.plan.bags.total() == 2 * most_rocks
 
   if examine(week.last_goat().body).is_passed() { return :ready }
   if week.games_played() == 0 { return :no_games }
   if missed_supper and flows.built < flows.wanted { return :empty_store }
   if weary_games >= 3 { return :tired }
   if week.times_floated() >= 3 { return :bored }
-  if flows.wanted < idle_week and not has_full_bags { return :too_easy }
+  if flows.wanted < idle_week and not week.plan.bags.are_full() { return :too_easy }
   if flows.built * 4 < flows.wanted * 3 and week.plan.ration != :rich { return :hungry }
   :going_well
 }
