@@ -25,7 +25,8 @@ play, and aren't veterinary science.
 
 ## The rules, and what's proved
 
-These are proved for every plan and every history.
+These are proved for every plan and every history. The proofs cover calls that return, and don't
+rule out a panic.
 
 - **A strut thickens only when recent activity has loaded it.** If one gains bone overnight, then a
   game that she played that day, or on one of the two days before, pressed it harder than it was

@@ -32,13 +32,17 @@ pub type Session {
   // Only a game presses on her legs.
   claim @pastime is :play(_) or @presses.all(press => press == 0)
 
+// Unless she's resting, she does what `pick` says of her opinions at the time.
+spec fn is_her_choice(session: Session, plan: Plan, is_rest_day: Bool) -> Bool {
+  if is_rest_day { return session.pastime == :nap }
+  match pick(session.goat.opinions(plan)) {
+    some(best) => session.pastime == :play(best.offer)
+    none => session.pastime == :float
+  }
+}
+
 fn Goat.begin_session(self, plan: Plan, is_rest_day: Bool) -> Session {
-  claim (result.pastime == :nap) == is_rest_day
-  claim is_rest_day
-    or (match pick(@opinions(plan)) {
-      some(best) => result.pastime == :play(best.offer)
-      none => result.pastime == :float
-    })
+  claim identical(result.goat, self) and is_her_choice(result, plan, is_rest_day)
 
   if is_rest_day {
     return Session { goat: self, pastime: :nap, presses: no_presses() }
@@ -51,6 +55,10 @@ fn Goat.begin_session(self, plan: Plan, is_rest_day: Bool) -> Session {
 }
 
 fn Goat.spend_session(edit self, plan: Plan, is_rest_day: Bool) -> Session {
+  claim if result.pastime is :play(offer) {
+    @mood.novelty(offer.game) < old @mood.novelty(offer.game) or @mood.novelty(offer.game) == 0
+  }
+
   session = @begin_session(plan, is_rest_day)
   @body.bear(session.presses)
   match session.pastime {
@@ -68,6 +76,8 @@ pub fn Day.press_on(self, id: StrutId) -> Int { max(@morning.presses[id], @after
 
 pub fn Goat.live_day(edit self, plan: Plan, is_rest_day: Bool) -> Day {
   claim identical(result.woke_as, self) and leads_to(old self, result)
+  claim is_her_choice(result.morning, plan, is_rest_day)
+  claim is_her_choice(result.afternoon, plan, is_rest_day)
 
   morning = @spend_session(plan, is_rest_day)
   afternoon = @spend_session(plan, is_rest_day)
