@@ -1,6 +1,7 @@
 import test_tabs { css, open_tab, wait }
 
 import ./rules/keepers { habits }
+import ./rules/old_save { old_save }
 import ./visits { open_nursery, skip_a_week, text_of }
 
 with test_tabs
@@ -50,4 +51,34 @@ test "two years of weeks are replayed" {
   tab = open_nursery(Story { deeds: List.filled(104, week) })
   skip_a_week(tab)
   expect tab.is_visible("Play week 106") and text_of(tab, ".total") == "72,000 mg in all"
+}
+
+// The tests of the rules run as native code, and the page as JavaScript. These figures are from the
+// last week of each file in rules/old_save.
+test "an old save gives the same goat in the browser" {
+  set_time_limit(2m)
+  (kid, calcium) = each(
+    ("pebble", "200 | 2,510 | 61,352 | 7,938"),
+    ("cinder", "196 | 2,633 | 61,359 | 7,812"),
+    ("toffee", "208 | 2,179 | 61,375 | 8,238"),
+  )
+
+  tab = open_nursery()
+  tab.store(:local, "moon-goat-story", old_save(kid))
+  tab.reload()
+  expect text_of(tab, ".calcium dd") == calcium
+  expect text_of(tab, ".ending h2").lower_ascii() == "{kid} is standing on earth"
+  expect text_of(tab, ".ending dl div:first-child dd") == "32"
+}
+
+test "an old plan for next week is still read" {
+  tab = open_nursery()
+  floor = `"floor":{"toys":[null,"tug_rope",null]}`
+  days = `"rest_days":[true,false,false,true,false,false,false]`
+  bags = `"bags":{"left":3,"right":1}`
+  tab.store(:local, "moon-goat-plan", "\{{floor},{bags},\"ration\":\"light\",{days}}")
+  tab.reload()
+  expect tab.is_visible("Left pad: empty") and tab.is_visible("Middle pad: Tug rope")
+  expect text_of(tab, ".segmented [aria-pressed=true]") == "3 | 1 | Light"
+  expect text_of(tab, ".day small") == "Rest | Play | Play | Rest | Play | Play | Play"
 }
