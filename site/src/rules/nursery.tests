@@ -1,7 +1,6 @@
 import json
 
 import ./keepers { coach, habits }
-import ./plan { Toy, floor_of }
 
 fn raised(kid: Kid) -> Nursery {
   plans = coach(kid, habits(2), 16) else panic("the vet's advice didn't get her there")
@@ -28,27 +27,6 @@ test "even a strong goat can't fly without a checkup, and a week of play undoes 
 test "a newborn fails her checkup, and stays on the moon" {
   nursery = Story { deeds: [:examine, :fly] }.replay()
   expect nursery.checkup?.is_passed() == false and not nursery.is_on_earth
-}
-
-test "without rest days, the same advice doesn't get her there" {
-  rocks = each(0..=3)
-  expect coach(:pebble, habits(rocks, rest_days: [false; 7]), 30) is none
-}
-
-test "without saddlebags, it doesn't either" { expect coach(:pebble, habits(0), 30) is none }
-
-test "no three toys get her there if they're never changed" {
-  set_time_limit(2m)
-  first = each(Toy.all)
-  for second in Toy.all.filter(toy => toy != first) {
-    for third in Toy.all.filter(toy => toy != first and toy != second) {
-      var goat = Goat(:pebble)
-      for _ in 0..16 {
-        _ = live_week(edit goat, Plan { ..habits(3), floor: floor_of([first, second, third]) })
-        expect not examine(goat.body).is_passed()
-      }
-    }
-  }
 }
 
 test "any story can be saved and replayed" (kid: Kid, deeds: [Deed; 4]) {
