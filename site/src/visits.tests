@@ -16,6 +16,15 @@ pub fn open_nursery(story: Story? = none) -> BrowserTab {
   tab
 }
 
+pub fn open_on_phone() -> BrowserTab {
+  tab = open_blank_tab()
+  tab.add_touch_screen()
+  tab.resize(390, 800)
+  tab.set_frame_rate(4)
+  tab.visit("/")
+  tab
+}
+
 // Pebble is strong enough after this, but hasn't had her checkup.
 pub fn well_raised() -> Story {
   plans = coach(:pebble, habits(2, ration: :rich), 16) else panic("the vet's advice didn't work")

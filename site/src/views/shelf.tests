@@ -1,6 +1,6 @@
-import test_tabs { BrowserTab, css }
+import test_tabs { BrowserTab, css, wait }
 
-import ../visits { empty_the_nursery, open_nursery, skip_a_week, text_of }
+import ../visits { empty_the_nursery, open_nursery, open_on_phone, skip_a_week, text_of }
 
 with test_tabs
 
@@ -62,6 +62,68 @@ test "a drag that ends where it began picks the toy up" {
   tab.pointer_up()
   expect tab.count(css(".carried")) == 0 and tab.count(css(".inviting")) == 3
   expect pads(tab) == ["Climbing ramp", "Trampoline", "empty"]
+}
+
+// A finger lifts a toy by resting on it.
+fn lift_by_finger(tab: BrowserTab, toy: Str) {
+  tab.finger_down(toy, 30.0, 30.0)
+  wait(1s)
+  expect tab.count(css(".carried")) == 1
+}
+
+fn slide_to_pad(tab: BrowserTab, pad: Int) { tab.finger_move(css("#pad-{pad}"), 30.0, 30.0) }
+
+fn is_hand_empty(tab: BrowserTab) -> Bool { tab.count(css(".carried, .inviting")) == 0 }
+
+fn scrolled(tab: BrowserTab) -> F64 { -tab.bounding_box(css("html")).y }
+
+test "a finger drags a toy from the shelf to a pad, and the page doesn't scroll" {
+  tab = open_on_phone()
+  lift_by_finger(tab, "Boulder")
+  before = scrolled(tab)
+  slide_to_pad(tab, 2)
+  tab.finger_up()
+  expect pads(tab) == ["Climbing ramp", "Trampoline", "Boulder"] and is_hand_empty(tab)
+  expect scrolled(tab) == before
+}
+
+test "a finger drags a toy from one pad to another, even by lifting it over them" {
+  tab = open_on_phone()
+  lift_by_finger(tab, "Left pad: Climbing ramp")
+  before = scrolled(tab)
+  tab.finger_move(css("#pad-0"), 40.0, each(30.0, -60.0, -300.0))
+  slide_to_pad(tab, 1)
+  tab.finger_up()
+  expect scrolled(tab) == before
+  expect pads(tab) == ["Trampoline", "Climbing ramp", "empty"] and is_hand_empty(tab)
+}
+
+test "a finger that moves at once scrolls the page, and takes no toy" {
+  tab = open_on_phone()
+  start = each("Boulder", "Left pad: Climbing ramp")
+  tab.finger_down(start, 30.0, 30.0)
+  before = scrolled(tab)
+  tab.finger_move(start, 30.0, -100.0)
+  tab.finger_up()
+  expect scrolled(tab) > before
+  expect pads(tab) == ["Climbing ramp", "Trampoline", "empty"] and is_hand_empty(tab)
+}
+
+test "a drag by finger that's interrupted moves nothing" {
+  tab = open_on_phone()
+  lift_by_finger(tab, "Boulder")
+  slide_to_pad(tab, 2)
+  tab.cancel_touch()
+  expect pads(tab) == ["Climbing ramp", "Trampoline", "empty"] and is_hand_empty(tab)
+}
+
+test "a tap picks a toy up, and another puts it on a pad" {
+  tab = open_on_phone()
+  tab.tap("Boulder")
+  expect text_of(tab, ".exposure").starts_with("When she's fresh, the boulder loads")
+  tab.tap("Right pad: empty")
+  expect pads(tab) == ["Climbing ramp", "Trampoline", "Boulder"] and is_hand_empty(tab)
+  expect text_of(tab, ".exposure").starts_with("X-ray at birth")
 }
 
 test "the shelf shows each toy's novelty" {

@@ -44,7 +44,7 @@ pub view Stage() {
       on.mount={await animate(element)}
     ></canvas>
     if not playback.is_playing {
-      <div class="pads">
+      <div class="pads" on.touchmove={if hand.drag.is_lifted { event.prevent_default() }}>
         for pad in 0..pad_count { <PadButton pad={pad}/> }
       </div>
     }
