@@ -78,9 +78,16 @@ pub fn no_presses() -> Presses { List.filled(strut_count, 0) }
 
 // The hardest press on each strut in one game, given each strut's mass. A pull doesn't count.
 pub fn presses(game: Game, manner: Manner, masses: [Int]) -> Presses {
+  require masses.size == strut_count
+  claim never panics
+
   var hardest = List<Press>()
-  for leg in Leg.all {
-    for bone in Bone.all {
+  for leg_number, leg in Leg.all {
+    invariant hardest.size == leg_number * 12
+
+    for bone_number, bone in Bone.all {
+      invariant hardest.size == leg_number * 12 + bone_number * 4
+
       thicknesses = masses[hardest.size..hardest.size + 4].map(mass => F64(mass))
       pushes = footfalls(game, leg.end).map(footfall => {
         force = force_on(footfall, slope(leg.end, bone)) * manner.weight_on(leg.side)
@@ -88,6 +95,8 @@ pub fn presses(game: Game, manner: Manner, masses: [Int]) -> Presses {
       })
 
       for member in 0..4 {
+        invariant hardest.size == leg_number * 12 + bone_number * 4 + member
+
         most = pushes.map(push => push[member]).max() else panic("every game has a footfall")
         hardest.push(most.round().to_int_clamped(low: 0))
       }

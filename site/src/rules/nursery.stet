@@ -60,6 +60,11 @@ pub data Story { kid: Kid = :pebble, deeds: List<Deed> = [] }
 pub Story is Json
 
 pub fn Story.replay(self) -> Nursery {
+  // The page replays the save each time that it opens, so a panic here would lose the goat for
+  // good.
+  claim never panics
+  claim terminates
+
   var nursery = Nursery(@kid)
   for deed in @deeds { nursery.apply(deed) }
   nursery

@@ -26,6 +26,8 @@ table length(member: Member) -> F64 {
 // Returns the push in each strut, in the order of `Member.all`. It's negative in one that's pulled.
 // Every thickness has to be above zero.
 pub fn share(force: Wrench, thicknesses: [F64]) -> List<F64> {
+  claim result.size == 4
+
   stiffnesses = Member.all.map(member => thicknesses[Int(member)] / length(member))
 
   // These are the columns of the bone's stiffness matrix.
