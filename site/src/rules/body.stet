@@ -31,7 +31,12 @@ pub type Body {
 fn bone_in(struts: [Strut]) -> Int { struts.sum(strut => strut.mass) }
 
 pub fn Body.bone(self) -> Int { bone_in(@struts) }
-pub fn Body.masses(self) -> List<Int> { @struts.map(strut => strut.mass) }
+
+pub fn Body.masses(self) -> List<Int> {
+  claim result.size == strut_count and every id in 0..strut_count { result[id] == @struts[id].mass }
+
+  @struts.map(strut => strut.mass)
+}
 
 // Whatever isn't in her at birth is in the food store.
 pub fn Body.new(masses: [Mass]) -> Body {

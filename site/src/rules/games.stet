@@ -27,7 +27,15 @@ pub data Offer { game: Game, pad: Pad }
 
 // Each toy offers its own game. She can also dive off the climbing ramp, if the trampoline is just
 // beyond its high end.
+pub spec fn is_on_offer(floor: Floor, offer: Offer) -> Bool {
+  toy = floor.toys[offer.pad] else return false
+  if offer.game != :dive { return offer.game == game_on(toy) }
+  toy == :trampoline and offer.pad > 0 and floor.toys[offer.pad - 1] == :climbing_ramp
+}
+
 pub fn offers(floor: Floor) -> List<Offer> {
+  claim every offer: Offer { result.has(offer) == is_on_offer(floor, offer) }
+
   var found = List<Offer>()
   for pad in 0..pad_count {
     toy = floor.toys[pad] else continue

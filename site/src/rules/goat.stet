@@ -5,6 +5,7 @@ import ./games { Manner, Offer, Presses, no_presses, offers, presses }
 import ./kid { Kid }
 import ./mood { Mood, Opinion, pick }
 import ./plan { Bags, Plan }
+import ./promises { is_her_choice, is_lived, is_pressed_by_her_game }
 import ./strut { Strut }
 
 pub data Goat { kid: Kid, body: Body, mood: Mood }
@@ -32,17 +33,9 @@ pub type Session {
   // Only a game presses on her legs.
   claim @pastime is :play(_) or @presses.all(press => press == 0)
 
-// Unless she's resting, she does what `pick` says of her opinions at the time.
-spec fn is_her_choice(session: Session, plan: Plan, is_rest_day: Bool) -> Bool {
-  if is_rest_day { return session.pastime == :nap }
-  match pick(session.goat.opinions(plan)) {
-    some(best) => session.pastime == :play(best.offer)
-    none => session.pastime == :float
-  }
-}
-
 fn Goat.begin_session(self, plan: Plan, is_rest_day: Bool) -> Session {
   claim identical(result.goat, self) and is_her_choice(result, plan, is_rest_day)
+  claim is_pressed_by_her_game(result, plan.bags)
 
   if is_rest_day {
     return Session { goat: self, pastime: :nap, presses: no_presses() }
@@ -76,8 +69,7 @@ pub fn Day.press_on(self, id: StrutId) -> Int { max(@morning.presses[id], @after
 
 pub fn Goat.live_day(edit self, plan: Plan, is_rest_day: Bool) -> Day {
   claim identical(result.woke_as, self) and leads_to(old self, result)
-  claim is_her_choice(result.morning, plan, is_rest_day)
-  claim is_her_choice(result.afternoon, plan, is_rest_day)
+  claim is_lived(result, plan, is_rest_day)
 
   morning = @spend_session(plan, is_rest_day)
   afternoon = @spend_session(plan, is_rest_day)

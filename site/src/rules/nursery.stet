@@ -42,6 +42,13 @@ pub fn Nursery.apply(edit self, deed: Deed) {
     identical(@goat, old @goat)
   }
 
+  // The week is the one that was planned, and the earlier ones stay as they were.
+  claim if deed is :play_week(plan) and not old @is_on_earth {
+    @weeks.last() is some(week) and week.plan == plan and identical(@weeks, old @weeks + [week])
+  } else {
+    identical(@weeks, old @weeks)
+  }
+
   if @is_on_earth { return }
   match deed {
     :play_week(plan) => {

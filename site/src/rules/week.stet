@@ -3,11 +3,15 @@ import ./body { Flows }
 import ./games { Game }
 import ./goat { Day, Goat, Session, leads_to }
 import ./plan { Plan, days_in_week }
+import ./promises { is_lived }
 
-pub data Week { plan: Plan, days: List<Day> }
+pub type Week { pub readonly plan: Plan, pub readonly days: List<Day> }
+  // Each of its seven days was lived by its plan.
+  claim @days.size == days_in_week
+  claim every day in 0..days_in_week { is_lived(@days[day], @plan, @plan.rest_days[day]) }
 
 pub fn live_week(edit goat: Goat, plan: Plan) -> Week {
-  claim is_week_between(old goat, result, goat)
+  claim result.plan == plan and is_week_between(old goat, result, goat)
 
   var days = List<Day>()
   for is_rest_day in plan.rest_days { days.push(goat.live_day(plan, is_rest_day)) }
