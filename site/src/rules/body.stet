@@ -77,12 +77,15 @@ pub fn Body.pass_night(edit self, ration: Calcium, has_rested: Bool) -> Flows {
   claim @bone() == old @bone() + result.built - result.thinned
   claim @waste == old @waste + result.passed - result.composted
   claim result.eaten == min(ration, old @food)
+  claim result.thinned >= 0 and result.passed >= 0 and result.composted >= 0
+  claim result.built == gained(old @struts, @struts)
+  claim result.wanted == (old @struts).sum(strut => strut.appetite(has_rested))
   claim every id in 0..strut_count { follows(old @struts[id], @struts[id]) }
 
   // While she has the calcium to spare, no loaded strut is left out.
   spec spare = old @blood + result.eaten - blood_reserve
-  claim if (old @struts).sum(strut => strut.appetite(has_rested)) <= spare {
-    every id in 0..strut_count { grows_if_loaded(old @struts[id], @struts[id]) }
+  claim if result.wanted <= spare {
+    every id in 0..strut_count { grows_if_loaded(old @struts[id], @struts[id], has_rested) }
   }
 
   eaten = min(ration, @food)
@@ -108,9 +111,18 @@ pub spec fn follows(evening: Strut, morning: Strut) -> Bool {
   thickens_only_if_loaded and thins_if_unpressed and keeps_if_used and forgets
 }
 
-spec fn grows_if_loaded(evening: Strut, morning: Strut) -> Bool {
+// A loaded strut gets all that it asked for.
+pub spec fn grows_if_loaded(evening: Strut, morning: Strut, has_rested: Bool) -> Bool {
   hardest = max(evening.today, max(evening.yesterday, evening.day_before))
-  hardest <= evening.mass or morning.mass > evening.mass or morning.mass == thickest
+  if hardest <= evening.mass { return true }
+  morning.mass == evening.mass + evening.appetite(has_rested)
+    and (morning.mass > evening.mass or morning.mass == thickest)
+}
+
+// What was added to the struts that thickened.
+pub spec fn gained(evening: [Strut], morning: [Strut]) -> Int {
+  range_list(0, min(evening.size, morning.size))
+    .sum(id => max(morning[id].mass - evening[id].mass, 0))
 }
 
 // If there's too little to spare, each strut gets the same fraction of what it asked for.
@@ -120,8 +132,10 @@ fn remodel(edit struts: List<Strut>, spare: Int, has_rested: Bool) -> Flows {
   claim 0 <= result.built <= spare and result.thinned >= 0
   claim bone_in(struts) == bone_in(old struts) + result.built - result.thinned
   claim every id in 0..struts.size { follows(old struts[id], struts[id]) }
-  claim if (old struts).sum(strut => strut.appetite(has_rested)) <= spare {
-    every id in 0..struts.size { grows_if_loaded(old struts[id], struts[id]) }
+  claim result.built == gained(old struts, struts)
+  claim result.wanted == (old struts).sum(strut => strut.appetite(has_rested))
+  claim if result.wanted <= spare {
+    every id in 0..struts.size { grows_if_loaded(old struts[id], struts[id], has_rested) }
   }
 
   wanted = struts.sum(strut => strut.appetite(has_rested))
@@ -129,9 +143,10 @@ fn remodel(edit struts: List<Strut>, spare: Int, has_rested: Bool) -> Flows {
   spec evening = struts
   for id in 0..struts.size {
     invariant every done in 0..id { follows(evening[done], struts[done]) }
+    invariant built == gained(evening[..id], struts[..id])
     invariant if wanted <= spare {
       built == evening[..id].sum(strut => strut.appetite(has_rested))
-        and every done in 0..id { grows_if_loaded(evening[done], struts[done]) }
+        and every done in 0..id { grows_if_loaded(evening[done], struts[done], has_rested) }
     }
 
     appetite = struts[id].appetite(has_rested)

@@ -5,7 +5,9 @@ import ./games { Manner, Offer, Presses, no_presses, offers, presses }
 import ./kid { Kid }
 import ./mood { Mood, Opinion, pick }
 import ./plan { Bags, Plan }
-import ./promises { is_her_choice, is_lived, is_pressed_by_her_game }
+import ./promises {
+  at_bedtime, bone_follows_use, calcium_is_counted, is_her_choice, is_lived, is_pressed_by_her_game,
+}
 import ./strut { Strut }
 
 pub data Goat { kid: Kid, body: Body, mood: Mood }
@@ -73,9 +75,15 @@ pub fn Goat.live_day(edit self, plan: Plan, is_rest_day: Bool) -> Day {
 
   morning = @spend_session(plan, is_rest_day)
   afternoon = @spend_session(plan, is_rest_day)
+  spec evening = @body.struts
   flows = @body.pass_night(plan.ration.calcium, is_rest_day)
   @mood.sleep(offers(plan.floor), is_rest_day)
-  Day { morning, afternoon, flows, woke_as: self }
+  day = Day { morning, afternoon, flows, woke_as: self }
+  prove every id in 0..strut_count { at_bedtime(day)[id] == evening[id] }
+  prove identical(at_bedtime(day), evening)
+  prove bone_follows_use(day, is_rest_day)
+  prove calcium_is_counted(day, plan.ration)
+  day
 }
 
 // Each strut has had a night that answers this day's play, and what it remembered from before.

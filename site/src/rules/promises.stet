@@ -1,9 +1,12 @@
 // What every day of her life keeps to, in the terms of README.md. None of this runs: it's what the
 // claims on a day, a week and a nursery say. The figures are written out here, and not imported, so
 // that a change to one of the code's constants breaks a proof.
+import ./anatomy { StrutId, strut_count }
+import ./body { Body, Flows, follows, gained, grows_if_loaded }
 import ./games { Manner, Offer, is_on_offer, presses }
 import ./goat { Day, Goat, Session }
-import ./plan { Bags, Plan }
+import ./plan { Bags, Plan, Ration }
+import ./strut { Strut }
 
 pub spec fn is_lived(day: Day, plan: Plan, is_rest_day: Bool) -> Bool {
   opaque
@@ -12,6 +15,8 @@ pub spec fn is_lived(day: Day, plan: Plan, is_rest_day: Bool) -> Bool {
     and is_her_choice(day.afternoon, plan, is_rest_day)
     and is_pressed_by_her_game(day.morning, plan.bags)
     and is_pressed_by_her_game(day.afternoon, plan.bags)
+    and bone_follows_use(day, is_rest_day)
+    and calcium_is_counted(day, plan.ration)
 }
 
 // She naps on a day of rest. Otherwise she plays the most appealing game on offer, or floats if
@@ -47,4 +52,43 @@ pub spec fn is_pressed_by_her_game(session: Session, bags: Bags) -> Bool {
   :play(offer) = session.pastime else return session.presses.all(press => press == 0)
   manner = Manner { spared_side: goat.kid.spared_side, bags, vigor: goat.mood.vigor() }
   session.presses == presses(offer.game, manner, goat.body.masses())
+}
+
+// Her struts at bedtime, when they have the day's presses as well as those that they remember.
+pub spec fn at_bedtime(day: Day) -> [Strut] {
+  range_list(0, strut_count).map(id => {
+    strut = day.morning.goat.body.struts[id]
+    Strut { ..strut, today: max(strut.today, day.press_on(id)) }
+  })
+}
+
+// Her body keeps 1,000 mg that her bones can't have.
+pub spec fn has_calcium_for_all(day: Day) -> Bool {
+  day.flows.wanted <= day.morning.goat.body.blood + day.flows.eaten - 1000
+}
+
+// The night answers the day's play.
+pub spec fn bone_follows_use(day: Day, is_rest_day: Bool) -> Bool {
+  (before, after) = (at_bedtime(day), day.woke_as.body.struts)
+  day.flows.wanted == before.sum(strut => strut.appetite(is_rest_day))
+    and (every id in 0..strut_count { follows(before[id], after[id]) })
+    and if has_calcium_for_all(day) {
+      every id in 0..strut_count { grows_if_loaded(before[id], after[id], is_rest_day) }
+    }
+}
+
+// She eats the plan's feed while it lasts, and the day reports just what moved.
+pub spec fn calcium_is_counted(day: Day, ration: Ration) -> Bool {
+  (before, flows, after) = (day.morning.goat.body, day.flows, day.woke_as.body)
+  accounts_for(flows, before, after)
+    and flows.eaten == min(ration.calcium, before.food)
+    and flows.built == gained(at_bedtime(day), after.struts)
+}
+
+pub spec fn accounts_for(flows: Flows, before: Body, after: Body) -> Bool {
+  after.food == before.food - flows.eaten + flows.composted
+    and after.blood == before.blood + flows.eaten + flows.thinned - flows.built - flows.passed
+    and after.bone() == before.bone() + flows.built - flows.thinned
+    and after.waste == before.waste + flows.passed - flows.composted
+    and [flows.eaten, flows.built, flows.thinned, flows.passed, flows.composted].all(it => it >= 0)
 }

@@ -32,6 +32,7 @@ pub fn Strut.appetite(self, has_rested: Bool) -> Int {
   claim 0 <= result <= thickest - @mass
   claim (result > 0) == (@recent_press() > @mass and @mass < thickest)
   claim result == 0 or @mass + result <= @recent_press()
+  claim result <= (if has_rested { 54 } else { 18 })
 
   if @trend() != :thickening { return 0 }
   overload = @recent_press() - @mass
