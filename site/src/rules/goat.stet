@@ -6,7 +6,8 @@ import ./kid { Kid }
 import ./mood { Mood, Opinion, pick }
 import ./plan { Bags, Plan }
 import ./promises {
-  at_bedtime, bone_follows_use, calcium_is_counted, is_her_choice, is_lived, is_pressed_by_her_game,
+  at_bedtime, bone_follows_use, calcium_is_counted, carries_on, tires_of_games, is_her_choice,
+  is_lived, is_pressed_by_her_game,
 }
 import ./strut { Strut }
 
@@ -50,9 +51,8 @@ fn Goat.begin_session(self, plan: Plan, is_rest_day: Bool) -> Session {
 }
 
 fn Goat.spend_session(edit self, plan: Plan, is_rest_day: Bool) -> Session {
-  claim if result.pastime is :play(offer) {
-    @mood.novelty(offer.game) < old @mood.novelty(offer.game) or @mood.novelty(offer.game) == 0
-  }
+  claim identical(result.goat, old self) and carries_on(result, self)
+  claim is_her_choice(result, plan, is_rest_day) and is_pressed_by_her_game(result, plan.bags)
 
   session = @begin_session(plan, is_rest_day)
   @body.bear(session.presses)
@@ -70,7 +70,8 @@ pub data Day { morning: Session, afternoon: Session, flows: Flows, woke_as: Goat
 pub fn Day.press_on(self, id: StrutId) -> Int { max(@morning.presses[id], @afternoon.presses[id]) }
 
 pub fn Goat.live_day(edit self, plan: Plan, is_rest_day: Bool) -> Day {
-  claim identical(result.woke_as, self) and leads_to(old self, result)
+  claim identical(result.morning.goat, old self) and identical(result.woke_as, self)
+  claim leads_to(old self, result)
   claim is_lived(result, plan, is_rest_day)
 
   morning = @spend_session(plan, is_rest_day)
@@ -81,6 +82,7 @@ pub fn Goat.live_day(edit self, plan: Plan, is_rest_day: Bool) -> Day {
   day = Day { morning, afternoon, flows, woke_as: self }
   prove every id in 0..strut_count { at_bedtime(day)[id] == evening[id] }
   prove identical(at_bedtime(day), evening)
+  prove tires_of_games(day)
   prove bone_follows_use(day, is_rest_day)
   prove calcium_is_counted(day, plan.ration)
   day

@@ -26,6 +26,9 @@ pub fn Opinion.appeal(self) -> Int { @novelty + @comfort }
 pub fn Mood.opinion(self, kid: Kid, offer: Offer, bags: Bags) -> Opinion {
   claim result.offer == offer and result.novelty == @novelty(offer.game)
 
+  // No game is so comfortable that she'd go on with it once its novelty is all but gone.
+  claim result.comfort + 2 < floating_appeal
+
   game = offer.game
   taste = if game == kid.favorite { 10 } else if game == kid.least_favorite { -10 } else { 0 }
   warmth = if offer.pad == warm_pad { 12 } else { 0 }
@@ -60,6 +63,10 @@ pub fn Mood.float(edit self) { @energy = min(@energy + 2, 100) }
 
 // A game that's out of her sight gets its novelty back much sooner than one that's left out.
 pub fn Mood.sleep(edit self, in_sight: [Offer], has_rested: Bool) {
+  claim every game: Game { old @novelty(game) <= @novelty(game) }
+  claim every offer in in_sight { @novelty(offer.game) <= old @novelty(offer.game) + 2 }
+  claim if has_rested { @energy >= min(old @energy + 60, 100) }
+
   @energy = min(@energy + (if has_rested { 60 } else { 8 }), 100)
   for game in Game.all {
     recovery = if in_sight.any(offer => offer.game == game) { 2 } else { 7 }

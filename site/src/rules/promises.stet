@@ -3,8 +3,9 @@
 // that a change to one of the code's constants breaks a proof.
 import ./anatomy { StrutId, strut_count }
 import ./body { Body, Flows, follows, gained, grows_if_loaded }
-import ./games { Manner, Offer, is_on_offer, presses }
+import ./games { Game, Manner, Offer, is_on_offer, presses }
 import ./goat { Day, Goat, Session }
+import ./mood { Mood }
 import ./plan { Bags, Plan, Ration }
 import ./strut { Strut }
 
@@ -15,6 +16,10 @@ pub spec fn is_lived(day: Day, plan: Plan, is_rest_day: Bool) -> Bool {
     and is_her_choice(day.afternoon, plan, is_rest_day)
     and is_pressed_by_her_game(day.morning, plan.bags)
     and is_pressed_by_her_game(day.afternoon, plan.bags)
+    and carries_on(day.morning, day.afternoon.goat)
+    and day.woke_as.kid == day.morning.goat.kid
+    and tires_of_games(day)
+    and (not is_rest_day or day.woke_as.mood.energy >= min(day.morning.goat.mood.energy + 60, 100))
     and bone_follows_use(day, is_rest_day)
     and calcium_is_counted(day, plan.ration)
 }
@@ -52,6 +57,52 @@ pub spec fn is_pressed_by_her_game(session: Session, bags: Bags) -> Bool {
   :play(offer) = session.pastime else return session.presses.all(press => press == 0)
   manner = Manner { spared_side: goat.kid.spared_side, bags, vigor: goat.mood.vigor() }
   session.presses == presses(offer.game, manner, goat.body.masses())
+}
+
+// She comes out of a playtime as she went in, but for its presses and what it did to her mood.
+pub spec fn carries_on(session: Session, next: Goat) -> Bool {
+  (before, after) = (session.goat.body, next.body)
+  next.kid == session.goat.kid
+    and (after.food, after.blood, after.waste) == (before.food, before.blood, before.waste)
+    and (every id in 0..strut_count {
+      strut = before.struts[id]
+      after.struts[id] == Strut { ..strut, today: max(strut.today, session.presses[id]) }
+    })
+    and takes_its_toll(session, next.mood)
+}
+
+// A game costs her energy, and more of its own novelty than the 2 that a night in sight gives back.
+// Nothing else costs either.
+spec fn takes_its_toll(session: Session, after: Mood) -> Bool {
+  before = session.goat.mood
+  novelty_falls = every game: Game {
+    if plays(session, game) {
+      after.novelty(game) + 2 < before.novelty(game)
+    } else {
+      after.novelty(game) == before.novelty(game)
+    }
+  }
+
+  novelty_falls
+    and if session.pastime is :play(_) {
+      after.energy < before.energy or after.energy == 0
+    } else {
+      after.energy >= before.energy
+    }
+}
+
+spec fn plays(session: Session, game: Game) -> Bool {
+  session.pastime is :play(offer) and offer.game == game
+}
+
+// A night never makes up for a game: she wakes with less novelty for just those that she played.
+pub spec fn tires_of_games(day: Day) -> Bool {
+  (morning, noon, next) = (day.morning.goat.mood, day.afternoon.goat.mood, day.woke_as.mood)
+  every game: Game {
+    is_played = plays(day.morning, game) or plays(day.afternoon, game)
+    (next.novelty(game) < morning.novelty(game)) == is_played
+      and (next.novelty(game) < noon.novelty(game)) == plays(day.afternoon, game)
+  }
 }
 
 // Her struts at bedtime, when they have the day's presses as well as those that they remember.

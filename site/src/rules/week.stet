@@ -9,6 +9,8 @@ pub type Week { pub readonly plan: Plan, pub readonly days: List<Day> }
   // Each of its seven days was lived by its plan.
   claim @days.size == days_in_week
   claim every day in 0..days_in_week { is_lived(@days[day], @plan, @plan.rest_days[day]) }
+  // She begins each as she woke from the one before.
+  claim every day in 1..days_in_week { identical(@days[day].morning.goat, @days[day - 1].woke_as) }
 
 pub fn live_week(edit goat: Goat, plan: Plan) -> Week {
   claim result.plan == plan and is_week_between(old goat, result, goat)
@@ -21,7 +23,7 @@ pub fn live_week(edit goat: Goat, plan: Plan) -> Week {
 // Her struts change in seven days, each of which follows from the last, and in no other way.
 pub spec fn is_week_between(before: Goat, week: Week, after: Goat) -> Bool {
   days = week.days
-  days.size == days_in_week
+  identical(days[0].morning.goat, before)
     and leads_to(before, days[0])
     and (every day in 1..days_in_week { leads_to(days[day - 1].woke_as, days[day]) })
     and identical(days[days_in_week - 1].woke_as, after)
