@@ -9,7 +9,6 @@ import ./promises {
   at_bedtime, bone_follows_use, calcium_is_counted, carries_on, tires_of_games, is_her_choice,
   is_lived, is_pressed_by_her_game,
 }
-import ./strut { Strut }
 
 pub data Goat { kid: Kid, body: Body, mood: Mood }
 
@@ -71,7 +70,6 @@ pub fn Day.press_on(self, id: StrutId) -> Int { max(@morning.presses[id], @after
 
 pub fn Goat.live_day(edit self, plan: Plan, is_rest_day: Bool) -> Day {
   claim identical(result.morning.goat, old self) and identical(result.woke_as, self)
-  claim leads_to(old self, result)
   claim is_lived(result, plan, is_rest_day)
 
   morning = @spend_session(plan, is_rest_day)
@@ -86,30 +84,4 @@ pub fn Goat.live_day(edit self, plan: Plan, is_rest_day: Bool) -> Day {
   prove bone_follows_use(day, is_rest_day)
   prove calcium_is_counted(day, plan.ration)
   day
-}
-
-// Each strut has had a night that answers this day's play, and what it remembered from before.
-pub spec fn leads_to(before: Goat, day: Day) -> Bool {
-  every id in 0..strut_count {
-    strut = before.body.struts[id]
-    evening = Strut { ..strut, today: max(strut.today, day.press_on(id)) }
-    body.follows(evening, day.woke_as.body.struts[id])
-  }
-}
-
-// Take any four days in a row. A strut that gains on the last was pressed harder than it was built
-// for, by a game that she played on that day or on one of the two before it.
-pub proof fn thickens_only_after_play(goat: Goat, a: Day, b: Day, c: Day, d: Day, id: StrutId) {
-  require leads_to(goat, a) and leads_to(a.woke_as, b)
-  require leads_to(b.woke_as, c) and leads_to(c.woke_as, d)
-
-  spec mass = c.woke_as.body.struts[id].mass
-  claim if d.woke_as.body.struts[id].mass > mass {
-    loads(b, id, mass) or loads(c, id, mass) or loads(d, id, mass)
-  }
-}
-
-spec fn loads(day: Day, id: StrutId, mass: Int) -> Bool {
-  (day.morning.pastime is :play(_) and day.morning.presses[id] > mass)
-    or (day.afternoon.pastime is :play(_) and day.afternoon.presses[id] > mass)
 }

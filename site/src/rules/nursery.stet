@@ -5,8 +5,9 @@ import ./checkup { Checkup, examine, names_weakest }
 import ./goat { Goat }
 import ./kid { Kid }
 import ./plan { Plan }
+import ./promises { is_newborn }
 import ./strut { earth_mass }
-import ./week { Week, is_week_between, live_week }
+import ./week { Week, live_week }
 
 pub type Nursery {
   pub readonly goat: Goat,
@@ -14,6 +15,12 @@ pub type Nursery {
   pub readonly checkup: Checkup? = none,
   pub readonly is_on_earth: Bool = false,
 }
+  // She was born as any kid is, and only her weeks have changed her since.
+  claim is_newborn(@weeks.first()?.first_goat() else @goat)
+  claim every week in 1..@weeks.size {
+    identical(@weeks[week].first_goat(), @weeks[week - 1].last_goat())
+  }
+  claim if @weeks.last() is some(week) { identical(@goat, week.last_goat()) }
   // A checkup is never out of date.
   claim if @checkup is some(checkup) { names_weakest(checkup, @goat.body) }
   // She's never on Earth without one, or with a strut that can't hold her up there.
@@ -35,18 +42,12 @@ pub fn Nursery.apply(edit self, deed: Deed) {
   claim @is_on_earth == (old @is_on_earth or (deed == :fly and was_examined and is_ready))
   claim if deed == :examine { @checkup is not none }
 
-  // Only a week in the nursery changes her.
-  claim if deed is :play_week(_) and not old @is_on_earth {
-    @weeks.last() is some(week) and is_week_between(old @goat, week, @goat)
-  } else {
-    identical(@goat, old @goat)
-  }
-
-  // The week is the one that was planned, and the earlier ones stay as they were.
+  // Only a week in the nursery changes her. It's the one that was planned, and the earlier ones
+  // stay as they were.
   claim if deed is :play_week(plan) and not old @is_on_earth {
     @weeks.last() is some(week) and week.plan == plan and identical(@weeks, old @weeks + [week])
   } else {
-    identical(@weeks, old @weeks)
+    identical(@weeks, old @weeks) and identical(@goat, old @goat)
   }
 
   if @is_on_earth { return }

@@ -143,3 +143,10 @@ pub spec fn accounts_for(flows: Flows, before: Body, after: Body) -> Bool {
     and after.waste == before.waste + flows.passed - flows.composted
     and [flows.eaten, flows.built, flows.thinned, flows.passed, flows.composted].all(it => it >= 0)
 }
+
+// Nothing has pressed her yet, and every game is new to her.
+pub spec fn is_newborn(goat: Goat) -> Bool {
+  goat.body.struts.all(
+    strut => (strut.today, strut.yesterday, strut.day_before) == (0, 0, 0) and strut.mass < 1000
+  ) and goat.mood == Mood { energy: 100, boredom: [0; 7] }
+}

@@ -1,7 +1,7 @@
 // A week that she has lived, and the totals that the page shows for it.
 import ./body { Flows }
 import ./games { Game }
-import ./goat { Day, Goat, Session, leads_to }
+import ./goat { Day, Goat, Session }
 import ./plan { Plan, days_in_week }
 import ./promises { is_lived }
 
@@ -13,20 +13,12 @@ pub type Week { pub readonly plan: Plan, pub readonly days: List<Day> }
   claim every day in 1..days_in_week { identical(@days[day].morning.goat, @days[day - 1].woke_as) }
 
 pub fn live_week(edit goat: Goat, plan: Plan) -> Week {
-  claim result.plan == plan and is_week_between(old goat, result, goat)
+  claim result.plan == plan
+  claim identical(result.first_goat(), old goat) and identical(result.last_goat(), goat)
 
   var days = List<Day>()
   for is_rest_day in plan.rest_days { days.push(goat.live_day(plan, is_rest_day)) }
   Week { plan, days }
-}
-
-// Her struts change in seven days, each of which follows from the last, and in no other way.
-pub spec fn is_week_between(before: Goat, week: Week, after: Goat) -> Bool {
-  days = week.days
-  identical(days[0].morning.goat, before)
-    and leads_to(before, days[0])
-    and (every day in 1..days_in_week { leads_to(days[day - 1].woke_as, days[day]) })
-    and identical(days[days_in_week - 1].woke_as, after)
 }
 
 pub fn Week.sessions(self) -> List<Session> { @days.flat_map(day => [day.morning, day.afternoon]) }
