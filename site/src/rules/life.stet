@@ -4,7 +4,8 @@ import ./anatomy { StrutId }
 import ./body
 import ./goat { Day, Session }
 import ./nursery { Nursery }
-import ./promises { at_bedtime, has_calcium_for_all, is_lived }
+import ./promises { accounts_for, at_bedtime, has_calcium_for_all, is_lived }
+import ./week { Week, total_flows }
 
 spec fn day_of(nursery: Nursery, number: Int) -> Day { nursery.weeks[number / 7].days[number % 7] }
 
@@ -74,4 +75,53 @@ proof fn night_of(nursery: Nursery, number: Int, id: StrutId) {
 
   spec plan = nursery.weeks[number / 7].plan
   prove is_lived(day, plan, plan.rest_days[number % 7])
+}
+
+// The ledger adds up the nights of a week that have been shown so far.
+pub proof fn ledger_adds_up(week: Week, nights: Int) {
+  require 1 <= nights <= 7
+
+  spec (before, after) = (week.days[0].morning.goat.body, week.days[nights - 1].woke_as.body)
+  claim if total_flows(week.days[..nights]) returns total { accounts_for(total, before, after) }
+
+  nights_add_up(week, nights)
+}
+
+proof fn nights_add_up(week: Week, nights: Int) {
+  require 1 <= nights <= 7
+
+  spec (before, after) = (week.days[0].morning.goat.body, week.days[nights - 1].woke_as.body)
+  spec days = week.days[..nights]
+  spec eaten = days.sum(day => day.flows.eaten)
+  spec built = days.sum(day => day.flows.built)
+  spec thinned = days.sum(day => day.flows.thinned)
+  spec passed = days.sum(day => day.flows.passed)
+  spec composted = days.sum(day => day.flows.composted)
+  claim after.food == before.food - eaten + composted
+  claim after.bone() == before.bone() + built - thinned
+  claim after.waste == before.waste + passed - composted
+  claim eaten >= 0 and built >= 0 and thinned >= 0 and passed >= 0 and composted >= 0
+
+  spec day = week.days[nights - 1]
+  prove is_lived(day, week.plan, week.plan.rest_days[nights - 1])
+  prove accounts_for(day.flows, day.morning.goat.body, after)
+  prove identical(days, week.days[..nights - 1] + [day])
+  if nights > 1 { nights_add_up(week, nights - 1) }
+}
+
+pub proof fn calcium_is_never_made_or_lost(her: body.Body) {
+  claim her.bone() == her.struts.sum(strut => strut.mass)
+  claim her.food + her.blood + her.bone() + her.waste == 72_000
+  claim [her.food, her.blood, her.bone(), her.waste].all(account => account >= 0)
+}
+
+pub proof fn no_weak_goat_is_on_earth(nursery: Nursery) {
+  claim if nursery.is_on_earth {
+    every id in 0..48 { nursery.goat.body.struts[id].mass >= 1000 }
+  }
+
+  claim if nursery.is_on_earth { nursery.checkup is not none and nursery.weeks.size > 0 }
+  claim if nursery.checkup is some(checkup) {
+    checkup.is_passed() == every id in 0..48 { nursery.goat.body.struts[id].mass >= 1000 }
+  }
 }

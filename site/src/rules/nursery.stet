@@ -40,7 +40,9 @@ pub fn Nursery.apply(edit self, deed: Deed) {
   spec is_ready = old @goat.body.struts.all(strut => strut.mass >= earth_mass)
   spec was_examined = old @checkup is not none
   claim @is_on_earth == (old @is_on_earth or (deed == :fly and was_examined and is_ready))
-  claim if deed == :examine { @checkup is not none }
+  claim (@checkup is not none)
+    == (old @is_on_earth or deed == :examine or (deed == :fly and was_examined))
+  claim @goat.kid == old @goat.kid
 
   // Only a week in the nursery changes her. It's the one that was planned, and the earlier ones
   // stay as they were.
@@ -72,8 +74,30 @@ pub fn Story.replay(self) -> Nursery {
   // good.
   claim never panics
   claim terminates
+  claim is_told_by(result, @kid, @deeds)
 
   var nursery = Nursery(@kid)
-  for deed in @deeds { nursery.apply(deed) }
+  for done, deed in @deeds {
+    invariant is_told_by(nursery, @kid, @deeds[..done])
+
+    nursery.apply(deed)
+  }
+
   nursery
+}
+
+// She's the kid that was chosen, and has lived the weeks that were planned, in order. Only those
+// that were planned after her trip are left out.
+spec fn is_told_by(nursery: Nursery, kid: Kid, deeds: [Deed]) -> Bool {
+  planned = deeds.filter(deed => deed is :play_week(_))
+  nursery.goat.kid == kid
+    and nursery.weeks.size <= planned.size
+    and (nursery.is_on_earth or nursery.weeks.size == planned.size)
+    and (every number, week in nursery.weeks { planned[number] == :play_week(week.plan) })
+    and (nursery.checkup is none or deeds.has(:examine))
+    and (not nursery.is_on_earth or deeds.has(:fly))
+    and (deeds.last() != :examine or nursery.checkup is not none)
+    and (deeds.last() != :fly
+      or nursery.is_on_earth
+      or not (nursery.checkup?.is_passed() else false))
 }
