@@ -40,6 +40,8 @@ pub fn examine() {
 
 pub fn fly() { record(:fly) }
 
+pub fn has_weeks_to_lose() -> Bool { not @nursery.weeks.is_empty() and not @nursery.is_on_earth }
+
 pub fn start_over(kid: Kid) {
   @story.set(Story { kid })
   @draft.set(first_plan)

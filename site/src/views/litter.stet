@@ -18,8 +18,8 @@ action adopt(kid: Kid) {
   skip if running
 
   @is_open = false
-  weeks = keeper.nursery.weeks.size
-  if weeks > 0 and not keeper.nursery.is_on_earth {
+  if keeper.has_weeks_to_lose() {
+    weeks = keeper.nursery.weeks.size
     detail = "{keeper.name}'s {weeks.with_noun("week", "weeks")} of play will be forgotten."
     if not await dialog.confirm(
       "Start over?",
