@@ -104,11 +104,12 @@ pub fn Body.pass_night(edit self, ration: Calcium, has_rested: Bool) -> Flows {
 pub spec fn follows(evening: Strut, morning: Strut) -> Bool {
   hardest = max(evening.today, max(evening.yesterday, evening.day_before))
   thickens_only_if_loaded = morning.mass <= max(evening.mass, hardest)
-  thins_if_unpressed = hardest > 0 or morning.mass < evening.mass or morning.mass == thinnest
+  thins_if_unused =
+    hardest * 2 >= evening.mass or morning.mass < evening.mass or morning.mass == thinnest
   keeps_if_used = hardest * 2 < evening.mass or morning.mass >= evening.mass
   forgets =
     (morning.today, morning.yesterday, morning.day_before) == (0, evening.today, evening.yesterday)
-  thickens_only_if_loaded and thins_if_unpressed and keeps_if_used and forgets
+  thickens_only_if_loaded and thins_if_unused and keeps_if_used and forgets
 }
 
 // A loaded strut gets all that it asked for.

@@ -32,12 +32,11 @@ pub proof fn bone_follows_recent_play(nursery: Nursery, number: Int, id: StrutId
   // A strut thickens only if a game of the last three days pressed it harder than it was built for.
   claim if after > before { hardest > before }
 
-  // It thins if none pressed it at all, and thickens if one loaded it and there's calcium enough.
-  claim if hardest == 0 { after < before or after == 150 }
+  // And then it does thicken, if there's calcium enough.
   claim if hardest > before and has_calcium_for_all(day) { after > before or after == 1300 }
 
-  // Play that's at least half of what a strut is built for never costs it any bone.
-  claim if hardest * 2 >= before { after >= before }
+  // It thins just when none pressed it even half that hard.
+  claim if hardest * 2 < before { after < before or after == 150 } else { after >= before }
   claim 150 <= after <= 1300
 
   remembers(nursery, number, id)
