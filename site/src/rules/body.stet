@@ -122,6 +122,8 @@ pub spec fn grows_if_loaded(evening: Strut, morning: Strut, has_rested: Bool) ->
 
 // What was added to the struts that thickened.
 pub spec fn gained(evening: [Strut], morning: [Strut]) -> Int {
+  opaque
+
   range_list(0, min(evening.size, morning.size))
     .sum(id => max(morning[id].mass - evening[id].mass, 0))
 }
@@ -154,10 +156,25 @@ fn remodel(edit struts: List<Strut>, spare: Int, has_rested: Bool) -> Flows {
     share = if wanted > spare { appetite * spare / wanted } else { appetite }
     growth = min(share, spare - built)
     loss = struts[id].loss()
+    spec finished = struts[..id]
     struts[id] = struts[id].next_morning(struts[id].mass + growth - loss)
+
+    // These steps spare the prover a long search for the invariant about `gained`.
+    prove identical(struts[..id + 1][..id], finished)
+    prove identical(evening[..id + 1][..id], evening[..id])
+    prove max(struts[id].mass - evening[id].mass, 0) == growth and follows(evening[id], struts[id])
+    proof gained_by_last(evening[..id + 1], struts[..id + 1])
     built += growth
     thinned += loss
   }
 
   Flows { built, thinned, wanted }
+}
+
+proof fn gained_by_last(evening: [Strut], morning: [Strut]) {
+  require evening.size == morning.size > 0
+
+  spec last = evening.size - 1
+  claim gained(evening, morning)
+    == gained(evening[..last], morning[..last]) + max(morning[last].mass - evening[last].mass, 0)
 }

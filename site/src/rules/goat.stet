@@ -1,13 +1,12 @@
 // A goat, and a day of her life: two playtimes or a rest, and then a night.
-import ./anatomy { StrutId, strut_count }
+import ./anatomy { StrutId }
 import ./body { Body, Flows }
 import ./games { Manner, Offer, Presses, no_presses, offers, presses }
 import ./kid { Kid }
 import ./mood { Mood, Opinion, pick }
 import ./plan { Bags, Plan }
 import ./promises {
-  at_bedtime, bone_follows_use, calcium_is_counted, carries_on, tires_of_games, is_her_choice,
-  is_lived, is_pressed_by_her_game,
+  at_bedtime, carries_on, is_her_choice, is_lived, is_pressed_by_her_game, tires_of_games,
 }
 
 pub data Goat { kid: Kid, body: Body, mood: Mood }
@@ -78,10 +77,9 @@ pub fn Goat.live_day(edit self, plan: Plan, is_rest_day: Bool) -> Day {
   flows = @body.pass_night(plan.ration.calcium, is_rest_day)
   @mood.sleep(offers(plan.floor), is_rest_day)
   day = Day { morning, afternoon, flows, woke_as: self }
-  prove every id in 0..strut_count { at_bedtime(day)[id] == evening[id] }
+
+  // The night was given just the struts that the day's claims describe.
   prove identical(at_bedtime(day), evening)
   prove tires_of_games(day)
-  prove bone_follows_use(day, is_rest_day)
-  prove calcium_is_counted(day, plan.ration)
   day
 }

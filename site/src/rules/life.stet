@@ -71,9 +71,6 @@ proof fn night_of(nursery: Nursery, number: Int, id: StrutId) {
   claim if has_calcium_for_all(day) {
     body.grows_if_loaded(evening, morning, nursery.weeks[number / 7].plan.rest_days[number % 7])
   }
-
-  spec plan = nursery.weeks[number / 7].plan
-  prove is_lived(day, plan, plan.rest_days[number % 7])
 }
 
 // The ledger adds up the nights of a week that have been shown so far.
@@ -102,9 +99,7 @@ proof fn nights_add_up(week: Week, nights: Int) {
   claim eaten >= 0 and built >= 0 and thinned >= 0 and passed >= 0 and composted >= 0
 
   spec day = week.days[nights - 1]
-  prove is_lived(day, week.plan, week.plan.rest_days[nights - 1])
   prove accounts_for(day.flows, day.morning.goat.body, after)
-  prove identical(days, week.days[..nights - 1] + [day])
   if nights > 1 { nights_add_up(week, nights - 1) }
 }
 

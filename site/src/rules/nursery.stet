@@ -70,8 +70,7 @@ pub data Story { kid: Kid = :pebble, deeds: List<Deed> = [] }
 pub Story is Json
 
 pub fn Story.replay(self) -> Nursery {
-  // The page replays the save each time that it opens, so a panic here would lose the goat for
-  // good.
+  // The page replays the save whenever it opens, so a panic here would lose the goat for good.
   claim never panics
   claim terminates
   claim is_told_by(result, @kid, @deeds)
@@ -87,7 +86,8 @@ pub fn Story.replay(self) -> Nursery {
 }
 
 // She's the kid that was chosen, and has lived the weeks that were planned, in order. Only those
-// that were planned after her trip are left out.
+// that were planned after her trip are left out. No checkup or trip is made up, and one that
+// ends the story isn't ignored.
 spec fn is_told_by(nursery: Nursery, kid: Kid, deeds: [Deed]) -> Bool {
   planned = deeds.filter(deed => deed is :play_week(_))
   nursery.goat.kid == kid

@@ -1,6 +1,6 @@
 // What every day of her life keeps to, in the terms of README.md. None of this runs: it's what the
-// claims on a day, a week and a nursery say. The figures are written out here, and not imported, so
-// that a change to one of the code's constants breaks a proof.
+// claims on a day, a week and a nursery say. Figures are written out here and in life.stet, and not
+// imported, so that a change to one of the code's constants breaks a proof.
 import ./anatomy { StrutId, strut_count }
 import ./body { Body, Flows, follows, gained, grows_if_loaded }
 import ./games { Game, Manner, Offer, is_on_offer, presses }
@@ -9,6 +9,7 @@ import ./mood { Mood }
 import ./plan { Bags, Plan, Ration }
 import ./strut { Strut }
 
+// Every day of every Week has to keep this.
 pub spec fn is_lived(day: Day, plan: Plan, is_rest_day: Bool) -> Bool {
   opaque
 
@@ -19,7 +20,7 @@ pub spec fn is_lived(day: Day, plan: Plan, is_rest_day: Bool) -> Bool {
     and carries_on(day.morning, day.afternoon.goat)
     and day.woke_as.kid == day.morning.goat.kid
     and tires_of_games(day)
-    and (not is_rest_day or day.woke_as.mood.energy >= min(day.morning.goat.mood.energy + 60, 100))
+    and (not is_rest_day or restores_energy(day))
     and bone_follows_use(day, is_rest_day)
     and calcium_is_counted(day, plan.ration)
 }
@@ -103,6 +104,10 @@ pub spec fn tires_of_games(day: Day) -> Bool {
     (next.novelty(game) < morning.novelty(game)) == is_played
       and (next.novelty(game) < noon.novelty(game)) == plays(day.afternoon, game)
   }
+}
+
+spec fn restores_energy(day: Day) -> Bool {
+  day.woke_as.mood.energy >= min(day.morning.goat.mood.energy + 60, 100)
 }
 
 // Her struts at bedtime, when they have the day's presses as well as those that they remember.
