@@ -23,44 +23,72 @@ A careful keeper needs about ten weeks. "How to play" on the page has the detail
 more kids with tastes of their own. The game is saved in the browser. Its numbers are made up for
 play, and aren't veterinary science.
 
+## An open question
+
+The brief says that it takes variety and rest. Floating gives back a little energy, so it's a slow
+kind of rest: with no rest days at all, Pebble can reach Earth in 32 weeks, if she's left to float
+for two thirds of them. Should that be possible? It's left as it is, since any other numbers would
+change the goats that are already saved.
+
 ## The rules, and what's proved
 
-These are proved for every plan and every history. The proofs cover calls that return, and don't
-rule out a panic.
+These are proved for every day of every nursery, from her birth, whatever the kid and the plans.
 
+- **A save is lived as it was planned.** Replaying it gives the chosen kid just the weeks that it
+  lists, in order, up to her trip, each with its own toys, saddlebags, feed and rest days. Every
+  playtime begins with the goat as the last playtime or night left her, and nothing else changes
+  her. A replay always ends, and never panics.
 - **A strut thickens only when recent activity has loaded it.** If one gains bone overnight, then a
   game that she played that day, or on one of the two days before, pressed it harder than it was
-  built for. Floating and napping press nothing. Only the days of a played week change her bones.
-- **Bone follows use.** A strut that nothing has pressed for three days thins, down to a floor of
-  150 mg. When there's calcium for all that her struts ask, every loaded one thickens, up to a
-  ceiling of 1,300 mg.
+  built for. The presses are those of the game that she picked, with the bones, vigor and saddlebags
+  that she had then. Floating and napping press nothing.
+- **Bone follows use.** A strut thins just when no game in those three days pressed it even half
+  that hard, down to a floor of 150 mg. When there's calcium for all that her struts ask, every
+  loaded one thickens, up to a ceiling of 1,300 mg. None asks for more than 18 mg a night, or 54
+  after a day of rest.
 - **Calcium is counted exactly.** Food, body, bone and waste always add up to 72,000 mg, and none is
-  ever negative. Each night, each of them changes by just the amounts that the night reports.
-- **She picks by novelty and comfort.** Except on a day of rest, she takes a game whose novelty plus
-  comfort is the highest on offer. She floats just when none is over 90. A game loses novelty each
-  time that she plays it, until it has none.
+  ever negative. She eats the plan's feed while the store lasts. Each account changes by just the
+  amounts that a day reports, and by just the ledger's totals for a week so far.
+- **She picks by novelty and comfort.** On the plan's days of rest she naps, and gets back 60 of her
+  100 energy, or all that she lacks. On the others she takes a game whose novelty plus comfort is
+  the highest that the floor offers, and floats just when none is over 90.
+- **She tires of repeated games.** A game loses novelty each time that she plays it, and at no other
+  time. One night never makes up for that.
 - **The checkup comes before any trip.** It names a strut that no other is weaker than, and it's
-  never out of date. She can fly just when she has had one and every strut is strong enough.
+  never out of date. She can fly just when she has had one and every strut holds 1,000 mg. No kid is
+  born ready.
+
+The proofs stop at the values that the page is given, and say nothing of what it draws or stores.
+Only a replay is proved not to panic. There's one claim about the page, which rests on Stet's
+experimental model of pages: no handler starts over unless the keeper has just agreed, or
+`has_weeks_to_lose` said that there's nothing to lose. That function is only tested.
 
 ## What's only tested
 
 - How hard a game presses each strut. Each bone is solved as a small truss, in floating point. Tests
   check that the forces balance, and compare some with answers that were worked out by hand.
-- How fast struts grow and thin, how scarce calcium is shared, which games a floor offers, and the
-  sums for comfort, energy and the return of novelty.
-- That it takes variety and rest. A simulated keeper who follows the vet's advice gets each kid to
-  Earth within 16 weeks. With Pebble, it fails for 30 weeks if it gives no rest days or no
-  saddlebags, and none of the 120 ways to set out three toys gets her there in 16 weeks unchanged,
-  with full bags, hearty feed and two rests. That's evidence, and doesn't cover every way to play.
+- How fast struts grow and thin, how scarce calcium is shared, how much is passed and composted,
+  which game each toy gives, and the sums for comfort, vigor, energy and the return of novelty.
+- That an old save gives the same goat. One of 32 weeks is held to exact figures for each kid, week
+  by week, and its last ledger is read back in Chromium. Those figures were recorded from the
+  program, so they show that nothing has changed, and not that it's right.
+- That she can get to Earth, and that it takes variety and rest. A simulated keeper who follows the
+  vet's advice gets each kid there within 16 weeks. With every kid and feed, it fails for 30 weeks
+  if it gives no rest days or no saddlebags. None of the 120 ways to set out three toys gets any kid
+  there in 16 weeks unchanged, with full bags, two rests and hearty or rich feed, and nor do
+  generated plans in 30. That's evidence, and doesn't cover every way to play.
 - The advice and the weekly tips. The advice is a forecast for a fresh goat with today's bones.
-- All that the page shows and saves. Page tests play it in Chromium, and read back its figures and
-  some pixels of the nursery and the X-ray. The checkup's picture and the meadow were only looked at.
+- All that the page shows and saves. Page tests play it in Chromium, by mouse and by an emulated
+  finger, and read back its figures and some pixels of its pictures.
+- The reduced-motion setting. It stills her drifting, the checkup and the ending. A week that the
+  keeper plays is still acted out, and can be skipped.
 
 ## The code
 
 | In site/src | |
 |-|-|
-| rules/ | The goat, with no page in it. All the claims are here. Start at nursery.stet |
+| rules/ | The goat, with no page in it. Start at nursery.stet |
+| rules/promises.stet, rules/life.stet | What's proved of each day, and of her whole life |
 | draw/ | The pictures, on 2D canvases |
 | views/ | The panels and dialogs |
 | keeper.stet | What's saved |
@@ -68,6 +96,7 @@ rule out a panic.
 
 Only the keeper's deeds are saved, and the goat is replayed from them. So a save can't break a rule,
 but a change to the rules' numbers changes the goats that people have already raised.
+rules/old_save.tests is there to notice that.
 
 The page uses Stet's look, icons, dialogs, tooltips and data table, and the dragging helper of
 extra/sortable. It leaves out that package's lists, because a toy that's dropped on a pad swaps with
