@@ -49,9 +49,9 @@ These are proved for every day of every nursery, from her birth, whatever the ki
 - **Calcium is counted exactly.** Food, body, bone and waste always add up to 72,000 mg, and none is
   ever negative. She eats the plan's feed while the store lasts. Each account changes by just the
   amounts that a day reports, and by just the ledger's totals for a week so far.
-- **She picks by novelty and comfort.** On the plan's days of rest she naps, and gets back 60 of her
-  100 energy, or all that she lacks. On the others she takes a game whose novelty plus comfort is
-  the highest that the floor offers, and floats just when none is over 90.
+- **She picks by novelty and comfort.** On the plan's days of rest she naps, and gets back at least
+  60 of her 100 energy, or all that she lacks. On the others she takes a game whose novelty plus
+  comfort is the highest that the floor offers, and floats just when none is over 90.
 - **She tires of repeated games.** A game loses novelty each time that she plays it, and at no other
   time. One night never makes up for that.
 - **The checkup comes before any trip.** It names a strut that no other is weaker than, and it's

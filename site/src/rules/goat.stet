@@ -6,7 +6,8 @@ import ./kid { Kid }
 import ./mood { Mood, Opinion, pick }
 import ./plan { Bags, Plan }
 import ./promises {
-  at_bedtime, carries_on, is_her_choice, is_lived, is_pressed_by_her_game, tires_of_games,
+  at_bedtime, carries_on, is_her_choice, is_lived, is_pressed_by_her_game, mood_after,
+  tires_of_games,
 }
 
 pub data Goat { kid: Kid, body: Body, mood: Mood }
@@ -50,6 +51,7 @@ fn Goat.begin_session(self, plan: Plan, is_rest_day: Bool) -> Session {
 
 fn Goat.spend_session(edit self, plan: Plan, is_rest_day: Bool) -> Session {
   claim identical(result.goat, old self) and carries_on(result, self)
+  claim @mood == mood_after(result, plan.bags)
   claim is_her_choice(result, plan, is_rest_day) and is_pressed_by_her_game(result, plan.bags)
 
   session = @begin_session(plan, is_rest_day)

@@ -3,7 +3,7 @@
 // imported, so that a change to one of the code's constants breaks a proof.
 import ./anatomy { StrutId, strut_count }
 import ./body { Body, Flows, follows, gained, grows_if_loaded }
-import ./games { Game, Manner, Offer, is_on_offer, presses }
+import ./games { Game, Manner, Offer, is_on_offer, offers, presses }
 import ./goat { Day, Goat, Session }
 import ./mood { Mood }
 import ./plan { Bags, Plan, Ration }
@@ -19,6 +19,8 @@ pub spec fn is_lived(day: Day, plan: Plan, is_rest_day: Bool) -> Bool {
     and is_pressed_by_her_game(day.afternoon, plan.bags)
     and carries_on(day.morning, day.afternoon.goat)
     and day.woke_as.kid == day.morning.goat.kid
+    and day.afternoon.goat.mood == mood_after(day.morning, plan.bags)
+    and day.woke_as.mood == mood_on_waking(day.afternoon, plan, is_rest_day)
     and tires_of_games(day)
     and (not is_rest_day or restores_energy(day))
     and bone_follows_use(day, is_rest_day)
@@ -94,6 +96,21 @@ spec fn takes_its_toll(session: Session, after: Mood) -> Bool {
 
 spec fn plays(session: Session, game: Game) -> Bool {
   session.pastime is :play(offer) and offer.game == game
+}
+
+// Her mood changes by each playtime and by the night, and in no other way. These two take Mood's
+// own sums on trust. A claim can't call a method that edits, so they're plain functions.
+pub fn mood_after(session: Session, bags: Bags) -> Mood {
+  var mood = session.goat.mood
+  if session.pastime is :play(offer) { mood.play(offer.game, bags) }
+  if session.pastime == :float { mood.float() }
+  mood
+}
+
+fn mood_on_waking(afternoon: Session, plan: Plan, is_rest_day: Bool) -> Mood {
+  var mood = mood_after(afternoon, plan.bags)
+  mood.sleep(offers(plan.floor), is_rest_day)
+  mood
 }
 
 // A night never makes up for a game: she wakes with less novelty for just those that she played.
