@@ -1,9 +1,9 @@
 import json
-import test_tabs { BrowserTab }
+import test_tabs { BrowserTab, css, wait }
 
 import ../rules/nursery { Deed, Story }
 import ../rules/plan { Plan }
-import ../visits { open_nursery }
+import ../visits { open_nursery, text_of }
 
 with test_tabs
 
@@ -37,4 +37,50 @@ test "a tab that still shows a newborn asks before it gives up weeks that it had
   tab.click("Raise Cinder")
   expect saved(tab) == raised_for(9, :toffee)
   expect tab.is_visible("Toffee's 9 weeks of play will be forgotten.")
+}
+
+// When the other tab saves.
+type Timing = before_choosing | while_choosing | while_asked
+
+// Chooses Cinder and agrees to every question. Returns the last question, if there was one.
+fn start_over_beside(tab: BrowserTab, other: Story, timing: Timing, is_heard: Bool) -> Text? {
+  if timing == :before_choosing { save_elsewhere(tab, other, is_heard: is_heard) }
+  tab.click("New kid")
+  if timing == :while_choosing { save_elsewhere(tab, other, is_heard: is_heard) }
+  tab.click("Raise Cinder")
+  if timing == :while_asked { save_elsewhere(tab, other, is_heard: is_heard) }
+
+  var question: Text? = none
+  for _ in 0..2 {
+    if tab.count(css("dialog[open]")) == 0 { break }
+    question = text_of(tab, "dialog p")
+    tab.click("Start over")
+    wait(1s)
+  }
+
+  question
+}
+
+test "whatever another tab saves and whenever, the weeks that are lost were the last asked about" {
+  set_time_limit(2m)
+  (shown, timing) = each(
+    (0, Timing.before_choosing),
+    (0, :while_choosing),
+    (2, :before_choosing),
+    (2, :while_choosing),
+    (2, :while_asked),
+  )
+
+  tab = open_nursery()
+  for (other, question) in [
+    (raised_for(3, :pebble), "Pebble's 3 weeks of play will be forgotten."),
+    (raised_for(1, :pebble), "Pebble's 1 week of play will be forgotten."),
+    (raised_for(2, :toffee), "Toffee's 2 weeks of play will be forgotten."),
+  ] {
+    for is_heard in [true, false] {
+      save_elsewhere(tab, raised_for(shown, :pebble))
+      expect start_over_beside(tab, other, timing, is_heard) == question
+      expect saved(tab) == Story { kid: :cinder } and tab.count(css("dialog[open]")) == 0
+    }
+  }
 }
