@@ -18,9 +18,9 @@ import ./views/stage_bar { StageBar }
 import ./views/vet { Readiness }
 import ./views/xray_panel { XrayPanel }
 
-// A kid who's partly raised is never given up unless the keeper has just agreed to it.
-claim before keeper.start_over(_) {
-  keeper.has_weeks_to_lose returned false or dialog.confirm returned true
+// A story is never given up unless the keeper has just agreed to it.
+claim before keeper.start_over(_, given_up) {
+  given_up is none or dialog.confirm returned true
 }
 
 view Page() {

@@ -14,7 +14,8 @@ const first_plan = Plan {
 live story = storage.slot("moon-goat-story", Story {})
 live draft = storage.slot("moon-goat-plan", first_plan)
 
-pub live nursery = @story.value.replay()
+pub live story_so_far = @story.value
+pub live nursery = @story_so_far.replay()
 pub live name = @nursery.goat.kid.label
 pub live next_plan = @draft.value
 
@@ -40,9 +41,10 @@ pub fn examine() {
 
 pub fn fly() { record(:fly) }
 
-pub fn has_weeks_to_lose() -> Bool { not @nursery.weeks.is_empty() and not @nursery.is_on_earth }
-
-pub fn start_over(kid: Kid) {
-  @story.set(Story { kid })
-  @draft.set(first_plan)
+// Another tab may have saved since this one last looked, so the newest save is the one that's
+// judged. If that's kept, this returns false, and the page then shows it.
+pub fn start_over(kid: Kid, given_up: Story?) -> Bool {
+  has_started = @story.change(it => it.start_over(kid, given_up))
+  if has_started { @draft.set(first_plan) }
+  has_started
 }

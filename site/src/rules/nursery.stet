@@ -69,6 +69,18 @@ pub data Story { kid: Kid = :pebble, deeds: List<Deed> = [] }
 
 pub Story is Json
 
+// `given_up` is the story that the keeper has agreed to lose, if any. Returns false, and changes
+// nothing, if this one has weeks to lose and isn't that one.
+pub fn Story.start_over(edit self, kid: Kid, given_up: Story?) -> Bool {
+  claim identical(self, if result { Story { kid, deeds: [] } } else { old self })
+  claim if given_up == old self { result }
+
+  has_weeks_to_lose = @deeds.any(deed => deed is :play_week(_)) and not @replay().is_on_earth
+  if has_weeks_to_lose and given_up != self { return false }
+  self = Story { kid }
+  true
+}
+
 pub fn Story.replay(self) -> Nursery {
   // The page replays the save whenever it opens, so a panic here would lose the goat for good.
   claim never panics

@@ -9,6 +9,7 @@ import ../hand
 import ../keeper
 import ../playback
 import ../rules/kid { Kid }
+import ../rules/nursery { Story }
 import ../rules/plan { Bags }
 import ./inspector
 
@@ -18,7 +19,9 @@ action adopt(kid: Kid) {
   skip if running
 
   @is_open = false
-  if keeper.has_weeks_to_lose() {
+  var given_up: Story? = none
+  while not keeper.start_over(kid, given_up) {
+    given_up = keeper.story_so_far
     weeks = keeper.nursery.weeks.size
     detail = "{keeper.name}'s {weeks.with_noun("week", "weeks")} of play will be forgotten."
     if not await dialog.confirm(
@@ -34,7 +37,6 @@ action adopt(kid: Kid) {
   playback.skip()
   hand.let_go()
   inspector.choose(none)
-  keeper.start_over(kid)
 }
 
 pub fn open() { @is_open = true }

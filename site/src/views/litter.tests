@@ -1,9 +1,9 @@
 import json
 import test_tabs { BrowserTab, css, wait }
 
-import ../rules/nursery { Deed, Story }
+import ../rules/nursery { Deed }
 import ../rules/plan { Plan }
-import ../visits { open_nursery, text_of }
+import ../visits { open_nursery, skip_a_week, text_of }
 
 with test_tabs
 
@@ -26,8 +26,9 @@ test "agreeing to give up one kid doesn't give up another that a second tab has 
   tab.click("Raise Cinder")
   save_elsewhere(tab, raised_for(9, :toffee))
   tab.click("Start over")
-  expect saved(tab) == raised_for(9, :toffee)
   expect tab.is_visible("Toffee's 9 weeks of play will be forgotten.")
+  tab.press("escape")
+  expect saved(tab) == raised_for(9, :toffee) and tab.is_visible("Play week 10")
 }
 
 test "a tab that still shows a newborn asks before it gives up weeks that it hadn't heard of" {
@@ -83,4 +84,15 @@ test "whatever another tab saves and whenever, the weeks that are lost were the 
       expect saved(tab) == Story { kid: :cinder } and tab.count(css("dialog[open]")) == 0
     }
   }
+}
+
+test "starting over works when the browser's storage is full" {
+  tab = open_nursery(raised_for(1, :pebble))
+  tab.set_storage_full(true)
+  skip_a_week(tab)
+  tab.click("New kid")
+  tab.click("Raise Cinder")
+  expect tab.is_visible("Pebble's 2 weeks of play will be forgotten.")
+  tab.click("Start over")
+  expect tab.is_visible("Cinder would rather float")
 }
