@@ -3,7 +3,7 @@ import test_tabs { BrowserTab, css, wait }
 
 import ../rules/nursery { Deed }
 import ../rules/plan { Plan }
-import ../visits { open_nursery, skip_a_week, text_of }
+import ../visits { open_nursery, skip_a_week, text_of, well_raised }
 
 with test_tabs
 
@@ -95,4 +95,15 @@ test "starting over works when the browser's storage is full" {
   expect tab.is_visible("Pebble's 2 weeks of play will be forgotten.")
   tab.click("Start over")
   expect tab.is_visible("Cinder would rather float")
+}
+
+test "a goat on Earth isn't forgotten without asking" {
+  set_time_limit(2m)
+  story = Story { deeds: well_raised().deeds + [:examine, :fly] }
+  tab = open_nursery(story)
+  tab.click(each("New kid", "Raise another kid"))
+  tab.click("Raise Toffee")
+  expect tab.is_visible("Pebble's {story.deeds.size - 2} weeks of play will be forgotten.")
+  tab.press("escape")
+  expect saved(tab) == story and tab.is_visible("Pebble is standing on Earth")
 }
