@@ -19,9 +19,7 @@ import ./views/vet { Readiness }
 import ./views/xray_panel { XrayPanel }
 
 // A story is never given up unless the keeper has just agreed to it.
-claim before keeper.start_over(_, given_up) {
-  given_up is none or dialog.confirm returned true
-}
+claim before keeper.start_over(_, given_up) { given_up is none or dialog.confirm returned true }
 
 view Page() {
   <div class="page dark" on.keydown.escape={hand.let_go()}>

@@ -75,6 +75,11 @@ pub fn Story.start_over(edit self, kid: Kid, given_up: Story?) -> Bool {
   claim identical(self, if result { Story { kid, deeds: [] } } else { old self })
   claim if given_up == old self { result }
 
+  // No week is ever lost unless the keeper agreed to lose it.
+  claim every at, deed in old @deeds {
+    if deed is :play_week(_) and given_up != old self { @deeds.get(at) == deed }
+  }
+
   has_weeks_to_lose = @deeds.any(deed => deed is :play_week(_)) and not @replay().is_on_earth
   if has_weeks_to_lose and given_up != self { return false }
   self = Story { kid }
