@@ -80,8 +80,7 @@ pub fn Story.start_over(edit self, kid: Kid, given_up: Story?) -> Bool {
     if deed is :play_week(_) and given_up != old self { @deeds.get(at) == deed }
   }
 
-  has_weeks_to_lose = @deeds.any(deed => deed is :play_week(_)) and not @replay().is_on_earth
-  if has_weeks_to_lose and given_up != self { return false }
+  if @deeds.any(deed => deed is :play_week(_)) and given_up != self { return false }
   self = Story { kid }
   true
 }

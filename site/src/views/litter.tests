@@ -107,3 +107,10 @@ test "a goat on Earth isn't forgotten without asking" {
   tab.press("escape")
   expect saved(tab) == story and tab.is_visible("Pebble is standing on Earth")
 }
+
+test "a kid with no weeks is swapped without a question, even after a checkup" {
+  tab = open_nursery(Story { deeds: [:examine] })
+  tab.click("New kid")
+  tab.click("Raise Toffee")
+  expect saved(tab) == Story { kid: :toffee } and tab.is_visible("Toffee would rather float")
+}

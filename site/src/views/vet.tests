@@ -44,6 +44,7 @@ test "a strong goat is examined, flies, and is still on Earth after a reload" {
 
   tab.click("Raise another kid")
   tab.click("Raise Toffee")
+  tab.click("Start over")
   expect tab.is_visible("Toffee would rather float")
 }
 
