@@ -5,7 +5,8 @@ import test_tabs { BrowserTab, TestColor, css, open_blank_tab }
 import ./draw/lattice
 import ./draw/point { Point }
 import ./rules/keepers { coach, habits }
-import ./rules/nursery { Story }
+import ./rules/nursery { Deed, Story }
+import ./rules/plan { Plan, floor_of }
 
 pub fn open_nursery(story: Story? = none) -> BrowserTab {
   tab = open_blank_tab()
@@ -29,6 +30,12 @@ pub fn open_on_phone() -> BrowserTab {
 pub fn well_raised() -> Story {
   plans = coach(:pebble, habits(2, ration: :rich), 16) else panic("the vet's advice didn't work")
   Story { deeds: plans.map(plan => :play_week(plan)) }
+}
+
+// Pebble has bounced and skidded, so the forward braces of her shins are thin beside their walls.
+pub fn lopsided() -> Story {
+  week = Plan { ..habits(3, ration: :rich), floor: floor_of([:skid_ramp, :trampoline]) }
+  Story { deeds: List.filled(4, Deed.play_week(week)) }
 }
 
 pub fn text_of(tab: BrowserTab, selector: Literal) -> Text { tab.texts(css(selector)).join(" | ") }

@@ -2,7 +2,7 @@ import test_tabs { css, wait }
 
 import ../draw/lattice { along }
 import ../rules/nursery { Story }
-import ../visits { open_nursery, skip_a_week, text_of, well_raised, xray_color }
+import ../visits { lopsided, open_nursery, skip_a_week, text_of, well_raised, xray_color }
 
 with test_tabs
 
@@ -20,6 +20,14 @@ test "a newborn's checkup names her weakest strut, outlines it, and refuses the 
   expect tab.is_visible("Not yet, Pebble") and tab.is_disabled("Fly to Earth")
   tab.click("Back to the nursery")
   expect tab.value("Strut") == "30" and not tab.is_visible("Not yet, Pebble")
+}
+
+test "the vet doesn't ask for more rocks in a bag that's full" {
+  tab = open_nursery(lopsided())
+  tab.click("3 in left bag")
+  tab.click("Earth checkup")
+  expect text_of(tab, ".weakest strong") == "Left hind leg, shin, forward brace"
+  expect text_of(tab, "dialog .advice").ends_with("add rocks to her saddlebags, right side first.")
 }
 
 test "a strong goat is examined, flies, and is still on Earth after a reload" {
