@@ -4,7 +4,9 @@ import ../draw/lattice { along }
 import ../draw/point { at }
 import ../rules/nursery { Story }
 import ../rules/plan { Plan }
-import ../visits { click_xray, empty_the_nursery, open_nursery, skip_a_week, text_of, xray_color }
+import ../visits {
+  click_xray, empty_the_nursery, lopsided, open_nursery, skip_a_week, text_of, xray_color,
+}
 
 with test_tabs
 
@@ -75,6 +77,26 @@ test "the advice for a strut names its toy, and follows the saddlebags" {
   expect text_of(tab, ".advice").ends_with("add rocks to her saddlebags, left side first.")
   tab.click("2 in left bag")
   expect text_of(tab, ".advice").ends_with("that can take it all the way.")
+}
+
+test "with any saddlebags, the advice names one with room, and the strut's own if that has any" {
+  set_time_limit(2m)
+  (strut, own, other) = each(
+    ("Left hind leg, shin, forward brace", "left", "right"),
+    ("Right hind leg, shin, forward brace", "right", "left"),
+  )
+
+  tab = open_nursery(lopsided())
+  tab.type("Strut", strut)
+  for in_own in 0..=3 {
+    tab.click("{in_own} in {own} bag")
+    for in_other in 0..=3 {
+      tab.click("{in_other} in {other} bag")
+      advice = text_of(tab, ".advice")
+      expect advice.contains("{own} side first") == (in_own < 3)
+      expect advice.contains("{other} side first") == (in_own == 3 and in_other < 3)
+    }
+  }
 }
 
 test "the slider looks back at earlier X-rays, until another week is played" {
