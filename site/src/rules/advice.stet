@@ -1,8 +1,8 @@
 // What would help a strut, as the vet and the X-ray tell it.
-import ./anatomy { StrutId }
+import ./anatomy { Side, StrutId, site_of }
 import ./games { Manner, Presses, game_on, presses }
 import ./goat { Goat }
-import ./plan { Bags, Toy }
+import ./plan { Bags, Toy, most_rocks }
 import ./strut { earth_mass }
 
 // What a toy would do to her as she is now, if she came to it fresh.
@@ -26,6 +26,14 @@ fn outlook(mass: Int, press: Int, bags: Bags) -> Outlook {
   if mass >= earth_mass { return :already_ready }
   if press >= earth_mass { return :all_the_way }
   if bags.are_full() { :shielded } else if press <= mass { :too_light } else { :part_way }
+}
+
+// A rock weighs most on its own side, and a little on the other.
+pub fn bag_to_fill(id: StrutId, bags: Bags) -> Side {
+  claim bags.are_full() or bags.on(result) < most_rocks
+
+  own = site_of(id).leg.side
+  if bags.on(own) < most_rocks { own } else if own == :left { :right } else { :left }
 }
 
 expect outlook(1000, 0, Bags {}) == :already_ready

@@ -1,8 +1,8 @@
 // What the X-ray says about one strut.
 import ../keeper
 import ../playback
-import ../rules/advice { advise }
-import ../rules/anatomy { StrutId, site_of, strut_count, strut_name }
+import ../rules/advice { advise, bag_to_fill }
+import ../rules/anatomy { StrutId, strut_count, strut_name }
 import ../rules/strut { earth_mass, percent_of_earth }
 
 pub var chosen: StrutId? = none
@@ -67,7 +67,8 @@ view TimeLapse() {
 
 pub view Advice(id: StrutId) {
   live best = advise(playback.goat, id, playback.plan.bags)
-  live add_rocks = "add rocks to her saddlebags, {site_of(id).leg.side.name} side first"
+  live side = bag_to_fill(id, playback.plan.bags)
+  live add_rocks = "add rocks to her saddlebags, {@side.name} side first"
 
   <p class="advice">
     "The " <b>{@best.toy.label.lower_ascii()}</b> " presses it hardest. "

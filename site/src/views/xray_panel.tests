@@ -2,6 +2,7 @@ import test_tabs { BrowserTab, css }
 
 import ../draw/lattice { along }
 import ../draw/point { at }
+import ../rules/kid { Kid }
 import ../rules/nursery { Story }
 import ../rules/plan { Plan }
 import ../visits {
@@ -81,12 +82,13 @@ test "the advice for a strut names its toy, and follows the saddlebags" {
 
 test "with any saddlebags, the advice names one with room, and the strut's own if that has any" {
   set_time_limit(2m)
-  (strut, own, other) = each(
-    ("Left hind leg, shin, forward brace", "left", "right"),
-    ("Right hind leg, shin, forward brace", "right", "left"),
+  (kid, strut, own, other) = each(
+    (Kid.pebble, "Left hind leg, shin, forward brace", "left", "right"),
+    (:cinder, "Right hind leg, shin, forward brace", "right", "left"),
   )
 
-  tab = open_nursery(lopsided())
+  // Each strut is on the side that she spares, where it takes full bags to go all the way.
+  tab = open_nursery(Story { ..lopsided(), kid })
   tab.type("Strut", strut)
   for in_own in 0..=3 {
     tab.click("{in_own} in {own} bag")
