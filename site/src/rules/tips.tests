@@ -31,3 +31,16 @@ test "a missed supper is reported" {
   _ = goat.body.pass_night(total_calcium, false)
   expect tip(three, habits(2), goat) == :empty_store
 }
+
+test "a week that only cost her bone didn't go well, even in full saddlebags" {
+  usual = habits(3, rest_days: [false, true, false, true, false, true, true])
+  floors = [floor_of([:boulder, :skid_ramp]), floor_of([:seesaw, :climbing_ramp])]
+  var goat = Goat(:cinder)
+  for number in 0..8 {
+    _ = live_week(edit goat, Plan { ..usual, floor: floors[number % 2] })
+  }
+
+  week = live_week(edit goat, Plan { ..usual, floor: floors[0] })
+  expect (total_flows(week.days).built, total_flows(week.days).thinned) == (0, 315)
+  expect tip_for(week) != :going_well
+}
