@@ -20,6 +20,9 @@ const idle_week = 1500
 
 // The most pressing news comes first.
 pub fn tip_for(week: Week) -> Tip {
+  // The keeper is never told that a week went well unless it left her with more bone.
+  claim if result == :going_well { week.last_goat().body.bone() > week.first_goat().body.bone() }
+
   flows = total_flows(week.days)
   weary_games =
     week.sessions().count(it => it.pastime is :play(_) and it.goat.mood.vigor() < weary_vigor)
