@@ -11,6 +11,7 @@ pub table Tip | words: Str {
   bored       | "She'd often rather float. Put away a stale toy, and bring out a fresh one."
   too_easy    | "Her struts are outgrowing these games. Add moon rocks to her saddlebags, or change the toys."
   hungry      | "Her bones wanted more calcium than she could spare. Richer feed would help."
+  no_gain     | "She lost as much bone as she built, or more. The Earth checkup will tell you which toy she needs."
   going_well  | "That went well. The Earth checkup will tell you which strut needs her next."
 }
 
@@ -35,5 +36,5 @@ pub fn tip_for(week: Week) -> Tip {
   if week.times_floated() >= 3 { return :bored }
   if flows.wanted < idle_week and not week.plan.bags.are_full() { return :too_easy }
   if flows.built * 4 < flows.wanted * 3 and week.plan.ration != :rich { return :hungry }
-  :going_well
+  if week.bone_gained() > 0 { :going_well } else { :no_gain }
 }

@@ -42,5 +42,5 @@ test "a week that only cost her bone didn't go well, even in full saddlebags" {
 
   week = live_week(edit goat, Plan { ..usual, floor: floors[0] })
   expect (total_flows(week.days).built, total_flows(week.days).thinned) == (0, 315)
-  expect tip_for(week) != :going_well
+  expect tip_for(week) == :no_gain
 }

@@ -34,6 +34,8 @@ pub fn Week.times_played(self, game: Game) -> Int {
 pub fn Week.first_goat(self) -> Goat { @days[0].morning.goat }
 pub fn Week.last_goat(self) -> Goat { @days[days_in_week - 1].woke_as }
 
+pub fn Week.bone_gained(self) -> Int { @last_goat().body.bone() - @first_goat().body.bone() }
+
 pub fn total_flows(days: [Day]) -> Flows {
   Flows {
     eaten: days.sum(day => day.flows.eaten),

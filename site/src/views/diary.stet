@@ -30,7 +30,7 @@ fn entry_for(number: Int, week: Week) -> Entry {
     rests: week.days_rested(),
     rocks: "{week.plan.bags.left} left, {week.plan.bags.right} right",
     feed: week.plan.ration.label,
-    bone: week.last_goat().body.bone() - week.first_goat().body.bone(),
+    bone: week.bone_gained(),
     weakest: percent_of_earth(examine(week.last_goat().body).mass),
   }
 }
