@@ -1,4 +1,4 @@
-import test_tabs { css }
+import test_tabs { css, wait }
 
 import ../visits { open_nursery, text_of }
 
@@ -31,4 +31,11 @@ test "the bags, the feed and the rest days are kept after a reload" {
   expect text_of(tab, ".segmented [aria-pressed=true]") == "0 | 2 | Rich"
   expect text_of(tab, ".day small") == "Play | Play | Rest | Play | Play | Play | Play"
   expect tab.is_visible("Feed: 800 mg of calcium a day")
+}
+
+test "the keyboard can find out that the food store can run out" {
+  tab = open_nursery()
+  tab.press_in("3 in right bag", "tab")
+  wait(1s)
+  expect text_of(tab, "[role=tooltip]").ends_with("and the store can run out.")
 }
