@@ -1,6 +1,6 @@
 import test_tabs { css, wait }
 
-import ./visits { open_nursery, skip_a_week, text_of }
+import ./visits { lopsided, open_nursery, skip_a_week, text_of }
 
 with test_tabs
 
@@ -34,6 +34,24 @@ test "the handbook opens and closes" {
   expect tab.is_visible("About Pebble")
   tab.click("Got it")
   expect not tab.is_visible("About Pebble")
+}
+
+test "Tab reaches everything that has a tooltip, and shows it" {
+  set_time_limit(2m)
+  tab = open_nursery(lopsided())
+  tab.focus("How to play")
+  var shown = 0
+  for _ in 0..100 {
+    tab.press("tab")
+    if tab.is_focused("How to play") { break }
+    if tab.count(css("[data-tip]:focus")) == 0 { continue }
+    wait(500ms)
+    expect tab.attribute(css(":focus"), "data-tip") == text_of(tab, "[role=tooltip]")
+    shown += 1
+  }
+
+  expect shown == tab.count(css("[data-tip]"))
+  expect shown > 0 and tab.is_focused("How to play")
 }
 
 test "the page fits a phone, and shows the X-ray right under the nursery during a week" {
