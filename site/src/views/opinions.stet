@@ -11,6 +11,7 @@ pub view Opinions() {
   <div class="opinions">
     <div
       class="energy"
+      tabindex="0"
       data-tip="A tired kid is uncomfortable, and plays too softly to build much bone."
     >
       <p><strong>"Energy"</strong><span>{@goat.mood.energy}</span></p>
@@ -37,6 +38,7 @@ view Appeal(opinion: Opinion) {
     class="appeal"
     class.picked={playback.beat?.pastime == Pastime.play(opinion.offer)}
     class.spurned={opinion.appeal() <= floating_appeal}
+    tabindex="0"
     data-tip="She picks the game with the most novelty plus comfort. At {floating_appeal} or less, she'd rather float."
   >
     <p>

@@ -20,7 +20,10 @@ pub view Planner() {
 
 view Saddlebag(side: Side) {
   <div class="choice">
-    <span data-tip="Moon rocks make every step press harder, mostly on their own side. They also cost comfort.">
+    <span
+      tabindex="0"
+      data-tip="Moon rocks make every step press harder, mostly on their own side. They also cost comfort."
+    >
       "Rocks in {side.name} saddlebag"
     </span>
     <div class="segmented" role="group" aria-label="Rocks in {side.name} saddlebag">
@@ -39,7 +42,10 @@ view Saddlebag(side: Side) {
 
 view Feed() {
   <div class="choice feed">
-    <span data-tip="Bone is built from what she eats. What she doesn't use goes to waste, and the store can run out.">
+    <span
+      tabindex="0"
+      data-tip="Bone is built from what she eats. What she doesn't use goes to waste, and the store can run out."
+    >
       "Feed: {playback.plan.ration.calcium} mg of calcium a day"
     </span>
     <div class="segmented" role="group" aria-label="Feed">
