@@ -82,3 +82,16 @@ test "an old plan for next week is still read" {
   expect text_of(tab, ".segmented [aria-pressed=true]") == "3 | 1 | Light"
   expect text_of(tab, ".day small") == "Rest | Play | Play | Rest | Play | Play | Play"
 }
+
+test "a save that can't be read is reported, and left alone until the keeper plays on" {
+  unreadable = `{"kid":"toffee","deeds":[{"play_week":{}},"groom"]}`
+  tab = open_nursery()
+  expect tab.count(css(".alert")) == 0
+  tab.store(:local, "moon-goat-story", unreadable)
+  tab.reload()
+  expect text_of(tab, ".alert").starts_with("The goat that's saved in this browser can't be read")
+  expect tab.stored(:local, "moon-goat-story") == unreadable
+  skip_a_week(tab)
+  expect tab.count(css(".alert")) == 0
+  expect tab.stored(:local, "moon-goat-story.unread") == unreadable
+}
