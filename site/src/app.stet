@@ -24,6 +24,12 @@ claim before keeper.start_over(_, given_up) { given_up is none or dialog.confirm
 view Page() {
   <div class="page dark" on.keydown.escape={hand.let_go()}>
     <Masthead/>
+    if keeper.is_save_unreadable {
+      <p class="alert warning" role="alert">
+        "The goat that's saved in this browser can't be read, so this is a new game. "
+        "If you play on, it will take her place."
+      </p>
+    }
     <main class.playing={playback.is_playing}>
       <div class="keeper-side">
         if keeper.nursery.is_on_earth {
