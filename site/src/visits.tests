@@ -13,8 +13,13 @@ pub fn open_nursery(story: Story? = none) -> BrowserTab {
   tab.resize(1280, 900)
   tab.set_frame_rate(4)
   tab.visit("/")
-  if story is some(it) { tab.store(:local, "moon-goat-story", json.encode(it)) }
+  if story is some(it) { save_elsewhere(tab, it) }
   tab
+}
+
+// A tab that's frozen, or in the back/forward cache, doesn't hear what the others save.
+pub fn save_elsewhere(tab: BrowserTab, story: Story, is_heard: Bool = true) {
+  tab.store(:local, "moon-goat-story", json.encode(story), is_heard: is_heard)
 }
 
 pub fn open_on_phone() -> BrowserTab {

@@ -3,17 +3,12 @@ import test_tabs { BrowserTab, css, wait }
 
 import ../rules/nursery { Deed }
 import ../rules/plan { Plan }
-import ../visits { open_nursery, skip_a_week, text_of, well_raised }
+import ../visits { open_nursery, save_elsewhere, skip_a_week, text_of, well_raised }
 
 with test_tabs
 
 fn raised_for(weeks: Int, kid: Kid) -> Story {
   Story { kid, deeds: List.filled(weeks, Deed.play_week(Plan {})) }
-}
-
-// A tab that's frozen, or in the back/forward cache, doesn't hear what the others save.
-fn save_elsewhere(tab: BrowserTab, story: Story, is_heard: Bool = true) {
-  tab.store(:local, "moon-goat-story", json.encode(story), is_heard: is_heard)
 }
 
 fn saved(tab: BrowserTab) -> Story? {

@@ -2,7 +2,10 @@ import test_tabs { css, wait }
 
 import ../draw/lattice { along }
 import ../rules/nursery { Story }
-import ../visits { lopsided, open_nursery, skip_a_week, text_of, well_raised, xray_color }
+import ../rules/plan { Plan }
+import ../visits {
+  lopsided, open_nursery, save_elsewhere, skip_a_week, text_of, well_raised, xray_color,
+}
 
 with test_tabs
 
@@ -71,4 +74,17 @@ test "a pass doesn't outlast weeks of floating" {
 test "a saved story that claims a trip doesn't get a weak goat to Earth" {
   tab = open_nursery(Story { deeds: [:examine, :fly] })
   expect tab.is_visible("Play week 1") and not tab.is_visible("Pebble is standing on Earth")
+}
+
+test "a report that another tab's week has closed doesn't open again by itself" {
+  tab = open_nursery()
+  tab.click("Earth checkup")
+  expect tab.is_visible("Not yet, Pebble")
+  save_elsewhere(tab, Story { deeds: [:examine, :play_week(Plan {})] })
+  tab.click("Play week 2")
+  save_elsewhere(tab, Story {
+    deeds: [:examine, :play_week(Plan {}), :play_week(Plan {}), :examine],
+  })
+
+  expect not tab.is_visible("Not yet, Pebble")
 }
