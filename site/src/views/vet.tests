@@ -1,7 +1,7 @@
 import test_tabs { css, wait }
 
 import ../draw/lattice { along }
-import ../rules/nursery { Story }
+import ../rules/nursery { Deed, Story }
 import ../rules/plan { Plan }
 import ../visits {
   lopsided, open_nursery, save_elsewhere, skip_a_week, text_of, well_raised, xray_color,
@@ -87,4 +87,26 @@ test "a report that another tab's week has closed doesn't open again by itself" 
   })
 
   expect not tab.is_visible("Not yet, Pebble")
+}
+
+test "whatever another tab does, a report opens only when it's asked for in this one" {
+  set_time_limit(2m)
+  examined = Story { deeds: well_raised().deeds + [:examine] }
+  moves = each(
+    [Story { deeds: examined.deeds + [Deed.play_week(Plan {})] }].list(),
+    [Story { kid: :cinder }].list(),
+    [Story { deeds: examined.deeds + [:fly] }, Story {}].list(),
+  )
+
+  tab = open_nursery(examined)
+  tab.click("Earth checkup")
+  for story in moves {
+    for deeds in [story.deeds, story.deeds + [:examine]] {
+      save_elsewhere(tab, Story { ..story, deeds })
+      expect tab.count(css(".report")) == 0
+    }
+  }
+
+  tab.click("Earth checkup")
+  expect tab.count(css(".report")) == 1
 }
