@@ -16,6 +16,13 @@ import ./inspector { Advice }
 
 var is_open = false
 
+// Another tab can end the checkup that's being read here.
+task close_with_the_checkup {
+  run while keeper.nursery.checkup is none
+
+  @is_open = false
+}
+
 fn begin() {
   hand.let_go()
   keeper.examine()
