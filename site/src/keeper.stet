@@ -20,17 +20,17 @@ pub live is_save_unreadable = @story.is_unreadable
 pub live name = @nursery.goat.kid.label
 pub live next_plan = @draft.value
 
-pub fn place(toy: Toy, pad: Pad) { @draft.change(it => it.floor.place(toy, pad)) }
-pub fn put_away(pad: Pad) { @draft.change(it => it.floor.clear(pad)) }
-pub fn feed(ration: Ration) { @draft.change(it => it.ration = ration) }
+fn replan(change: pure fn(edit Plan)) { @draft.change(change) }
+
+pub fn place(toy: Toy, pad: Pad) { replan(it => it.floor.place(toy, pad)) }
+pub fn put_away(pad: Pad) { replan(it => it.floor.clear(pad)) }
+pub fn feed(ration: Ration) { replan(it => it.ration = ration) }
 
 pub fn pack(side: Side, rocks: Rocks) {
-  @draft.change(it => if side == :left { it.bags.left = rocks } else { it.bags.right = rocks })
+  replan(it => if side == :left { it.bags.left = rocks } else { it.bags.right = rocks })
 }
 
-pub fn toggle_rest(day: Weekday) {
-  @draft.change(it => it.rest_days[day] = not it.rest_days[day])
-}
+pub fn toggle_rest(day: Weekday) { replan(it => it.rest_days[day] = not it.rest_days[day]) }
 
 fn record(deed: Deed) { @story.change(it => it.deeds.push(copy deed)) }
 
