@@ -88,6 +88,9 @@ pub fn Body.pass_night(edit self, ration: Calcium, has_rested: Bool) -> Flows {
     every id in 0..strut_count { grows_if_loaded(old @struts[id], @struts[id], has_rested) }
   }
 
+  // Otherwise they share it out, all but what's lost to rounding.
+  claim if result.wanted > spare { result.built >= spare - strut_count }
+
   eaten = min(ration, @food)
   flows = remodel(edit @struts, @blood + eaten - blood_reserve, has_rested)
   blood = @blood + eaten + flows.thinned - flows.built
@@ -141,6 +144,8 @@ fn remodel(edit struts: List<Strut>, spare: Int, has_rested: Bool) -> Flows {
     every id in 0..struts.size { grows_if_loaded(old struts[id], struts[id], has_rested) }
   }
 
+  claim if result.wanted > spare { result.built >= spare - struts.size }
+
   wanted = struts.sum(strut => strut.appetite(has_rested))
   var built = 0, thinned = 0
   spec evening = struts
@@ -150,6 +155,10 @@ fn remodel(edit struts: List<Strut>, spare: Int, has_rested: Bool) -> Flows {
     invariant if wanted <= spare {
       built == evening[..id].sum(strut => strut.appetite(has_rested))
         and every done in 0..id { grows_if_loaded(evening[done], struts[done], has_rested) }
+    }
+
+    invariant if wanted > spare and built < spare {
+      (built + id) * wanted >= evening[..id].sum(strut => strut.appetite(has_rested)) * spare
     }
 
     appetite = struts[id].appetite(has_rested)

@@ -136,9 +136,9 @@ pub spec fn at_bedtime(day: Day) -> [Strut] {
 }
 
 // Her body keeps 1,000 mg that her bones can't have.
-pub spec fn has_calcium_for_all(day: Day) -> Bool {
-  day.flows.wanted <= day.morning.goat.body.blood + day.flows.eaten - 1000
-}
+spec fn spare_calcium(day: Day) -> Int { day.morning.goat.body.blood + day.flows.eaten - 1000 }
+
+pub spec fn has_calcium_for_all(day: Day) -> Bool { day.flows.wanted <= spare_calcium(day) }
 
 // The night answers the day's play.
 pub spec fn bone_follows_use(day: Day, is_rest_day: Bool) -> Bool {
@@ -147,6 +147,8 @@ pub spec fn bone_follows_use(day: Day, is_rest_day: Bool) -> Bool {
     and (every id in 0..strut_count { follows(before[id], after[id]) })
     and if has_calcium_for_all(day) {
       every id in 0..strut_count { grows_if_loaded(before[id], after[id], is_rest_day) }
+    } else {
+      day.flows.built >= spare_calcium(day) - 48
     }
 }
 
