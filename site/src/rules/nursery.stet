@@ -90,10 +90,12 @@ pub fn Story.replay(self) -> Nursery {
   claim never panics
   claim terminates
   claim is_told_by(result, @kid, @deeds)
+  claim flies_when_told(result, @deeds)
 
   var nursery = Nursery(@kid)
   for done, deed in @deeds {
     invariant is_told_by(nursery, @kid, @deeds[..done])
+    invariant flies_when_told(nursery, @deeds[..done])
 
     nursery.apply(deed)
   }
@@ -116,4 +118,27 @@ spec fn is_told_by(nursery: Nursery, kid: Kid, deeds: [Deed]) -> Bool {
     and (deeds.last() != :fly
       or nursery.is_on_earth
       or not (nursery.checkup?.is_passed() else false))
+}
+
+// Her weeks end at a trip that the keeper asked for, and never go on past one that she had earned.
+spec fn flies_when_told(nursery: Nursery, deeds: [Deed]) -> Bool {
+  is_asked_for = any at in 0..deeds.size {
+    deeds[at] == :fly and weeks_in(deeds[..at]) == nursery.weeks.size
+  }
+
+  is_granted = every at in 1..deeds.size {
+    lived = weeks_in(deeds[..at])
+    if deeds[at - 1] == :examine and deeds[at] == :fly and is_ready_after(nursery, lived) {
+      nursery.is_on_earth and nursery.weeks.size == lived
+    }
+  }
+
+  (not nursery.is_on_earth or is_asked_for) and is_granted
+}
+
+spec fn weeks_in(deeds: [Deed]) -> Int { deeds.count(deed => deed is :play_week(_)) }
+
+spec fn is_ready_after(nursery: Nursery, weeks: Int) -> Bool {
+  nursery.weeks.get(weeks - 1) is some(week)
+    and week.last_goat().body.struts.all(strut => strut.mass >= 1000)
 }
