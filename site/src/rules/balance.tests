@@ -4,7 +4,7 @@ import ./goat { Goat }
 import ./keepers { coach, habits }
 import ./kid { Kid }
 import ./nursery { Story }
-import ./plan { Bags, Plan, Ration, Toy, floor_of }
+import ./plan { Bags, Floor, Plan, Ration, Toy, floor_of }
 import ./week { live_week }
 
 test "without rest days, the vet's advice gets no kid there, whatever she eats or carries" {
@@ -43,52 +43,44 @@ fn passes_within(weeks: Int, kid: Kid, plan: Plan) -> Bool {
   false
 }
 
-// A search found this way to Earth. Each row has a week's toys, rocks on the left and the right,
-// and feed.
-const unrested: List<(List<Toy>, Int, Int, Ration)> = [
-  ([:seesaw, :trampoline], 3, 2, :hearty),
-  ([:seesaw, :trampoline], 3, 3, :hearty),
-  ([:seesaw, :trampoline], 3, 3, :hearty),
-  ([:boulder, :climbing_ramp, :trampoline], 3, 3, :hearty),
-  ([:climbing_ramp, :trampoline, :boulder], 3, 2, :hearty),
-  ([:climbing_ramp, :trampoline, :boulder], 3, 3, :hearty),
-  ([:boulder, :trampoline, :tug_rope], 3, 2, :light),
-  ([:boulder, :trampoline, :tug_rope], 3, 3, :hearty),
-  ([:trampoline, :tug_rope], 3, 3, :light),
-  ([:skid_ramp, :tug_rope, :climbing_ramp], 3, 2, :light),
-  ([:climbing_ramp, :tug_rope, :skid_ramp], 3, 3, :light),
-  ([:skid_ramp, :climbing_ramp, :boulder], 3, 2, :light),
-  ([:boulder, :skid_ramp, :tug_rope], 3, 2, :hearty),
-  ([:trampoline], 3, 3, :light),
-  ([:trampoline], 3, 3, :light),
-  ([:tug_rope, :boulder, :climbing_ramp], 3, 2, :light),
-  ([:climbing_ramp], 3, 2, :light),
-  ([:seesaw], 3, 3, :light),
-  ([:boulder, :seesaw], 3, 2, :light),
-  ([:skid_ramp, :seesaw], 3, 3, :light),
-  ([:skid_ramp, :seesaw, :tug_rope], 3, 2, :light),
-  ([:trampoline], 3, 2, :light),
-  ([:seesaw], 2, 2, :light),
-  ([:climbing_ramp, :seesaw], 3, 2, :light),
-  ([:climbing_ramp, :seesaw, :tug_rope], 3, 2, :light),
-  ([:boulder, :seesaw], 3, 2, :light),
-  ([:trampoline, :seesaw], 3, 2, :light),
-  ([:skid_ramp, :seesaw], 3, 2, :light),
-  ([:skid_ramp, :seesaw, :tug_rope], 3, 2, :light),
-  ([:climbing_ramp, :seesaw], 3, 2, :light),
-  ([:boulder, :seesaw], 2, 3, :light),
-  ([:trampoline], 3, 2, :light),
+// A search found this way to Earth. Each row has a week's three pads, rocks on the left and the
+// right, and feed.
+const unrested: List<([Toy?; 3], Int, Int, Ration)> = [
+  ([none, none, :seesaw], 3, 2, :rich),
+  ([:boulder, :seesaw, :tug_rope], 1, 1, :light),
+  ([:seesaw, :climbing_ramp, :trampoline], 3, 2, :rich),
+  ([none, none, :seesaw], 1, 2, :hearty),
+  ([:climbing_ramp, :skid_ramp, :seesaw], 3, 1, :hearty),
+  ([:climbing_ramp, none, :skid_ramp], 2, 2, :hearty),
+  ([:skid_ramp, :boulder, :trampoline], 3, 2, :rich),
+  ([:seesaw, :boulder, :skid_ramp], 3, 2, :hearty),
+  ([:seesaw, none, :boulder], 3, 2, :rich),
+  ([:skid_ramp, :seesaw, :tug_rope], 2, 2, :light),
+  ([:tug_rope, :seesaw, none], 3, 1, :light),
+  ([:trampoline, none, none], 3, 2, :rich),
+  ([:boulder, none, :skid_ramp], 3, 3, :light),
+  ([none, :tug_rope, none], 3, 3, :rich),
+  ([:skid_ramp, :tug_rope, :climbing_ramp], 3, 2, :rich),
+  ([:tug_rope, none, none], 2, 1, :light),
+  ([:trampoline, none, none], 2, 1, :rich),
+  ([:boulder, :trampoline, :tug_rope], 3, 1, :rich),
+  ([:trampoline, none, :climbing_ramp], 3, 2, :hearty),
+  ([:trampoline, none, :climbing_ramp], 3, 1, :rich),
+  ([:boulder, :climbing_ramp, none], 2, 3, :light),
+  ([:skid_ramp, :trampoline, :tug_rope], 3, 3, :light),
 ]
 
 // Floating gives back a little energy, so it's a slow kind of rest. README.md asks whether it
 // should be.
-test "with no rest days she can still get there, if she floats for most of 32 weeks" {
+test "with no rest days she can still get there, if she floats for most of 22 weeks" {
   nursery = Story {
     deeds: unrested.map(((toys, left, right, ration)) => {
-      :play_week(Plan { floor: floor_of(toys), bags: Bags { left, right }, ration })
+      var floor = Floor()
+      for pad, toy in toys { floor.place(toy else continue, pad) }
+      :play_week(Plan { floor, bags: Bags { left, right }, ration })
     }),
   }.replay()
 
   expect examine(nursery.goat.body).is_passed()
-  expect nursery.weeks.sum(week => week.times_floated()) == 296  // Of 448 playtimes.
+  expect nursery.weeks.sum(week => week.times_floated()) == 195  // Of 308 playtimes.
 }
