@@ -20,15 +20,25 @@ It's written in Stet. Stet's pages are experimental, and this one has been tried
    all 48 struts hold 1,000 mg of calcium, she can fly.
 
 A careful keeper needs about ten weeks. "How to play" on the page has the details, and there are two
-more kids with tastes of their own. The game is saved in the browser. Its numbers are made up for
-play, and aren't veterinary science.
+more kids with tastes of their own. The game's numbers are made up for play, and aren't veterinary
+science.
 
-## An open question
+One goat is saved in the browser. Choosing a new kid resets next week's plan, and asks first if the
+old one has lived any weeks, even if she's on Earth. If the save can't be read, the page says so.
 
-The brief says that it takes variety and rest. Floating gives back a little energy, so it's a slow
-kind of rest: with no rest days at all, Pebble can reach Earth in 32 weeks, if she's left to float
-for two thirds of them. Should that be possible? It's left as it is, since any other numbers would
-change the goats that are already saved.
+## Open questions
+
+- **Should she be able to get there with no rest days?** The brief says that it takes variety and
+  rest. Floating gives back a little energy, so it's a slow kind of rest: Pebble can reach Earth in
+  22 weeks with none, if she floats for nearly two thirds of her playtimes. Other numbers would
+  change the goats that are already saved, unless old saves kept the old rules.
+- **Should a week be acted out under reduced motion?** It is, since the keeper asks for it and can
+  skip it. It could be shown as one still picture for each playtime and night.
+- **Should the save outlast a browser that's killed?** That can lose the last minute of play.
+  Stet's `:unsent` storage wouldn't, but saves would have to be moved there, and an older version
+  of the page wouldn't find them.
+- **Should the advice and the X-ray's preview count diving?** They judge each toy by its own game.
+  A dive takes two toys, and can press a strut harder than the toy that's advised.
 
 ## The rules, and what's proved
 
@@ -44,8 +54,8 @@ These are proved for every day of every nursery, from her birth, whatever the ki
   that she had then. Floating and napping press nothing.
 - **Bone follows use.** A strut thins just when no game in those three days pressed it even half
   that hard, down to a floor of 150 mg. When there's calcium for all that her struts ask, every
-  loaded one thickens, up to a ceiling of 1,300 mg. None asks for more than 18 mg a night, or 54
-  after a day of rest.
+  loaded one thickens, up to a ceiling of 1,300 mg. When there isn't, they get all that she can
+  spare, but for at most 48 mg. None asks for more than 18 mg a night, or 54 after a day of rest.
 - **Calcium is counted exactly.** Food, body, bone and waste always add up to 72,000 mg, and none is
   ever negative. She eats the plan's feed while the store lasts. Each account changes by just the
   amounts that a day reports, and by just the ledger's totals for a week so far.
@@ -59,15 +69,19 @@ These are proved for every day of every nursery, from her birth, whatever the ki
   born ready.
 
 The proofs stop at the values that the page is given, and say nothing of what it draws or stores.
-Only a replay is proved not to panic. There's one claim about the page, which rests on Stet's
-experimental model of pages: no handler starts over unless the keeper has just agreed, or
-`has_weeks_to_lose` said that there's nothing to lose. That function is only tested.
+Only a replay is proved not to panic.
+
+Starting over is proved to lose no week, unless the save is just the one that was given up. Two
+claims about the page rest on Stet's experimental model of pages: no handler gives up a save unless
+the keeper has just agreed to a question, and only three functions in keeper.stet write to storage.
+What those three write, and that the question names the right kid and weeks, are only tested. A
+browser has no lock, so two tabs that save within a few milliseconds can still lose a deed.
 
 ## What's only tested
 
 - How hard a game presses each strut. Each bone is solved as a small truss, in floating point. Tests
   check that the forces balance, and compare some with answers that were worked out by hand.
-- How fast struts grow and thin, how scarce calcium is shared, how much is passed and composted,
+- How fast struts grow and thin, which get scarce calcium, how much is passed and composted,
   which game each toy gives, and the sums for comfort, vigor, energy and the return of novelty.
 - That an old save gives the same goat. One of 32 weeks is held to exact figures for each kid, week
   by week, and its last ledger is read back in Chromium. Those figures were recorded from the
@@ -77,9 +91,12 @@ experimental model of pages: no handler starts over unless the keeper has just a
   if it gives no rest days or no saddlebags. None of the 120 ways to set out three toys gets any kid
   there in 16 weeks unchanged, with full bags, two rests and hearty or rich feed, and nor do
   generated plans in 30. That's evidence, and doesn't cover every way to play.
-- The advice and the weekly tips. The advice is a forecast for a fresh goat with today's bones.
+- The advice and the weekly tips, but for two things that are proved: the saddlebag that's picked
+  for more rocks has room if either does, and a week is only said to have gone well if she gained
+  bone. The advice is a forecast for a fresh goat with today's bones.
 - All that the page shows and saves. Page tests play it in Chromium, by mouse and by an emulated
-  finger, and read back its figures and some pixels of its pictures.
+  finger, and read back its figures and some pixels of its pictures. One checks that Tab reaches
+  every tooltip.
 - The reduced-motion setting. It stills her drifting, the checkup and the ending. A week that the
   keeper plays is still acted out, and can be skipped.
 
