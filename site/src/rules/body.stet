@@ -140,16 +140,16 @@ fn remodel(edit struts: List<Strut>, spare: Int, has_rested: Bool) -> Flows {
   claim every id in 0..struts.size { follows(old struts[id], struts[id]) }
   claim result.built == gained(old struts, struts)
   claim result.wanted == (old struts).sum(strut => strut.appetite(has_rested))
+  claim if result.wanted > spare { result.built >= spare - struts.size }
   claim if result.wanted <= spare {
     every id in 0..struts.size { grows_if_loaded(old struts[id], struts[id], has_rested) }
   }
-
-  claim if result.wanted > spare { result.built >= spare - struts.size }
 
   wanted = struts.sum(strut => strut.appetite(has_rested))
   var built = 0, thinned = 0
   spec evening = struts
   for id in 0..struts.size {
+    // The struts that are done have had their night, and `built` is what they gained.
     invariant every done in 0..id { follows(evening[done], struts[done]) }
     invariant built == gained(evening[..id], struts[..id])
     invariant if wanted <= spare {
@@ -157,6 +157,7 @@ fn remodel(edit struts: List<Strut>, spare: Int, has_rested: Bool) -> Flows {
         and every done in 0..id { grows_if_loaded(evening[done], struts[done], has_rested) }
     }
 
+    // Rounding costs each strut less than a milligram of its share.
     invariant if wanted > spare and built < spare {
       (built + id) * wanted >= evening[..id].sum(strut => strut.appetite(has_rested)) * spare
     }
