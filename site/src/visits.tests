@@ -43,6 +43,12 @@ pub fn lopsided() -> Story {
   Story { deeds: List.filled(4, Deed.play_week(week)) }
 }
 
+// Pebble has climbed, bounced and dived for four weeks, in full saddlebags. They're empty now.
+pub fn four_weeks_of_diving() -> Story {
+  week = Plan { ..habits(3), floor: floor_of([:climbing_ramp, :trampoline]) }
+  Story { deeds: List.filled(4, Deed.play_week(week)) }
+}
+
 pub fn text_of(tab: BrowserTab, selector: Literal) -> Text { tab.texts(css(selector)).join(" | ") }
 
 fn on_screen(tab: BrowserTab, point: Point) -> Point {

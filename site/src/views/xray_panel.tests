@@ -6,7 +6,8 @@ import ../rules/kid { Kid }
 import ../rules/nursery { Story }
 import ../rules/plan { Plan }
 import ../visits {
-  click_xray, empty_the_nursery, lopsided, open_nursery, skip_a_week, text_of, xray_color,
+  click_xray, empty_the_nursery, four_weeks_of_diving, lopsided, open_nursery, skip_a_week, text_of,
+  xray_color,
 }
 
 with test_tabs
@@ -78,6 +79,16 @@ test "the advice for a strut names its toy, and follows the saddlebags" {
   expect text_of(tab, ".advice").ends_with("add rocks to her saddlebags, left side first.")
   tab.click("2 in left bag")
   expect text_of(tab, ".advice").ends_with("that can take it all the way.")
+}
+
+test "a dive is advised where it presses hardest, whatever is on the pads" {
+  tab = open_nursery(four_weeks_of_diving())
+  if each(false, true) { empty_the_nursery(tab) }
+  tab.type("Strut", "Left hind leg, shin, front wall")
+  expect text_of(tab, ".reading span") == "887 of 1,000 mg"
+  expect text_of(tab, ".advice")
+    == "Diving presses it hardest, with the trampoline just right of the climbing ramp. "
+      + "If she's fresh when she plays, that can take it all the way."
 }
 
 test "with any saddlebags, the advice names one with room, and the strut's own if that has any" {
