@@ -1,13 +1,13 @@
 // What would help a strut, as the vet and the X-ray tell it.
 import ./anatomy { Side, StrutId, site_of }
-import ./games { Manner, Presses, game_on, presses }
+import ./games { Game, Manner, Presses, game_on, presses }
 import ./goat { Goat }
 import ./plan { Bags, Toy, most_rocks }
 import ./strut { earth_mass }
 
-// What a toy would do to her as she is now, if she came to it fresh.
-pub fn forecast(goat: Goat, toy: Toy, bags: Bags) -> Presses {
-  presses(game_on(toy), Manner { ..goat.manner(bags), vigor: 100 }, goat.body.masses())
+// What a game would do to her as she is now, if she came to it fresh.
+pub fn forecast(goat: Goat, game: Game, bags: Bags) -> Presses {
+  presses(game, Manner { ..goat.manner(bags), vigor: 100 }, goat.body.masses())
 }
 
 // If even full bags press a strut too little, it's shielded by thicker struts beside it.
@@ -17,8 +17,11 @@ pub type Outlook = already_ready | too_light | part_way | shielded | all_the_way
 pub data Advice { toy: Toy, press: Int, outlook: Outlook }
 
 pub fn advise(goat: Goat, id: StrutId, bags: Bags) -> Advice {
-  toy = Toy.all.max_by(toy => forecast(goat, toy, bags)[id]) else panic("there are toys")
-  press = forecast(goat, toy, bags)[id]
+  // No game presses it harder than the advice says.
+  claim every game: Game { forecast(goat, game, bags)[id] <= result.press }
+
+  toy = Toy.all.max_by(toy => forecast(goat, game_on(toy), bags)[id]) else panic("there are toys")
+  press = forecast(goat, game_on(toy), bags)[id]
   Advice { toy, press, outlook: outlook(goat.body.struts[id].mass, press, bags) }
 }
 

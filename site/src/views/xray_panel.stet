@@ -11,6 +11,7 @@ import ../hand
 import ../keeper
 import ../playback
 import ../rules/advice { forecast }
+import ../rules/games { game_on }
 import ../rules/goat { Goat }
 import ../rules/plan { Toy }
 import ./inspector { Inspector }
@@ -29,7 +30,7 @@ live exposure = if playback.beat is some(beat) {
 live glow = if playback.beat?.pastime is some(:play(_)) { playback.move.strain } else { 1.0 }
 
 fn preview(toy: Toy) -> Exposure {
-  loads = film.of_presses(playback.goat, forecast(playback.goat, toy, playback.plan.bags))
+  loads = film.of_presses(playback.goat, forecast(playback.goat, game_on(toy), playback.plan.bags))
   struts = loads.count(:thickening).with_noun("strut", "struts")
   Exposure {
     film: loads,

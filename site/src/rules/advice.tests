@@ -1,0 +1,35 @@
+import ./anatomy { strut_count }
+import ./games { offers }
+import ./kid { Kid }
+import ./mood { Mood }
+import ./plan { Plan, floor_of }
+import ./week { live_week }
+
+// What a game really does to her, when she's rested and it's the only one that tempts her.
+fn played(goat: Goat, game: Game, bags: Bags) -> Presses {
+  var eager = Goat { ..goat, mood: Mood { boredom: [100; 7] } }
+  eager.mood.boredom[Int(game)] = 0
+  floors = Toy.all.map(toy => floor_of([:climbing_ramp, toy]))
+  floor = floors.first_where(it => offers(it).any(offer => offer.game == game))
+    else panic("every game can be offered")
+
+  morning = eager.live_day(Plan { floor, bags }, false).morning
+  expect morning.pastime is :play(offer) and offer.game == game
+  morning.presses
+}
+
+test "no game that she can play presses a strut harder than its advice says" (
+  kid: Kid,
+  plans: [Plan; 3],
+  bags: Bags,
+) {
+  var goat = Goat(kid)
+  for plan in plans {
+    by_game = Game.all.map(game => played(goat, game, bags))
+    for id in 0..strut_count {
+      expect by_game.map(pressed => pressed[id]).max() == advise(goat, id, bags).press
+    }
+
+    _ = live_week(edit goat, plan)
+  }
+}
