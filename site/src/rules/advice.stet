@@ -1,8 +1,8 @@
 // What would help a strut, as the vet and the X-ray tell it.
 import ./anatomy { Side, StrutId, site_of }
-import ./games { Game, Manner, Presses, game_on, presses }
+import ./games { Game, Manner, Presses, presses }
 import ./goat { Goat }
-import ./plan { Bags, Toy, most_rocks }
+import ./plan { Bags, most_rocks }
 import ./strut { earth_mass }
 
 // What a game would do to her as she is now, if she came to it fresh.
@@ -13,16 +13,24 @@ pub fn forecast(goat: Goat, game: Game, bags: Bags) -> Presses {
 // If even full bags press a strut too little, it's shielded by thicker struts beside it.
 pub type Outlook = already_ready | too_light | part_way | shielded | all_the_way
 
-// The toy that presses a strut hardest, and how far that press could take it.
-pub data Advice { toy: Toy, press: Int, outlook: Outlook }
+// The game that presses a strut hardest, and how far that press could take it.
+pub data Advice { game: Game, press: Int, outlook: Outlook }
 
 pub fn advise(goat: Goat, id: StrutId, bags: Bags) -> Advice {
-  // No game presses it harder than the advice says.
+  // No game presses it harder than the one that's advised.
+  claim result.press == forecast(goat, result.game, bags)[id]
   claim every game: Game { forecast(goat, game, bags)[id] <= result.press }
 
-  toy = Toy.all.max_by(toy => forecast(goat, game_on(toy), bags)[id]) else panic("there are toys")
-  press = forecast(goat, game_on(toy), bags)[id]
-  Advice { toy, press, outlook: outlook(goat.body.struts[id].mass, press, bags) }
+  // A dive takes two toys, so a tie goes to a toy's own game.
+  claim if result.game == :dive {
+    every game: Game {
+      game == :dive or forecast(goat, game, bags)[id] < result.press
+    }
+  }
+
+  game = Game.all.max_by(it => forecast(goat, it, bags)[id]) else panic("there are games")
+  press = forecast(goat, game, bags)[id]
+  Advice { game, press, outlook: outlook(goat.body.struts[id].mass, press, bags) }
 }
 
 fn outlook(mass: Int, press: Int, bags: Bags) -> Outlook {
@@ -46,7 +54,5 @@ expect outlook(800, 999, Bags { left: 3, right: 3 }) == :shielded
 expect outlook(800, 1000, Bags {}) == :all_the_way
 
 // These are the four struts of her left fore cannon, and then of her left hind one.
-expect [8, 9, 10, 11, 32, 33, 34, 35].map(id => advise(Goat(:pebble), id, Bags {}).toy) == [
-  :trampoline, :trampoline, :boulder, :skid_ramp, :trampoline, :trampoline, :climbing_ramp,
-  :tug_rope,
-]
+expect [8, 9, 10, 11, 32, 33, 34, 35].map(id => advise(Goat(:pebble), id, Bags {}).game)
+  == [:dive, :dive, :shove, :skid, :dive, :dive, :climb, :tug]

@@ -2,7 +2,7 @@ import ./anatomy { strut_count }
 import ./games { offers }
 import ./kid { Kid }
 import ./mood { Mood }
-import ./plan { Plan, floor_of }
+import ./plan { Plan, Toy, floor_of }
 import ./week { live_week }
 
 // What a game really does to her, when she's rested and it's the only one that tempts her.
@@ -32,4 +32,9 @@ test "no game that she can play presses a strut harder than its advice says" (
 
     _ = live_week(edit goat, plan)
   }
+}
+
+test "diving is advised for 28 of newborn Pebble's struts" {
+  advised = List.filled_by(strut_count, id => advise(Goat(:pebble), id, Bags {}).game)
+  expect advised.count(game => game == :dive) == 28
 }

@@ -23,6 +23,13 @@ pub table game_on(toy: Toy) -> Game {
   :seesaw        => :teeter
 }
 
+// The toy whose own game this is. A dive has none, since it takes two.
+pub fn toy_for(game: Game) -> Toy? {
+  claim if result is some(toy) { game_on(toy) == game } else { game == :dive }
+
+  Toy.all.first_where(toy => game_on(toy) == game)
+}
+
 pub data Offer { game: Game, pad: Pad }
 
 // Each toy offers its own game. She can also dive off the climbing ramp, if the trampoline is just

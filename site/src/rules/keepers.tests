@@ -2,7 +2,7 @@
 import ./advice { advise }
 import ./anatomy { strut_count }
 import ./checkup { examine }
-import ./games { game_on }
+import ./games { toy_for }
 import ./goat { Goat }
 import ./kid { Kid }
 import ./plan { Bags, Plan, Ration, Toy, floor_of }
@@ -10,12 +10,22 @@ import ./week { live_week }
 
 pub const two_rests: [Bool; 7] = [false, false, true, false, false, false, true]
 
-// The toys that the vet would advise for her weakest struts, leaving out any that bore her.
+const diving_toys: List<Toy> = [:climbing_ramp, :trampoline]
+
+// The toys for the games that the vet would advise for her weakest struts, from left to right. It
+// leaves out any game that bores her, and a dive that there's no room for.
 pub fn advised_toys(goat: Goat) -> List<Toy> {
   var toys = List<Toy>()
   for id in List.filled_by(strut_count, id => id).sorted_by(id => goat.body.struts[id].mass) {
-    toy = advise(goat, id, Bags {}).toy
-    if not toys.has(toy) and goat.mood.novelty(game_on(toy)) > 50 { toys.push(toy) }
+    game = advise(goat, id, Bags {}).game
+    if goat.mood.novelty(game) <= 50 { continue }
+    if toy_for(game) is some(toy) {
+      if not toys.has(toy) { toys.push(toy) }
+    } else {
+      others = toys.filter(toy => not diving_toys.has(toy))
+      if others.size <= 1 { toys = others + diving_toys }
+    }
+
     if toys.size == 3 { break }
   }
 

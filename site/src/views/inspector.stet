@@ -3,6 +3,7 @@ import ../keeper
 import ../playback
 import ../rules/advice { advise, bag_to_fill }
 import ../rules/anatomy { StrutId, strut_count, strut_name }
+import ../rules/games { toy_for }
 import ../rules/strut { earth_mass, percent_of_earth }
 
 pub var chosen: StrutId? = none
@@ -71,7 +72,11 @@ pub view Advice(id: StrutId) {
   live add_rocks = "add rocks to her saddlebags, {@side.name} side first"
 
   <p class="advice">
-    "The " <b>{@best.toy.label.lower_ascii()}</b> " presses it hardest. "
+    if toy_for(@best.game) is some(toy) {
+      "The " <b>{toy.label.lower_ascii()}</b> " presses it hardest. "
+    } else {
+      <b>"Diving"</b> " presses it hardest, with the trampoline just right of the climbing ramp. "
+    }
     match @best.outlook {
       :already_ready => "It's strong enough, but it will thin if it isn't used."
       :too_light => "Even that is too light to thicken it now, so {@add_rocks}."
