@@ -1,8 +1,9 @@
 import ./anatomy { strut_count }
 import ./games { offers }
+import ./keepers { habits }
 import ./kid { Kid }
 import ./mood { Mood }
-import ./plan { Plan, Toy, floor_of }
+import ./plan { Floor, Plan, Toy, floor_of }
 import ./week { live_week }
 
 // What a game really does to her, when she's rested and it's the only one that tempts her.
@@ -37,4 +38,12 @@ test "no game that she can play presses a strut harder than its advice says" (
 test "diving is advised for 28 of newborn Pebble's struts" {
   advised = List.filled_by(strut_count, id => advise(Goat(:pebble), id, Bags {}).game)
   expect advised.count(game => game == :dive) == 28
+}
+
+test "a press grows with its strut, so today's is no limit, even with no rocks" {
+  var goat = Goat(:pebble), floor = Floor()
+  expect advise(goat, 30, Bags {}).press / 10 == 79
+  floor.place(:climbing_ramp, 1)
+  for _ in 0..11 { _ = live_week(edit goat, Plan { ..habits(0), floor }) }
+  expect goat.body.struts[30].mass / 10 == 102
 }

@@ -25,6 +25,28 @@ test "a newborn's checkup names her weakest strut, outlines it, and refuses the 
   expect tab.value("Strut") == "30" and not tab.is_visible("Not yet, Pebble")
 }
 
+test "the vet says how hard a newborn's weakest strut is pressed today, and gives it no limit" {
+  tab = open_nursery()
+  tab.click("Earth checkup")
+  expect text_of(tab, ".weakest strong") == "Left hind leg, shin, forward brace"
+  expect text_of(tab, "dialog .advice")
+    == "The climbing ramp presses it hardest. "
+      + "With today's bones, that presses it to 79% of Earth strength. "
+      + "For a harder press, add rocks to her saddlebags, left side first."
+}
+
+test "the vet advises a dive for newborn Cinder, and judges by the dive's press" {
+  tab = open_nursery(Story { kid: :cinder })
+  tab.click("Earth checkup")
+  expect text_of(tab, ".weakest strong") == "Right foreleg, cannon, front wall"
+
+  // A bounce presses it to 876, and a dive to 897.
+  expect text_of(tab, "dialog .advice")
+    == "Diving presses it hardest, with the trampoline just right of the climbing ramp. "
+      + "With today's bones, that presses it to 89% of Earth strength. "
+      + "For a harder press, add rocks to her saddlebags, right side first."
+}
+
 test "the vet doesn't ask for more rocks in a bag that's full" {
   tab = open_nursery(lopsided())
   tab.click("3 in left bag")
