@@ -19,6 +19,12 @@ fn played(goat: Goat, game: Game, bags: Bags) -> Presses {
   morning.presses
 }
 
+// For each strut, the most that it gets from any game that's really played.
+pub fn hardest_presses(goat: Goat, bags: Bags) -> List<Int> {
+  by_game = Game.all.map(game => played(goat, game, bags))
+  List.filled_by(strut_count, id => by_game.map(it => it[id]).max() else panic("there are games"))
+}
+
 test "no game that she can play presses a strut harder than its advice says" (
   kid: Kid,
   plans: [Plan; 3],
@@ -26,11 +32,7 @@ test "no game that she can play presses a strut harder than its advice says" (
 ) {
   var goat = Goat(kid)
   for plan in plans {
-    by_game = Game.all.map(game => played(goat, game, bags))
-    for id in 0..strut_count {
-      expect by_game.map(pressed => pressed[id]).max() == advise(goat, id, bags).press
-    }
-
+    for id, press in hardest_presses(goat, bags) { expect advise(goat, id, bags).press == press }
     _ = live_week(edit goat, plan)
   }
 }

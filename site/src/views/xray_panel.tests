@@ -2,9 +2,11 @@ import test_tabs { BrowserTab, css }
 
 import ../draw/lattice { along }
 import ../draw/point { at }
+import ../rules/advice { hardest_presses }
+import ../rules/anatomy { strut_name }
 import ../rules/kid { Kid }
 import ../rules/nursery { Story }
-import ../rules/plan { Plan }
+import ../rules/plan { Bags, Plan }
 import ../visits {
   click_xray, empty_the_nursery, four_weeks_of_diving, lopsided, open_nursery, skip_a_week, text_of,
   xray_color,
@@ -89,6 +91,29 @@ test "a dive is advised where it presses hardest, whatever is on the pads" {
   expect text_of(tab, ".advice")
     == "Diving presses it hardest, with the trampoline just right of the climbing ramp. "
       + "If she's fresh when she plays, that can take it all the way."
+}
+
+test "any figure in any strut's advice is the press that play gives it today, and says so" {
+  set_time_limit(2m)
+  (story, bags) = each(
+    (Story {}, Bags {}),
+    (Story { kid: :toffee }, Bags { right: 1 }),
+    (Story { ..lopsided(), kid: :cinder }, Bags { left: 2 }),
+  )
+
+  tab = open_nursery(story)
+  tab.click("{bags.left} in left bag")
+  tab.click("{bags.right} in right bag")
+  goat = story.replay().goat
+  for id, press in hardest_presses(goat, bags) {
+    tab.type("Strut", strut_name(id))
+    figures = text_of(tab, ".advice").split_text(". ").filter(it => it.bytes.any(c => c.is_digit()))
+    if goat.body.struts[id].mass < press < 1000 {
+      expect figures == ["With today's bones, that presses it to {press / 10}% of Earth strength"]
+    } else {
+      expect figures.is_empty()
+    }
+  }
 }
 
 test "with any saddlebags, the advice names one with room, and the strut's own if that has any" {
