@@ -16,12 +16,17 @@ It's written in Stet. Stet's pages are experimental, and this one has been tried
    a toy, and the X-ray shows which struts it would load.
 2. Pack her saddlebags with moon rocks, choose her feed, and mark her days of rest.
 3. Play the week. Twice a day she picks a game, or floats, and the X-ray follows along.
-4. Take her for the Earth checkup. It names her weakest strut and the toy that would help it. Once
+4. Take her for the Earth checkup. It names her weakest strut and the game that would help it. Once
    all 48 struts hold 1,000 mg of calcium, she can fly.
 
 A careful keeper needs about ten weeks. "How to play" on the page has the details, and there are two
 more kids with tastes of their own. The game's numbers are made up for play, and aren't veterinary
 science.
+
+The advice, from the vet and under the X-ray, names whichever of the seven games presses a strut
+hardest, whatever is on the pads. That can be diving, which takes the trampoline just right of the
+climbing ramp. It's worked out for a fresh goat, with today's bones and saddlebags. A press changes
+as her bones do, so the advice doesn't say where a strut will end up.
 
 One goat is saved in the browser. Choosing a new kid resets next week's plan, and asks first if the
 old one has lived any weeks, even if she's on Earth. If the save can't be read, the page says so.
@@ -37,8 +42,6 @@ old one has lived any weeks, even if she's on Earth. If the save can't be read, 
 - **Should the save outlast a browser that's killed?** That can lose the last minute of play.
   Stet's `:unsent` storage wouldn't, but saves would have to be moved there, and an older version
   of the page wouldn't find them.
-- **Should the advice and the X-ray's preview count diving?** They judge each toy by its own game.
-  A dive takes two toys, and can press a strut harder than the toy that's advised.
 
 ## The rules, and what's proved
 
@@ -68,6 +71,10 @@ These are proved for every day of every nursery, from her birth, whatever the ki
   never out of date. She can fly just when she has had one and every strut holds 1,000 mg. No kid is
   born ready.
 
+The advice is proved too. With today's bones and saddlebags, no game presses a strut of a fresh goat
+harder than the one that's advised for it, and a dive is advised only if it beats every toy's own
+game.
+
 The proofs stop at the values that the page is given, and say nothing of what it draws or stores.
 Only a replay is proved not to panic.
 
@@ -91,9 +98,10 @@ browser has no lock, so two tabs that save within a few milliseconds can still l
   if it gives no rest days or no saddlebags. None of the 120 ways to set out three toys gets any kid
   there in 16 weeks unchanged, with full bags, two rests and hearty or rich feed, and nor do
   generated plans in 30. That's evidence, and doesn't cover every way to play.
-- The advice and the weekly tips, but for two things that are proved: the saddlebag that's picked
-  for more rocks has room if either does, and a week is only said to have gone well if she gained
-  bone. The advice is a forecast for a fresh goat with today's bones.
+- That the advice's forecast is the press that she gets when she really plays.
+- The rest of the advice, and the weekly tips, but for two things that are proved: the saddlebag
+  that's picked for more rocks has room if either does, and a week is only said to have gone well if
+  she gained bone.
 - All that the page shows and saves. Page tests play it in Chromium, by mouse and by an emulated
   finger, and read back its figures and some pixels of its pictures. One checks that Tab reaches
   every tooltip.

@@ -13,7 +13,8 @@ pub fn forecast(goat: Goat, game: Game, bags: Bags) -> Presses {
 // If even full bags press a strut too little, it's shielded by thicker struts beside it.
 pub type Outlook = already_ready | too_light | part_way | shielded | all_the_way
 
-// The game that presses a strut hardest, and how far that press could take it.
+// The game that presses a strut hardest today. A press changes as her bones do, so it doesn't say
+// where the strut will end up.
 pub data Advice { game: Game, press: Int, outlook: Outlook }
 
 pub fn advise(goat: Goat, id: StrutId, bags: Bags) -> Advice {

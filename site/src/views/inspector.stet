@@ -80,7 +80,11 @@ pub view Advice(id: StrutId) {
     match @best.outlook {
       :already_ready => "It's strong enough, but it will thin if it isn't used."
       :too_light => "Even that is too light to thicken it now, so {@add_rocks}."
-      :part_way => "That can take it to about {@best.press * 100 / earth_mass}%. To go further, {@add_rocks}."
+      :part_way => {
+        percent = @best.press * 100 / earth_mass
+        "With today's bones, that presses it to {percent}% of Earth strength. "
+        "For a harder press, {@add_rocks}."
+      }
       :shielded => "Keep at it. It will take more of her weight as it thickens."
       :all_the_way => "If she's fresh when she plays, that can take it all the way."
     }
