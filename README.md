@@ -23,25 +23,26 @@ A careful keeper needs about ten weeks. "How to play" on the page has the detail
 more kids with tastes of their own. The game's numbers are made up for play, and aren't veterinary
 science.
 
+She may reach Earth with no rest days, since floating is a slow kind of rest. Pebble can do it in 22
+weeks, if she floats for nearly two thirds of her playtimes.
+
 The advice, from the vet and under the X-ray, names whichever of the seven games presses a strut
 hardest, whatever is on the pads. That can be diving, which takes the trampoline just right of the
 climbing ramp. It's worked out for a fresh goat, with today's bones and saddlebags. A press changes
 as her bones do, so the advice doesn't say where a strut will end up.
 
+Pointing at a game's row under the pads, or reaching it by Tab or a tap, previews that game on the
+X-ray until you leave the row. That's how to see what a dive loads. A week that's being shown comes
+first, then a toy in your hand, and then whichever row or toy you came to last.
+
+If you've asked your browser for less motion, each playtime and each night is one still picture: at
+her toy, floating, or asleep. She doesn't leap between them, the X-ray's marks don't pulse, and the
+nursery doesn't darken at night. The captions, figures and pace are the same, and changing the
+setting during a week takes effect at once. It also stills her drifting, the checkup and the ending.
+
 One goat is saved in the browser. Choosing a new kid resets next week's plan, and asks first if the
 old one has lived any weeks, even if she's on Earth. If the save can't be read, the page says so.
-
-## Open questions
-
-- **Should she be able to get there with no rest days?** The brief says that it takes variety and
-  rest. Floating gives back a little energy, so it's a slow kind of rest: Pebble can reach Earth in
-  22 weeks with none, if she floats for nearly two thirds of her playtimes. Other numbers would
-  change the goats that are already saved, unless old saves kept the old rules.
-- **Should a week be acted out under reduced motion?** It is, since the keeper asks for it and can
-  skip it. It could be shown as one still picture for each playtime and night.
-- **Should the save outlast a browser that's killed?** That can lose the last minute of play.
-  Stet's `:unsent` storage wouldn't, but saves would have to be moved there, and an older version
-  of the page wouldn't find them.
+A browser that's killed can lose the last minute of play, which is an accepted limit.
 
 ## The rules, and what's proved
 

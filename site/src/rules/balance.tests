@@ -70,8 +70,7 @@ const unrested: List<([Toy?; 3], Int, Int, Ration)> = [
   ([:skid_ramp, :trampoline, :tug_rope], 3, 3, :light),
 ]
 
-// Floating gives back a little energy, so it's a slow kind of rest. README.md asks whether it
-// should be.
+// Floating gives back a little energy, so it's a slow kind of rest.
 test "with no rest days she can still get there, if she floats for most of 22 weeks" {
   nursery = Story {
     deeds: unrested.map(((toys, left, right, ration)) => {
