@@ -1,20 +1,48 @@
-// The toy that the keeper has picked up, by a click or by dragging it.
+// The toy that the keeper has picked up, by a click or by dragging it, and what they're looking at.
 import page
 import extra/sortable/dragging
 
 import ./keeper
+import ./rules/games { Game, Offer, game_on }
 import ./rules/plan { Pad, Toy, pad_count }
 
 pub var held: Toy? = none
-var pointed_at: Toy? = none
 
-// The X-ray previews this toy.
-pub live considered: Toy? = if @held is none { @pointed_at } else { @held }
+// A game's row is reached by Tab or a tap, and the pointer may be somewhere else meanwhile.
+pub type Look = pointed_toy(Toy) | pointed_row(Offer) | reached_row(Offer)
+
+fn is_by_pointer(look: Look) -> Bool { look is not :reached_row(_) }
+
+// The pointer and the focus each have at most one, and the later is last.
+var looks: List<Look> = []
+
+// The X-ray previews this game.
+pub live considered: Game? = if @held is some(toy) {
+  game_on(toy)
+} else {
+  @looks.last().map(game_in)
+}
+
+fn game_in(look: Look) -> Game {
+  match look {
+    :pointed_toy(toy) => game_on(toy)
+    :pointed_row(offer) | :reached_row(offer) => offer.game
+  }
+}
 
 pub live drag = dragging.drag<Toy>(on.lift: @held = value, on.drop: drop(), on.cancel: let_go())
 
-pub fn let_go() { (@held, @pointed_at) = (none, none) }
-pub fn point_at(toy: Toy?) { @pointed_at = toy }
+pub fn let_go() {
+  @held = none
+  @looks.retain(look => look is not :pointed_toy(_))
+}
+
+pub fn look_at(look: Look) {
+  @looks.retain(other => is_by_pointer(other) != is_by_pointer(look))
+  @looks.push(look)
+}
+
+pub fn look_away(look: Look) { @looks.retain(other => other != look) }
 
 pub fn pick_up_or_let_go(toy: Toy) {
   @held = if @held == toy { none } else { toy }

@@ -1,4 +1,7 @@
 // Under her bed is her energy, and under each pad is what she thinks of its games.
+import page
+
+import ../hand { Look }
 import ../playback
 import ../rules/goat { Pastime }
 import ../rules/mood { Opinion, floating_appeal }
@@ -34,12 +37,30 @@ pub view Opinions() {
 
 // Novelty and comfort each fill up to half of the bar.
 view Appeal(opinion: Opinion) {
+  var was_tapped = false
+  live pointed = Look.pointed_row(opinion.offer)
+  live reached = Look.reached_row(opinion.offer)
+
+  // A row that's taken away doesn't hear the pointer or the focus leave it.
+  task end_preview_with_the_row {
+    on_exit(() => for look in [@pointed, @reached] { hand.look_away(look) })
+    await until false
+  }
+
+  // A mouse's click gives the row the focus too, but a mouse leaves by moving away. Bouncing's
+  // tooltip goes on top, so that it doesn't cover Diving.
   <div
     class="appeal"
     class.picked={playback.beat?.pastime == Pastime.play(opinion.offer)}
     class.spurned={opinion.appeal() <= floating_appeal}
     tabindex="0"
     data-tip="She picks the game with the most novelty plus comfort. At {floating_appeal} or less, she'd rather float."
+    data-tip-side={if opinion.offer.game == :bounce { "top" } else { "bottom" }}
+    on.pointerenter={hand.look_at(@pointed)}
+    on.pointerleave={hand.look_away(@pointed)}
+    on.pointerdown={@was_tapped = event.touch or event.pen}
+    on.focus={if @was_tapped or page.exists(".appeal:focus-visible") { hand.look_at(@reached) }}
+    on.blur={hand.look_away(@reached)}
   >
     <p>
       <strong>{opinion.offer.game.label}</strong>

@@ -44,8 +44,8 @@ view ToyCard(toy: Toy) {
     aria-pressed={hand.held == toy}
     disabled={playback.is_playing}
     on.pointerdown={if not playback.is_playing { hand.drag.begin(toy, event.handle) }}
-    on.pointerenter={hand.point_at(toy)}
-    on.pointerleave={hand.point_at(none)}
+    on.pointerenter={hand.look_at(:pointed_toy(toy))}
+    on.pointerleave={hand.look_away(:pointed_toy(toy))}
     on.click={hand.pick_up_or_let_go(toy)}
   >
     <ToyPicture toy={toy}/>

@@ -1,4 +1,4 @@
-// The X-ray. It shows the week as it's played, or what a toy would do, or how she changed last
+// The X-ray. It shows the week as it's played, or what a game would do, or how she changed last
 // week.
 import browser
 
@@ -11,17 +11,16 @@ import ../hand
 import ../keeper
 import ../playback
 import ../rules/advice { forecast }
-import ../rules/games { game_on }
+import ../rules/games { Game, toy_for }
 import ../rules/goat { Goat }
-import ../rules/plan { Toy }
 import ./inspector { Inspector }
 
 data Exposure { film: Film, caption: Text }
 
 live exposure = if playback.beat is some(beat) {
   Exposure { film: beat.film, caption: "Live X-ray" }
-} else if hand.considered is some(toy) {
-  preview(toy)
+} else if hand.considered is some(game) {
+  preview(game)
 } else {
   after_week(inspector.week_viewed)
 }
@@ -29,13 +28,11 @@ live exposure = if playback.beat is some(beat) {
 // During a game, the marks pulse with her steps.
 live glow = if playback.beat?.pastime is some(:play(_)) { playback.move.strain } else { 1.0 }
 
-fn preview(toy: Toy) -> Exposure {
-  loads = film.of_presses(playback.goat, forecast(playback.goat, game_on(toy), playback.plan.bags))
+fn preview(game: Game) -> Exposure {
+  loads = film.of_presses(playback.goat, forecast(playback.goat, game, playback.plan.bags))
   struts = loads.count(:thickening).with_noun("strut", "struts")
-  Exposure {
-    film: loads,
-    caption: "When she's fresh, the {toy.label.lower_ascii()} loads {struts}",
-  }
+  subject = if toy_for(game) is some(toy) { "the {toy.label}" } else { "{game.label}" }
+  Exposure { film: loads, caption: "When she's fresh, {subject.lower_ascii()} loads {struts}" }
 }
 
 fn after_week(number: Int) -> Exposure {

@@ -1,0 +1,126 @@
+import json
+import test_tabs { BrowserTab, css, wait }
+
+import ../draw/lattice { along }
+import ../draw/point { at }
+import ../rules/plan { Plan }
+import ../visits {
+  four_weeks_of_diving, open_nursery, open_on_phone, save_elsewhere, text_of, xray_color,
+}
+
+with test_tabs
+
+const diving = "When she's fresh, diving loads 33 struts"
+const bouncing = "When she's fresh, the trampoline loads 26 struts"
+
+fn row(game: Str) -> Text { css(".appeal", showing: game) }
+fn exposure(tab: BrowserTab) -> Text { text_of(tab, ".exposure") }
+fn shows_week_4(tab: BrowserTab) -> Bool { exposure(tab).starts_with("X-ray after week 4: ") }
+
+fn tab_to_diving(tab: BrowserTab) {
+  tab.press_in(row("Bouncing"), "tab")
+  expect tab.is_focused(row("Diving"))
+}
+
+// Strut 28 is the front wall of her left shin, which a dive loads and a bounce doesn't.
+fn is_shin_marked(tab: BrowserTab) -> Bool {
+  color = xray_color(tab, along(28, 0.5) + at(4.0, 0.0))
+  (color.r, color.g, color.b) == (255, 157, 46)
+}
+
+test "pointing at a game's row previews it, in the saddlebags that are packed" {
+  tab = open_nursery(four_weeks_of_diving())
+  tab.hover(row("Diving"))
+  expect exposure(tab) == diving and is_shin_marked(tab)
+  tab.hover(row("Bouncing"))
+  expect exposure(tab) == bouncing and not is_shin_marked(tab)
+  tab.hover(css("h1"))
+  expect shows_week_4(tab)
+  tab.click("3 in left bag")
+  tab.click("3 in right bag")
+  tab.hover(row("Diving"))
+  expect exposure(tab) == "When she's fresh, diving loads 40 struts"
+}
+
+test "the pointer can go from one row to the next while a tooltip shows" {
+  tab = open_nursery(four_weeks_of_diving())
+  for (game, caption) in [("Bouncing", bouncing), ("Diving", diving), ("Bouncing", bouncing)] {
+    tab.hover(row(game))
+    wait(1s)
+    expect tab.is_visible(css("[role=tooltip]")) and exposure(tab) == caption
+  }
+}
+
+test "a row that's clicked is left when the mouse moves away" {
+  tab = open_nursery(four_weeks_of_diving())
+  tab.click(row("Diving"))
+  expect exposure(tab) == diving
+  tab.hover(css("h1"))
+  expect shows_week_4(tab)
+}
+
+test "Tab previews each row, until the focus leaves them" {
+  tab = open_nursery(four_weeks_of_diving())
+  tab.press_in(row("Climbing"), "tab")
+  expect exposure(tab) == bouncing
+  tab.press("tab")
+  expect exposure(tab) == diving
+
+  // That closes the tooltip, but the focus is still on the row.
+  tab.press("escape")
+  expect exposure(tab) == diving
+  tab.press("tab")
+  expect shows_week_4(tab)
+}
+
+test "a tap previews a row, until something else is tapped" {
+  tab = open_on_phone()
+  save_elsewhere(tab, four_weeks_of_diving())
+  for (game, caption) in [("Diving", diving), ("Diving", diving), ("Bouncing", bouncing)] {
+    tab.tap(row(game))
+    wait(1s)
+    expect exposure(tab) == caption
+  }
+
+  tab.tap(css("h1"))
+  expect shows_week_4(tab)
+}
+
+test "of the pointer and the focus, the later is previewed, and then the one that stays" {
+  tab = open_nursery(four_weeks_of_diving())
+  pointed = each(row("Climbing"), "Boulder")
+  tab.hover(pointed)
+  its_preview = exposure(tab)
+  expect its_preview.starts_with("When she's fresh, the ")
+  tab_to_diving(tab)
+  expect exposure(tab) == diving
+  tab.hover(css("h1"))
+  expect exposure(tab) == diving
+  tab.hover(pointed)
+  expect exposure(tab) == its_preview
+  tab.hover(css("h1"))
+  expect exposure(tab) == diving
+}
+
+test "a toy in the hand, or a week that's being shown, comes before a row" {
+  tab = open_nursery(four_weeks_of_diving())
+  tab.click("Trampoline")
+  tab.hover(row("Diving"))
+  expect exposure(tab) == bouncing
+  tab.press("escape")
+  expect exposure(tab) == diving
+  tab.click("Play week 5")
+  tab.hover(row("Diving"))
+  expect exposure(tab) == "Live X-ray"
+}
+
+test "a row's preview ends if its game is taken away, and doesn't come back with it" {
+  tab = open_nursery(four_weeks_of_diving())
+  if each(false, true) { tab_to_diving(tab) } else { tab.hover(row("Diving")) }
+  expect exposure(tab) == diving
+  tab.store(:local, "moon-goat-plan", json.encode(Plan {}))
+  expect shows_week_4(tab)
+  tab.hover(css("h1"))
+  tab.store(:local, "moon-goat-plan", none)
+  expect tab.is_visible(row("Diving")) and shows_week_4(tab)
+}
