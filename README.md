@@ -106,8 +106,8 @@ browser has no lock, so two tabs that save within a few milliseconds can still l
 - All that the page shows and saves. Page tests play it in Chromium, by mouse and by an emulated
   finger, and read back its figures and some pixels of its pictures. One checks that Tab reaches
   every tooltip.
-- The reduced-motion setting. It stills her drifting, the checkup and the ending. A week that the
-  keeper plays is still acted out, and can be skipped.
+- The reduced-motion setting. Tests read some pixels of both pictures in every frame of a fast week,
+  and find no change within a playtime or a night.
 
 ## The code
 

@@ -1,7 +1,9 @@
-import test_tabs { BrowserTab, TestColor, css, wait }
+import test_tabs { BrowserTab, TestColor, becomes_true, css, wait }
 
+import ./draw/lattice { along }
+import ./draw/point { Point, at }
 import ./rules/nursery { Story }
-import ./visits { open_nursery, text_of, well_raised }
+import ./visits { open_nursery, text_of, well_raised, xray_color }
 
 with test_tabs
 
@@ -73,4 +75,124 @@ test "with less motion, a week still plays to its end" {
   tab.click("Fast")
   wait(15s)
   expect tab.is_visible("Play week 2")
+}
+
+const frame = 250ms
+
+// Points of the nursery. Her fur is at one of the first three, in a still picture.
+const on_trampoline = at(505.0, 280.0)
+const in_bed = at(88.0, 306.0)
+const afloat = at(275.0, 146.0)
+const far_floor = at(830.0, 360.0)
+
+const fur = TestColor { r: 255, g: 250, b: 240, a: 255 }
+
+fn nursery_color(tab: BrowserTab, point: Point) -> TestColor {
+  scale = tab.bounding_box(css("#nursery")).width / 840.0
+  tab.color_at(css("#nursery"), point.x * scale, point.y * scale)
+}
+
+// Enough of the nursery to show any move of hers, and any darkening.
+fn nursery_sample(tab: BrowserTab) -> List<TestColor> {
+  line_across(tab, "#nursery", 0.72)
+    + [on_trampoline, in_bed, afloat, far_floor].map(point => nursery_color(tab, point))
+}
+
+// The marks of a wall that bouncing and diving load, and of a brace that climbing does.
+fn xray_sample(tab: BrowserTab) -> List<TestColor> {
+  [8, 34].map(id => xray_color(tab, along(id, 0.25) + at(2.6, 0.0)))
+}
+
+fn title(tab: BrowserTab) -> Text { text_of(tab, ".caption strong") }
+
+// Watches every frame until the caption's title changes. Returns whether the nursery changed
+// meanwhile, and whether the X-ray did.
+fn changes_in_beat(tab: BrowserTab) -> (Bool, Bool) {
+  (beat, nursery, xray) = (title(tab), nursery_sample(tab), xray_sample(tab))
+  var has_moved = false, has_pulsed = false
+  loop {
+    wait(frame)
+    if title(tab) != beat { return (has_moved, has_pulsed) }
+    has_moved = has_moved or nursery_sample(tab) != nursery
+    has_pulsed = has_pulsed or xray_sample(tab) != xray
+  }
+}
+
+fn start_week(tab: BrowserTab) {
+  tab.click("Play week 1")
+  wait(frame)
+}
+
+test "with less motion, she's still at her toy, and then asleep in a bright nursery" {
+  set_time_limit(2m)
+  tab = open_with(true)
+  wait(frame)
+  by_day = nursery_color(tab, far_floor)
+  start_week(tab)
+  expect text_of(tab, ".caption > *") == "Monday morning | Bouncing loads 40 struts."
+  expect nursery_color(tab, on_trampoline) == fur and nursery_color(tab, afloat) != fur
+  expect xray_sample(tab)[0] == TestColor { r: 255, g: 157, b: 46, a: 255 }
+  expect changes_in_beat(tab) == (false, false)
+  expect becomes_true(3s, () => title(tab) == "Monday night")
+  expect nursery_color(tab, in_bed) == fur and nursery_color(tab, on_trampoline) != fur
+  expect nursery_color(tab, far_floor) == by_day
+  expect changes_in_beat(tab) == (false, false)
+
+  // Nor does she leap from her toy when the week is skipped.
+  tab.click("Skip")
+  wait(frame)
+  expect nursery_color(tab, afloat) == fur
+}
+
+test "with less motion, neither picture changes within any playtime or night of a fast week" {
+  set_time_limit(2m)
+  tab = open_with(true)
+  start_week(tab)
+  tab.click("Fast")
+  for _ in 0..21 {
+    if title(tab) == "Saturday afternoon" { expect nursery_color(tab, afloat) == fur }
+    expect changes_in_beat(tab) == (false, false)
+  }
+
+  expect title(tab).starts_with("Week 1") and nursery_color(tab, afloat) == fur
+}
+
+test "for everyone else she moves, the marks pulse, and the night is dark" {
+  set_time_limit(2m)
+  tab = open_with(false)
+  start_week(tab)
+  by_day = nursery_color(tab, far_floor)
+  expect changes_in_beat(tab) == (true, true)
+  expect becomes_true(3s, () => title(tab) == "Monday night")
+  wait(500ms)
+  expect nursery_color(tab, far_floor).r < by_day.r - 50
+}
+
+test "a change of the setting takes effect within the playtime" {
+  set_time_limit(2m)
+  is_reduced = each(false, true)
+  tab = open_with(not is_reduced)
+  start_week(tab)
+  tab.set_reduced_motion(is_reduced)
+  wait(frame)
+  expect title(tab) == "Monday morning"
+  expect changes_in_beat(tab) == (not is_reduced, not is_reduced)
+}
+
+test "a week ends the same, whether it's watched or skipped, and whatever the setting" {
+  set_time_limit(2m)
+  (is_reduced, is_skipped) = each((true, false), (true, true), (false, false))
+  tab = open_with(is_reduced)
+  tab.click("Play week 1")
+  if is_skipped {
+    tab.click("Skip")
+  } else {
+    // The pace is the same too: 11 games, a float, two naps and seven nights take 39.25 seconds.
+    wait(39s)
+    expect title(tab) == "Sunday night"
+    wait(500ms)
+  }
+
+  expect title(tab) == "Week 1: 11 games, 1 float"
+  expect text_of(tab, ".calcium dd") == "43,083 | 1,028 | 27,749 | 140"
 }

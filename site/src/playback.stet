@@ -4,7 +4,7 @@
 import math { pi }
 
 import ./beats { Beat, beats_of, seconds_for }
-import ./draw/choreography { Move, asleep, leap, playing }
+import ./draw/choreography { Move, asleep, leap, playing, still_moment }
 import ./draw/pose { floating }
 import ./keeper
 import ./motion
@@ -21,8 +21,10 @@ pub var is_fast = false
 var elapsed = leap_seconds
 var departure = floating(0.0)
 
-// This drives the stars and her drifting, and stands still for anyone who has asked for less
-// motion.
+// For anyone who has asked for less motion, each beat is one still picture.
+var is_still = motion.is_unwanted()
+
+// This drives the stars and her drifting, and stops for a still picture.
 pub var clock = 0.0
 
 live all_beats = @shown_week.map(week => beats_of(week)) else []
@@ -40,10 +42,17 @@ pub live days_done = if @shown_week is some(week) and @beat is some(now) {
 }
 
 live duration = @beat.map(now => seconds_for(now.part, now.pastime)) else 1000.0
-pub live has_arrived = @elapsed >= leap_seconds
+pub live has_arrived = @is_still or @elapsed >= leap_seconds
 
 // A night fades in and out, so that a fast week doesn't flash.
-pub live darkness = if @beat?.part == :night { (@elapsed / @duration * pi).sin() } else { 0.0 }
+pub live darkness = if @beat?.part == :night and not @is_still {
+  (@elapsed / @duration * pi).sin()
+} else {
+  0.0
+}
+
+// During a game, the X-ray's marks pulse with her steps.
+pub live glow = if @beat?.pastime is some(:play(_)) and not @is_still { @move.strain } else { 1.0 }
 
 pub live move = if @has_arrived {
   routine()
@@ -53,6 +62,7 @@ pub live move = if @has_arrived {
 
 fn routine() -> Move {
   match @beat?.pastime else :float {
+    :play(offer) if @is_still => playing(offer, still_moment(offer.game))
     :play(offer) => playing(offer, max(@elapsed - leap_seconds, 0.0) / (@duration - leap_seconds))
     :float => Move { pose: floating(@clock) }
     :nap => Move { pose: asleep(@clock) }
@@ -84,7 +94,8 @@ task keep_time {
     // A hidden tab gets no frames, so a long gap counts as a short one.
     seconds = min(now - last_frame, 250.0) / 1000.0
     last_frame = now
-    if not motion.is_unwanted() { @clock += seconds }
+    @is_still = motion.is_unwanted()
+    if not @is_still { @clock += seconds }
     @elapsed += if @is_fast and @is_playing { seconds * fast_speed } else { seconds }
     if @is_playing and @elapsed >= @duration { go_to(@position + 1) }
   }

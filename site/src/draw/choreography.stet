@@ -1,7 +1,7 @@
 // How each game looks, from its start at t = 0 to its end at t = 1.
 import math { pi, tau }
 
-import ../rules/games { Offer }
+import ../rules/games { Game, Offer }
 import ./point { Point, at }
 import ./pose { Pose, hip_drop, leg_half }
 import ./scenery { bed, pad_center, pad_width }
@@ -24,6 +24,17 @@ pub fn playing(offer: Offer, t: F64) -> Move {
   move.pose.x += pad_center(offer.pad).x
   move.pose.y += pad_center(offer.pad).y
   move
+}
+
+// The t that shows each game best in a still picture.
+pub table still_moment(game: Game) -> F64 {
+  :climb  => 0.45
+  :bounce => 0.04
+  :skid   => 0.55
+  :shove  => 0.4
+  :tug    => 0.2
+  :teeter => 0.5
+  :dive   => 0.52
 }
 
 pub fn asleep(seconds: F64) -> Pose {

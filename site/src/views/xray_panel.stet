@@ -25,9 +25,6 @@ live exposure = if playback.beat is some(beat) {
   after_week(inspector.week_viewed)
 }
 
-// During a game, the marks pulse with her steps.
-live glow = if playback.beat?.pastime is some(:play(_)) { playback.move.strain } else { 1.0 }
-
 fn preview(game: Game) -> Exposure {
   loads = film.of_presses(playback.goat, forecast(playback.goat, game, playback.plan.bags))
   struts = loads.count(:thickening).with_noun("strut", "struts")
@@ -59,9 +56,9 @@ fn choose_at(event: PointerEvent) {
 fn keep_painted(canvas: HTMLCanvasElement) {
   pen = pen_for(canvas) else return
   loop {
-    painted = (@exposure, @glow, inspector.chosen)
-    xray.paint(pen, @exposure.film, @glow, inspector.chosen)
-    await until (@exposure, @glow, inspector.chosen) != painted
+    painted = (@exposure, playback.glow, inspector.chosen)
+    xray.paint(pen, @exposure.film, playback.glow, inspector.chosen)
+    await until (@exposure, playback.glow, inspector.chosen) != painted
   }
 }
 
