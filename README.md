@@ -72,9 +72,9 @@ These are proved for every day of every nursery, from her birth, whatever the ki
   never out of date. She can fly just when she has had one and every strut holds 1,000 mg. No kid is
   born ready.
 
-The advice is proved too. With today's bones and saddlebags, no game presses a strut of a fresh goat
-harder than the one that's advised for it, and a dive is advised only if it beats every toy's own
-game.
+Which game is advised is proved too. By the forecast for a fresh goat, with today's bones and
+saddlebags, no game presses a strut harder than the one that's advised for it, and a dive is advised
+only if it beats every toy's own game.
 
 The proofs stop at the values that the page is given, and say nothing of what it draws or stores.
 Only a replay is proved not to panic.
@@ -118,7 +118,7 @@ browser has no lock, so two tabs that save within a few milliseconds can still l
 | draw/ | The pictures, on 2D canvases |
 | views/ | The panels and dialogs |
 | keeper.stet | What's saved |
-| hand.stet, playback.stet | The toy that's held, and the week that's being shown |
+| hand.stet, playback.stet | The toy that's held, the game that's previewed, and the week that's being shown |
 
 Only the keeper's deeds are saved, and the goat is replayed from them. So a save can't break a rule,
 but a change to the rules' numbers changes the goats that people have already raised.
