@@ -1,7 +1,7 @@
 # Raising a Moon Goat
 
 Pebble was born on the moon, and would rather float about. Her bones thicken only where they're
-used. You're her keeper: plan her play, a week at a time, until she can stand on Earth.
+used. You're her keeper: plan her play, a week or a day at a time, until she can stand on Earth.
 
     stet run --watch    # serves the page at http://127.0.0.1:8080
     stet test           # needs Node 22.15 or later, and Chromium
@@ -15,7 +15,8 @@ It's written in Stet. Stet's pages are experimental, and this one has been tried
 1. Put up to three toys on the pads, by dragging them or by clicking a toy and then a pad. Point at
    a toy, and the X-ray shows which struts it would load.
 2. Pack her saddlebags with moon rocks, choose her feed, and mark her days of rest.
-3. Play the week. Twice a day she picks a game, or floats, and the X-ray follows along.
+3. Play the week, or just the next day. Twice a day she picks a game, or floats, and the X-ray
+   follows along.
 4. Take her for the Earth checkup. It names her weakest strut and the game that would help it. Once
    all 48 struts hold 1,000 mg of calcium, she can fly.
 
@@ -40,9 +41,36 @@ her toy, floating, or asleep. She doesn't leap between them, the X-ray's marks d
 nursery doesn't darken at night. The captions, figures and pace are the same, and changing the
 setting during a week takes effect at once. It also stills her drifting, the checkup and the ending.
 
-One goat is saved in the browser. Choosing a new kid resets next week's plan, and asks first if the
-old one has lived any weeks, even if she's on Earth. If the save can't be read, the page says so.
-A browser that's killed can lose the last minute of play, which is an accepted limit.
+### Stepping in between days
+
+"Play Monday" plays only the next day, and "Play week 3" or "Finish week 3" plays up to Sunday
+night. "Stop tonight" lets the present day and its night finish, and plays no more. Skip jumps to
+the end of the days that are still asked for. A late click on either never plays a day.
+
+Between days you can change the toys, saddlebags, feed, and the rest days that are still to come.
+Days that she has lived show what they were, and are locked. A day and its night go by the plan that
+stood when you pressed the button, and the next week starts with the plan as you left it. Stopping
+changes nothing by itself: the same plans on the same days give the same goat.
+
+While she waits midweek, the caption, the X-ray and the ledger count from Monday morning. She can
+have a checkup, and fly if she passes. The next day that she lives ends that checkup. The diary and
+the ending count only days that she has lived, and the diary gives each change of rocks or feed
+within a week. It takes in the days that you've asked for once their show is over.
+
+The week's tip comes after Sunday, and weighs all seven days. The store ran out only if some day got
+less than its own feed. Whether her bags are full or her feed is rich goes by Sunday's plan.
+
+### Saving
+
+One goat is saved in the browser. A day is saved as it's first shown or skipped, so reloading during
+Wednesday leaves her waiting after Wednesday. If another tab plays a day, flies or starts over, this
+one finishes showing its day, and plays no more until you press a button again. That press goes on
+from the newest save. A checkup or a change of plan in another tab doesn't stop it.
+
+Choosing a new kid resets the plan, and asks first if the old one has lived even one day, and even
+if she's on Earth. Days that are being shown wait for your answer, so that the question stays true.
+If the save can't be read, the page says so. A browser that's killed can lose the last minute of
+play, which is an accepted limit.
 
 ## The rules, and what's proved
 
