@@ -16,6 +16,7 @@ live draft = storage.slot("moon-goat-plan", first_plan)
 
 pub live story_so_far = @story.value
 pub live nursery = @story_so_far.replay()
+pub live weeks = @nursery.weeks()
 pub live is_save_unreadable = @story.is_unreadable
 pub live name = @nursery.goat.kid.label
 pub live next_plan = @draft.value

@@ -32,13 +32,13 @@ pub live beat: Beat? = @all_beats.get(@position)
 pub live is_playing = @beat is not none
 
 pub live goat = @beat?.goat else keeper.nursery.goat
-pub live plan = @shown_week?.plan else keeper.next_plan
+pub live plan = @shown_week?.last_plan() else keeper.next_plan
 
 // The days of the latest week whose nights have been shown.
 pub live days_done = if @shown_week is some(week) and @beat is some(now) {
   week.days[..now.nights_passed()].list()
 } else {
-  keeper.nursery.weeks.last()?.days else []
+  keeper.weeks.last()?.days else []
 }
 
 live duration = @beat.map(now => seconds_for(now.part, now.pastime)) else 1000.0
@@ -73,7 +73,7 @@ pub fn play_week() {
   if @is_playing { return }
   keeper.play_week()
   go_to(0)
-  @shown_week = keeper.nursery.weeks.last()
+  @shown_week = keeper.weeks.last()
 }
 
 pub fn skip() { go_to(@all_beats.size) }

@@ -81,5 +81,5 @@ test "with no rest days she can still get there, if she floats for most of 22 we
   }.replay()
 
   expect examine(nursery.goat.body).is_passed()
-  expect nursery.weeks.sum(week => week.times_floated()) == 195  // Of 308 playtimes.
+  expect nursery.weeks().sum(week => week.times_floated()) == 195  // Of 308 playtimes.
 }

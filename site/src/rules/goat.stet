@@ -65,20 +65,22 @@ fn Goat.spend_session(edit self, plan: Plan, is_rest_day: Bool) -> Session {
   session
 }
 
-pub data Day { morning: Session, afternoon: Session, flows: Flows, woke_as: Goat }
+pub data Day { plan: Plan, morning: Session, afternoon: Session, flows: Flows, woke_as: Goat }
+
+pub fn Day.is_rest(self) -> Bool { @morning.pastime == :nap }
 
 pub fn Day.press_on(self, id: StrutId) -> Int { max(@morning.presses[id], @afternoon.presses[id]) }
 
 pub fn Goat.live_day(edit self, plan: Plan, is_rest_day: Bool) -> Day {
   claim identical(result.morning.goat, old self) and identical(result.woke_as, self)
-  claim is_lived(result, plan, is_rest_day)
+  claim result.plan == plan and is_lived(result, plan, is_rest_day)
 
   morning = @spend_session(plan, is_rest_day)
   afternoon = @spend_session(plan, is_rest_day)
   spec evening = @body.struts
   flows = @body.pass_night(plan.ration.calcium, is_rest_day)
   @mood.sleep(offers(plan.floor), is_rest_day)
-  day = Day { morning, afternoon, flows, woke_as: self }
+  day = Day { plan, morning, afternoon, flows, woke_as: self }
 
   // The night was given just the struts that the day's claims describe.
   prove identical(at_bedtime(day), evening)

@@ -2,12 +2,10 @@
 // birth, and run on from one week to the next.
 import ./anatomy { StrutId }
 import ./body
-import ./goat { Day, Session }
+import ./goat { Session }
 import ./nursery { Nursery }
 import ./promises { accounts_for, at_bedtime, has_calcium_for_all, is_lived }
-import ./week { Week, total_flows }
-
-spec fn day_of(nursery: Nursery, number: Int) -> Day { nursery.weeks[number / 7].days[number % 7] }
+import ./week { total_flows }
 
 spec fn press_of_game(session: Session, id: StrutId) -> Int {
   if session.pastime is :play(_) { session.presses[id] } else { 0 }
@@ -16,14 +14,14 @@ spec fn press_of_game(session: Session, id: StrutId) -> Int {
 // The hardest that a game pressed a strut on one day. Nothing did before she was born.
 spec fn press_on_day(nursery: Nursery, number: Int, id: StrutId) -> Int {
   if number < 0 { return 0 }
-  day = day_of(nursery, number)
+  day = nursery.days[number]
   max(press_of_game(day.morning, id), press_of_game(day.afternoon, id))
 }
 
 pub proof fn bone_follows_recent_play(nursery: Nursery, number: Int, id: StrutId) {
-  require 0 <= number < 7 * nursery.weeks.size
+  require 0 <= number < nursery.days.size
 
-  spec day = day_of(nursery, number)
+  spec day = nursery.days[number]
   spec before = day.morning.goat.body.struts[id].mass
   spec after = day.woke_as.body.struts[id].mass
   spec earlier = max(press_on_day(nursery, number - 1, id), press_on_day(nursery, number - 2, id))
@@ -45,9 +43,9 @@ pub proof fn bone_follows_recent_play(nursery: Nursery, number: Int, id: StrutId
 
 // Each morning, a strut remembers the games of the two days before and nothing else.
 proof fn remembers(nursery: Nursery, number: Int, id: StrutId) {
-  require 0 <= number < 7 * nursery.weeks.size
+  require 0 <= number < nursery.days.size
 
-  spec strut = day_of(nursery, number).morning.goat.body.struts[id]
+  spec strut = nursery.days[number].morning.goat.body.struts[id]
   claim strut.today == 0
   claim strut.yesterday == press_on_day(nursery, number - 1, id)
   claim strut.day_before == press_on_day(nursery, number - 2, id)
@@ -55,39 +53,41 @@ proof fn remembers(nursery: Nursery, number: Int, id: StrutId) {
   if number > 0 {
     remembers(nursery, number - 1, id)
     night_of(nursery, number - 1, id)
-    prove identical(day_of(nursery, number).morning.goat, day_of(nursery, number - 1).woke_as)
+    prove identical(nursery.days[number].morning.goat, nursery.days[number - 1].woke_as)
   }
 }
 
 proof fn night_of(nursery: Nursery, number: Int, id: StrutId) {
-  require 0 <= number < 7 * nursery.weeks.size
+  require 0 <= number < nursery.days.size
 
-  spec day = day_of(nursery, number)
+  spec day = nursery.days[number]
   spec strut = day.morning.goat.body.struts[id]
   spec evening = at_bedtime(day)[id]
   spec morning = day.woke_as.body.struts[id]
   claim evening.today == max(strut.today, press_on_day(nursery, number, id))
   claim body.follows(evening, morning)
   claim if has_calcium_for_all(day) {
-    body.grows_if_loaded(evening, morning, nursery.weeks[number / 7].plan.rest_days[number % 7])
+    body.grows_if_loaded(evening, morning, day.plan.rest_days[number % 7])
   }
 }
 
 // The ledger adds up the nights of a week that have been shown so far.
-pub proof fn ledger_adds_up(week: Week, nights: Int) {
-  require 1 <= nights <= 7
+pub proof fn ledger_adds_up(nursery: Nursery, number: Int, nights: Int) {
+  require 0 <= number < nursery.weeks().size
+  require 1 <= nights <= nursery.weeks()[number].days.size
 
+  spec week = nursery.weeks()[number]
   spec (before, after) = (week.days[0].morning.goat.body, week.days[nights - 1].woke_as.body)
   claim if total_flows(week.days[..nights]) returns total { accounts_for(total, before, after) }
 
-  nights_add_up(week, nights)
+  nights_add_up(nursery, 7 * number, 7 * number + nights)
 }
 
-proof fn nights_add_up(week: Week, nights: Int) {
-  require 1 <= nights <= 7
+proof fn nights_add_up(nursery: Nursery, from: Int, to: Int) {
+  require 0 <= from < to <= nursery.days.size
 
-  spec (before, after) = (week.days[0].morning.goat.body, week.days[nights - 1].woke_as.body)
-  spec days = week.days[..nights]
+  spec (before, after) = (nursery.days[from].morning.goat.body, nursery.days[to - 1].woke_as.body)
+  spec days = nursery.days[from..to]
   spec eaten = days.sum(day => day.flows.eaten)
   spec built = days.sum(day => day.flows.built)
   spec thinned = days.sum(day => day.flows.thinned)
@@ -98,9 +98,9 @@ proof fn nights_add_up(week: Week, nights: Int) {
   claim after.waste == before.waste + passed - composted
   claim eaten >= 0 and built >= 0 and thinned >= 0 and passed >= 0 and composted >= 0
 
-  spec day = week.days[nights - 1]
+  spec day = nursery.days[to - 1]
   prove accounts_for(day.flows, day.morning.goat.body, after)
-  if nights > 1 { nights_add_up(week, nights - 1) }
+  if to - 1 > from { nights_add_up(nursery, from, to - 1) }
 }
 
 pub proof fn calcium_is_never_made_or_lost(her: body.Body) {
@@ -114,7 +114,7 @@ pub proof fn no_weak_goat_is_on_earth(nursery: Nursery) {
     every id in 0..48 { nursery.goat.body.struts[id].mass >= 1000 }
   }
 
-  claim if nursery.is_on_earth { nursery.checkup is not none and nursery.weeks.size > 0 }
+  claim if nursery.is_on_earth { nursery.checkup is not none and nursery.days.size > 0 }
   claim if nursery.checkup is some(checkup) {
     checkup.is_passed() == every id in 0..48 { nursery.goat.body.struts[id].mass >= 1000 }
   }

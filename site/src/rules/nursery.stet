@@ -2,25 +2,25 @@
 import json { Json }
 
 import ./checkup { Checkup, examine, names_weakest }
-import ./goat { Goat }
+import ./goat { Day, Goat }
 import ./kid { Kid }
-import ./plan { Plan }
-import ./promises { is_newborn }
+import ./plan { Plan, days_in_week }
+import ./promises { is_lived, is_newborn }
 import ./strut { earth_mass }
-import ./week { Week, live_week }
+import ./week { Week, weeks_of }
 
 pub type Nursery {
   pub readonly goat: Goat,
-  pub readonly weeks: List<Week> = [],
+  pub readonly days: List<Day> = [],
   pub readonly checkup: Checkup? = none,
   pub readonly is_on_earth: Bool = false,
 }
-  // She was born as any kid is, and only her weeks have changed her since.
-  claim is_newborn(@weeks.first()?.first_goat() else @goat)
-  claim every week in 1..@weeks.size {
-    identical(@weeks[week].first_goat(), @weeks[week - 1].last_goat())
-  }
-  claim if @weeks.last() is some(week) { identical(@goat, week.last_goat()) }
+  // She was born as any kid is, and only her days have changed her since.
+  claim is_newborn(@days.first()?.morning.goat else @goat)
+  claim every day in 1..@days.size { identical(@days[day].morning.goat, @days[day - 1].woke_as) }
+  claim if @days.last() is some(day) { identical(@goat, day.woke_as) }
+  // Each day was lived by its own plan, and the first was a Monday.
+  claim every number, day in @days { is_lived(day, day.plan, day.plan.rest_days[number % 7]) }
   // A checkup is never out of date.
   claim if @checkup is some(checkup) { names_weakest(checkup, @goat.body) }
   // She's never on Earth without one, or with a strut that can't hold her up there.
@@ -29,10 +29,22 @@ pub type Nursery {
 
 pub fn Nursery.new(kid: Kid) -> Nursery { Nursery { goat: Goat(kid) } }
 
-// Everything that a keeper can do.
-pub type Deed = play_week(Plan) | examine | fly
+// The last of these may be unfinished.
+pub fn Nursery.weeks(self) -> List<Week> { weeks_of(@days) }
+
+// Everything that a keeper can do. Older saves have whole weeks, which are seven days by one plan.
+pub type Deed = play_week(Plan) | play_day(Plan) | examine | fly
 
 pub Deed is Json
+
+// The plan for each day that a deed asks for.
+spec fn days_asked(deed: Deed) -> [Plan] {
+  match deed {
+    :play_week(plan) => [plan; 7]
+    :play_day(plan) => [plan]
+    :examine | :fly => []
+  }
+}
 
 // A deed that isn't allowed changes nothing.
 pub fn Nursery.apply(edit self, deed: Deed) {
@@ -44,23 +56,33 @@ pub fn Nursery.apply(edit self, deed: Deed) {
     == (old @is_on_earth or deed == :examine or (deed == :fly and was_examined))
   claim @goat.kid == old @goat.kid
 
-  // Only a week in the nursery changes her. It's the one that was planned, and the earlier ones
+  // Only days in the nursery change her. They're the ones that were planned, and the earlier ones
   // stay as they were.
-  claim if deed is :play_week(plan) and not old @is_on_earth {
-    @weeks.last() is some(week) and week.plan == plan and identical(@weeks, old @weeks + [week])
+  spec lived = old @days.size
+  claim if days_asked(deed).size > 0 and not old @is_on_earth {
+    @days.size == lived + days_asked(deed).size
+      and identical(@days[..lived], old @days)
+      and every at, plan in days_asked(deed) { @days[lived + at].plan == plan }
   } else {
-    identical(@weeks, old @weeks) and identical(@goat, old @goat)
+    identical(@days, old @days) and identical(@goat, old @goat)
   }
 
   if @is_on_earth { return }
   match deed {
-    :play_week(plan) => {
-      @checkup = none
-      @weeks.push(live_week(edit @goat, plan))
-    }
+    :play_week(plan) => for _ in 0..days_in_week { @live_day(plan) }
+    :play_day(plan) => @live_day(plan)
     :examine => @checkup = examine(@goat.body)
     :fly => @is_on_earth = @checkup is some(checkup) and checkup.is_passed()
   }
+}
+
+fn Nursery.live_day(edit self, plan: Plan) {
+  proved require not @is_on_earth
+  claim @days.last() is some(day) and day.plan == plan and identical(@days, old @days + [day])
+  claim @checkup is none and not @is_on_earth and @goat.kid == old @goat.kid
+
+  @checkup = none
+  @days.push(@goat.live_day(plan, plan.rest_days[@days.size % days_in_week]))
 }
 
 // Only the keeper's deeds are saved. The goat is worked out from them again, by the same rules, so
@@ -70,17 +92,17 @@ pub data Story { kid: Kid = :pebble, deeds: List<Deed> = [] }
 pub Story is Json
 
 // `given_up` is the story that the keeper has agreed to lose, if any. Returns false, and changes
-// nothing, if this one has weeks to lose and isn't that one.
+// nothing, if this one has days to lose and isn't that one.
 pub fn Story.start_over(edit self, kid: Kid, given_up: Story?) -> Bool {
   claim identical(self, if result { Story { kid, deeds: [] } } else { old self })
   claim if given_up == old self { result }
 
-  // No week is ever lost unless the keeper agreed to lose it.
+  // No day is ever lost unless the keeper agreed to lose it.
   claim every at, deed in old @deeds {
-    if deed is :play_week(_) and given_up != old self { @deeds.get(at) == deed }
+    if days_asked(deed).size > 0 and given_up != old self { @deeds.get(at) == deed }
   }
 
-  if @deeds.any(deed => deed is :play_week(_)) and given_up != self { return false }
+  if @deeds.any(deed => deed is :play_week(_) | :play_day(_)) and given_up != self { return false }
   self = Story { kid }
   true
 }
@@ -103,15 +125,15 @@ pub fn Story.replay(self) -> Nursery {
   nursery
 }
 
-// She's the kid that was chosen, and has lived the weeks that were planned, in order. Only those
+// She's the kid that was chosen, and has lived the days that were planned, in order. Only those
 // that were planned after her trip are left out. No checkup or trip is made up, and one that
 // ends the story isn't ignored.
 spec fn is_told_by(nursery: Nursery, kid: Kid, deeds: [Deed]) -> Bool {
-  planned = deeds.filter(deed => deed is :play_week(_))
+  planned = plans_in(deeds)
   nursery.goat.kid == kid
-    and nursery.weeks.size <= planned.size
-    and (nursery.is_on_earth or nursery.weeks.size == planned.size)
-    and (every number, week in nursery.weeks { planned[number] == :play_week(week.plan) })
+    and nursery.days.size <= planned.size
+    and (nursery.is_on_earth or nursery.days.size == planned.size)
+    and (every number, day in nursery.days { day.plan == planned[number] })
     and (nursery.checkup is none or deeds.has(:examine))
     and (not nursery.is_on_earth or deeds.has(:fly))
     and (deeds.last() != :examine or nursery.checkup is not none)
@@ -120,25 +142,25 @@ spec fn is_told_by(nursery: Nursery, kid: Kid, deeds: [Deed]) -> Bool {
       or not (nursery.checkup?.is_passed() else false))
 }
 
-// Her weeks end at a trip that the keeper asked for, and never go on past one that she had earned.
+// Her days end at a trip that the keeper asked for, and never go on past one that she had earned.
 spec fn flies_when_told(nursery: Nursery, deeds: [Deed]) -> Bool {
   is_asked_for = any at in 0..deeds.size {
-    deeds[at] == :fly and weeks_in(deeds[..at]) == nursery.weeks.size
+    deeds[at] == :fly and plans_in(deeds[..at]).size == nursery.days.size
   }
 
   is_granted = every at in 1..deeds.size {
-    lived = weeks_in(deeds[..at])
+    lived = plans_in(deeds[..at]).size
     if deeds[at - 1] == :examine and deeds[at] == :fly and is_ready_after(nursery, lived) {
-      nursery.is_on_earth and nursery.weeks.size == lived
+      nursery.is_on_earth and nursery.days.size == lived
     }
   }
 
   (not nursery.is_on_earth or is_asked_for) and is_granted
 }
 
-spec fn weeks_in(deeds: [Deed]) -> Int { deeds.count(deed => deed is :play_week(_)) }
+spec fn plans_in(deeds: [Deed]) -> [Plan] { deeds.flat_map(deed => days_asked(deed)) }
 
-spec fn is_ready_after(nursery: Nursery, weeks: Int) -> Bool {
-  nursery.weeks.get(weeks - 1) is some(week)
-    and week.last_goat().body.struts.all(strut => strut.mass >= 1000)
+spec fn is_ready_after(nursery: Nursery, days: Int) -> Bool {
+  nursery.days.get(days - 1) is some(day)
+    and day.woke_as.body.struts.all(strut => strut.mass >= 1000)
 }

@@ -37,7 +37,8 @@ fn columns(numbers: [Int], width: Int) -> Text {
 fn row(week: Week) -> Text {
   (body, mood) = (week.last_goat().body, week.last_goat().mood)
   pressed = week.sessions().sum(it => it.presses.sum())
-  comfort = week.sessions().sum(it => it.goat.opinions(week.plan).sum(opinion => opinion.comfort))
+  comfort =
+    week.sessions().sum(it => it.goat.opinions(week.last_plan()).sum(opinion => opinion.comfort))
   calcium = [body.food, body.blood, body.bone(), body.waste, total_flows(week.days).wanted]
   columns(calcium + [examine(body).mass, pressed, comfort, mood.energy], 8)
     + " |{columns(Game.all.map(game => week.times_played(game)), 2)}"
@@ -50,7 +51,7 @@ const headings = "    food    body    bone   waste  wanted weakest pressed comfo
 fn figures(nursery: Nursery) -> List<Text> {
   masses = nursery.goat.body.masses()
   [headings]
-    + nursery.weeks.map(row)
+    + nursery.weeks().map(row)
     + Leg.all.map(leg => leg.name.pad_end(10) + columns(masses[Int(leg) * 12..][..12], 5))
 }
 
@@ -65,10 +66,10 @@ test "an old save gives each kid just the figures that it always has" {
 }
 
 test "the old save meets every game and every limit, so that no number is left out of it" {
-  weeks = replayed(each(Kid.all).name).weeks
+  weeks = replayed(each(Kid.all).name).weeks()
   bodies = weeks.flat_map(week => week.days.map(day => day.woke_as.body))
   expect Game.all.all(game => weeks.any(week => week.times_played(game) > 0))
   expect bodies.any(body => body.masses().has(thinnest))
   expect bodies.any(body => body.masses().has(thickest))
-  expect weeks.any(week => total_flows(week.days).eaten < 7 * week.plan.ration.calcium)
+  expect weeks.any(week => total_flows(week.days).eaten < 7 * week.last_plan().ration.calcium)
 }

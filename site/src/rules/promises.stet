@@ -1,5 +1,5 @@
 // What every day of her life keeps to, in the terms of README.md. None of this runs: it's what the
-// claims on a day, a week and a nursery say. Figures are written out here and in life.stet, and not
+// claims on a day and a nursery say. Figures are written out here and in life.stet, and not
 // imported, so that a change to one of the code's constants breaks a proof.
 import ./anatomy { StrutId, strut_count }
 import ./body { Body, Flows, follows, gained, grows_if_loaded }
@@ -9,7 +9,7 @@ import ./mood { Mood }
 import ./plan { Bags, Plan, Ration }
 import ./strut { Strut }
 
-// Every day of every Week has to keep this.
+// Every day of every Nursery has to keep this.
 pub spec fn is_lived(day: Day, plan: Plan, is_rest_day: Bool) -> Bool {
   opaque
 

@@ -27,14 +27,14 @@ pub fn tip_for(week: Week) -> Tip {
   flows = total_flows(week.days)
   weary_games =
     week.sessions().count(it => it.pastime is :play(_) and it.goat.mood.vigor() < weary_vigor)
-  missed_supper = flows.eaten < days_in_week * week.plan.ration.calcium
+  missed_supper = flows.eaten < days_in_week * week.last_plan().ration.calcium
 
   if examine(week.last_goat().body).is_passed() { return :ready }
   if week.games_played() == 0 { return :no_games }
   if missed_supper and flows.built < flows.wanted { return :empty_store }
   if weary_games >= 3 { return :tired }
   if week.times_floated() >= 3 { return :bored }
-  if flows.wanted < idle_week and not week.plan.bags.are_full() { return :too_easy }
-  if flows.built * 4 < flows.wanted * 3 and week.plan.ration != :rich { return :hungry }
+  if flows.wanted < idle_week and not week.last_plan().bags.are_full() { return :too_easy }
+  if flows.built * 4 < flows.wanted * 3 and week.last_plan().ration != :rich { return :hungry }
   if week.bone_gained() > 0 { :going_well } else { :no_gain }
 }

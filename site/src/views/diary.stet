@@ -28,8 +28,8 @@ fn entry_for(number: Int, week: Week) -> Entry {
     games: tally(week),
     floats: week.times_floated(),
     rests: week.days_rested(),
-    rocks: "{week.plan.bags.left} left, {week.plan.bags.right} right",
-    feed: week.plan.ration.label,
+    rocks: "{week.last_plan().bags.left} left, {week.last_plan().bags.right} right",
+    feed: week.last_plan().ration.label,
     bone: week.bone_gained(),
     weakest: percent_of_earth(examine(week.last_goat().body).mass),
   }
@@ -43,8 +43,8 @@ fn tally(week: Week) -> Text {
 
 pub view Diary() {
   // A week that's still being shown isn't given away.
-  live finished = keeper.nursery.weeks.size - (if playback.is_playing { 1 } else { 0 })
-  live entries = List.filled_by(max(@finished, 0), i => entry_for(i + 1, keeper.nursery.weeks[i]))
+  live finished = keeper.weeks.size - (if playback.is_playing { 1 } else { 0 })
+  live entries = List.filled_by(max(@finished, 0), i => entry_for(i + 1, keeper.weeks[i]))
   live columns = [
     data_table.column("week", "Week"),
     data_table.column("games", "Games", sortable: false),

@@ -9,7 +9,7 @@ import ../motion
 import ./litter
 
 pub view Ending() {
-  live weeks = keeper.nursery.weeks
+  live weeks = keeper.weeks
 
   <section class="panel" aria-label="Earth">
     <canvas

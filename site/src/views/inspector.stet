@@ -13,13 +13,13 @@ pub fn choose(id: StrutId?) { @chosen = id }
 // The keeper can look back at the X-ray of an earlier week. Week 0 is her birth.
 var weeks_back = 0
 
-pub live week_viewed = max(keeper.nursery.weeks.size - @weeks_back, 0)
+pub live week_viewed = max(keeper.weeks.size - @weeks_back, 0)
 
-pub fn view_week(number: Int) { @weeks_back = max(keeper.nursery.weeks.size - number, 0) }
+pub fn view_week(number: Int) { @weeks_back = max(keeper.weeks.size - number, 0) }
 pub fn view_latest() { @weeks_back = 0 }
 
 task follow_the_story {
-  restart on keeper.nursery.weeks.size
+  restart on keeper.weeks.size
 
   view_latest()
 }
@@ -47,7 +47,7 @@ pub view Inspector(masses: [Int]) {
 }
 
 view TimeLapse() {
-  live weeks = keeper.nursery.weeks.size
+  live weeks = keeper.weeks.size
 
   if @weeks > 0 {
     <div class="time-lapse">

@@ -22,7 +22,7 @@ action adopt(kid: Kid) {
   var given_up: Story? = none
   while not keeper.start_over(kid, given_up) {
     given_up = keeper.story_so_far
-    weeks = keeper.nursery.weeks.size
+    weeks = keeper.weeks.size
     detail = "{keeper.name}'s {weeks.with_noun("week", "weeks")} of play will be forgotten."
     if not await dialog.confirm(
       "Start over?",

@@ -18,7 +18,7 @@ pub view StageBar() {
 
 // Skip is never where Play is, so that a late click on it can't play another week.
 view Controls() {
-  live weeks = keeper.nursery.weeks.size
+  live weeks = keeper.weeks.size
 
   <div class="controls">
     if playback.is_playing {
@@ -58,10 +58,10 @@ fn describe(beat: Beat) -> Text {
 }
 
 view Report() {
-  if keeper.nursery.weeks.last() is some(week) {
+  if keeper.weeks.last() is some(week) {
     games = week.games_played().with_noun("game", "games")
     floats = week.times_floated().with_noun("float", "floats")
-    <strong>"Week {keeper.nursery.weeks.size}: {games}, {floats}"</strong>
+    <strong>"Week {keeper.weeks.size}: {games}, {floats}"</strong>
     <span>{tip_for(week).words}</span>
   } else {
     <strong>"{keeper.name} would rather float"</strong>

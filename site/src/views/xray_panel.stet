@@ -33,13 +33,9 @@ fn preview(game: Game) -> Exposure {
 }
 
 fn after_week(number: Int) -> Exposure {
-  week = keeper.nursery.weeks.get(number - 1) else {
+  week = keeper.weeks.get(number - 1) else {
     newborn = Goat(keeper.nursery.goat.kid)
-    hint = if keeper.nursery.weeks.is_empty() {
-      ". Point at a toy to see what it loads."
-    } else {
-      ""
-    }
+    hint = if keeper.weeks.is_empty() { ". Point at a toy to see what it loads." } else { "" }
 
     return Exposure { film: film.of_change(newborn, newborn), caption: "X-ray at birth{hint}" }
   }
