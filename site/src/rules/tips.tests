@@ -2,7 +2,7 @@ import ./anatomy { strut_count }
 import ./body { Body, total_calcium }
 import ./goat { Goat }
 import ./keepers { habits }
-import ./plan { Plan, Toy, floor_of }
+import ./plan { Bags, Plan, Toy, floor_of }
 import ./strut { Mass }
 import ./week { live_week }
 
@@ -44,3 +44,34 @@ test "a week that only cost her bone didn't go well, even in full saddlebags" {
   expect (total_flows(week.days).built, total_flows(week.days).thinned) == (0, 315)
   expect tip_for(week) == :no_gain
 }
+
+fn tip_after_change(usual: Plan, sunday: Plan, take goat: Goat = Goat(:pebble)) -> Tip {
+  days = List.filled_by(7, day => {
+    plan = if day == 6 { sunday } else { usual }
+    goat.live_day(plan, plan.rest_days[day])
+  })
+
+  tip_for(Week { days })
+}
+
+test "richer feed is advised by Sunday's plan, and a change of feed isn't an empty store" {
+  light = Plan { ..habits(0, ration: :light), floor: floor_of([:climbing_ramp, :trampoline]) }
+  expect tip_after_change(light, Plan { ..light, ration: :rich }) == :going_well
+  expect tip_after_change(light, light) == :hungry
+}
+
+test "a short supper is reported, even if she ate more that week than Sunday's feed comes to" {
+  var goat = Goat(:pebble)
+  _ = goat.body.pass_night(total_calcium, false)
+  rich = Plan { ..habits(2, ration: :rich), floor: floor_of(three) }
+  expect tip_after_change(rich, Plan { ..rich, ration: :light }, goat) == :empty_store
+}
+
+test "more rocks are advised unless Sunday's bags were full" {
+  empty = Plan { ..habits(0), floor: floor_of([:climbing_ramp, :boulder, :seesaw]) }
+  full = Plan { ..empty, bags: Bags { left: 3, right: 3 } }
+  expect tip_after_change(empty, empty, grown_to(950)) == :too_easy
+  expect tip_after_change(empty, full, grown_to(950)) != :too_easy
+}
+
+expect Tip.no_gain.words.ends_with("which game she needs.")
