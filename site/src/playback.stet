@@ -41,6 +41,15 @@ pub live days_done = if @shown_week is some(week) and @beat is some(now) {
   keeper.weeks.last()?.days else []
 }
 
+// The days that she has begun of a week that isn't over yet.
+pub live days_this_week = if @shown_week is some(week) {
+  week.days
+} else if keeper.weeks.last() is some(week) and not week.is_finished() {
+  week.days
+} else {
+  []
+}
+
 live duration = @beat.map(now => seconds_for(now.part, now.pastime)) else 1000.0
 pub live has_arrived = @is_still or @elapsed >= leap_seconds
 

@@ -49,6 +49,40 @@ pub fn four_weeks_of_diving() -> Story {
   Story { deeds: List.filled(4, Deed.play_week(week)) }
 }
 
+// The plan as the page first sets it.
+pub const starting_plan = Plan {
+  floor: floor_of([:climbing_ramp, :trampoline]),
+  rest_days: [false, false, false, false, false, false, true],
+}
+
+pub fn pebble_after(days: Int) -> Story {
+  Story { deeds: List.filled(days, Deed.play_day(starting_plan)) }
+}
+
+// Cinder has full bags and two rests, and her toys change every week. Day 73 makes her ready.
+pub fn cinder_after(days: Int) -> Story {
+  floors = [
+    floor_of([:climbing_ramp, :trampoline, :skid_ramp]), floor_of([:boulder, :tug_rope, :seesaw]),
+  ]
+
+  plans = List.filled_by(days, day => Plan { ..habits(3), floor: floors[day / 7 % 2] })
+  Story { kid: :cinder, deeds: plans.map(plan => :play_day(plan)) }
+}
+
+// Pebble after three days of the starting plan.
+pub fn expect_wednesday_goat(tab: BrowserTab) {
+  expect text_of(tab, ".caption > *")
+    == "Week 1, after Wednesday: 6 games, 0 floats | Change anything for the days that are left."
+  expect text_of(tab, ".energy p:first-child span") == "22"
+  expect text_of(tab, ".calcium dd") == "45,067 | 1,122 | 25,680 | 131"
+  expect text_of(tab, ".movements").starts_with("Over 3 nights she ate 1,500 mg")
+  expect text_of(tab, ".exposure") == "X-ray so far in week 1: 44 thicker, 0 thinner"
+  expect text_of(tab, ".diary tbody :is(td, th)")
+    == "Week 1 (3 days) | Climbing ×1, Bouncing ×3, Diving ×2 | 0 | 0 | 0 left, 0 right | Hearty | "
+      + "2,241 mg | 43%"
+  expect text_of(tab, ".day:disabled strong") == "Mon | Tue | Wed"
+}
+
 pub fn text_of(tab: BrowserTab, selector: Literal) -> Text { tab.texts(css(selector)).join(" | ") }
 
 fn on_screen(tab: BrowserTab, point: Point) -> Point {

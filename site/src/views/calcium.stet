@@ -1,4 +1,4 @@
-// The calcium ledger: where every milligram is, and how it moved in the last week.
+// The calcium ledger: where every milligram is, and how it moved in the latest week.
 import ../playback
 import ../rules/body { Body, total_calcium }
 import ../rules/week { total_flows }

@@ -1,16 +1,19 @@
-// A table of the weeks that she has lived.
+// A table of the weeks that she has lived or begun.
 import fields
 import extra/data_table
 
+import ../beats { short_name }
 import ../keeper
 import ../playback
 import ../rules/checkup { examine }
 import ../rules/games { Game }
+import ../rules/plan { days_in_week }
 import ../rules/strut { percent_of_earth }
 import ../rules/week { Week }
 
 data Entry {
   week: Int,
+  days: Int,
   games: Text,
   floats: Int,
   rests: Int,
@@ -25,14 +28,30 @@ pub Entry is fields.Fields
 fn entry_for(number: Int, week: Week) -> Entry {
   Entry {
     week: number,
+    days: week.days.size,
     games: tally(week),
     floats: week.times_floated(),
     rests: week.days_rested(),
-    rocks: "{week.last_plan().bags.left} left, {week.last_plan().bags.right} right",
-    feed: week.last_plan().ration.label,
+    rocks: changes(week.days.map(day => "{day.plan.bags.left} left, {day.plan.bags.right} right")),
+    feed: changes(week.days.map(day => "{day.plan.ration.label}")),
     bone: week.bone_gained(),
     weakest: percent_of_earth(examine(week.last_goat().body).mass),
   }
+}
+
+// Monday's setting, and then each one that differs from the day before.
+fn changes(by_day: [Text]) -> Text {
+  var text = by_day[0]
+  for day in 1..by_day.size {
+    if by_day[day] != by_day[day - 1] { text.add("; {by_day[day]} from {short_name(day)}") }
+  }
+
+  text
+}
+
+fn title(entry: Entry) -> Text {
+  if entry.days == days_in_week { return "Week {entry.week}" }
+  "Week {entry.week} ({entry.days.with_noun("day", "days")})"
 }
 
 fn tally(week: Week) -> Text {
@@ -64,7 +83,7 @@ pub view Diary() {
       <data_table.Table table={@table} label="The keeper's diary">
         view cell(entry, field) {
           match field {
-            "week" => "Week {entry.week}"
+            "week" => "{title(entry)}"
             "bone" => "{entry.bone.with_commas()} mg"
             "weakest" => "{entry.weakest}%"
             else => "{@table.cell_text(entry, field)}"

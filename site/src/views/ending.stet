@@ -6,7 +6,15 @@ import ../draw/pen { sharpness }
 import ../draw/scenery
 import ../keeper
 import ../motion
+import ../rules/plan { days_in_week }
 import ./litter
+
+fn age(days_lived: Int) -> Text {
+  (weeks, days) = (days_lived / days_in_week, days_lived % days_in_week)
+  if days == 0 { "{weeks}" } else { "{weeks} + {days.with_noun("day", "days")}" }
+}
+
+expect [70, 71, 73].map(age) == ["10", "10 + 1 day", "10 + 3 days"]
 
 pub view Ending() {
   live weeks = keeper.weeks
@@ -28,7 +36,7 @@ pub view Ending() {
         "Everything here is heavy, and the floor is made of food. She thinks that she might stay."
       </p>
       <dl>
-        <div><dt>"Weeks"</dt><dd>{@weeks.size}</dd></div>
+        <div><dt>"Weeks"</dt><dd>{age(keeper.nursery.days.size)}</dd></div>
         <div><dt>"Games played"</dt><dd>{@weeks.sum(week => week.games_played())}</dd></div>
         <div><dt>"Floats"</dt><dd>{@weeks.sum(week => week.times_floated())}</dd></div>
         <div><dt>"Days of rest"</dt><dd>{@weeks.sum(week => week.days_rested())}</dd></div>

@@ -19,7 +19,7 @@ pub fn view_week(number: Int) { @weeks_back = max(keeper.weeks.size - number, 0)
 pub fn view_latest() { @weeks_back = 0 }
 
 task follow_the_story {
-  restart on keeper.weeks.size
+  restart on keeper.nursery.days.size
 
   view_latest()
 }

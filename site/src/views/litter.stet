@@ -10,7 +10,7 @@ import ../keeper
 import ../playback
 import ../rules/kid { Kid }
 import ../rules/nursery { Story }
-import ../rules/plan { Bags }
+import ../rules/plan { Bags, days_in_week }
 import ./inspector
 
 var is_open = false
@@ -22,8 +22,7 @@ action adopt(kid: Kid) {
   var given_up: Story? = none
   while not keeper.start_over(kid, given_up) {
     given_up = keeper.story_so_far
-    weeks = keeper.weeks.size
-    detail = "{keeper.name}'s {weeks.with_noun("week", "weeks")} of play will be forgotten."
+    detail = "{keeper.name}'s {time_of(keeper.nursery.days.size)} of play will be forgotten."
     if not await dialog.confirm(
       "Start over?",
       detail: detail,
@@ -38,6 +37,16 @@ action adopt(kid: Kid) {
   hand.let_go()
   inspector.choose(none)
 }
+
+fn time_of(days_lived: Int) -> Text {
+  weeks = (days_lived / days_in_week).with_noun("week", "weeks")
+  days = (days_lived % days_in_week).with_noun("day", "days")
+  if days_lived < days_in_week { return days }
+  if days_lived % days_in_week == 0 { weeks } else { "{weeks} and {days}" }
+}
+
+expect [1, 3, 7, 9, 14, 15].map(time_of)
+  == ["1 day", "3 days", "1 week", "1 week and 2 days", "2 weeks", "2 weeks and 1 day"]
 
 pub fn open() { @is_open = true }
 

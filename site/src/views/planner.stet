@@ -1,5 +1,5 @@
 // The rest of the week's plan: the saddlebags, the feed and the days of rest.
-import ../beats { day_names }
+import ../beats { day_names, short_name }
 import ../keeper
 import ../playback
 import ../rules/anatomy { Side }
@@ -58,17 +58,20 @@ view Feed() {
   </div>
 }
 
+// A day that she has lived shows what it was, and is locked until the week is over.
 view DayButton(day: Weekday) {
-  live is_rest = playback.plan.rest_days[day]
+  live lived = playback.days_this_week.get(day)
+  live is_rest = @lived?.is_rest() else playback.plan.rest_days[day]
 
   <button
     class="plain day"
     class.today={playback.beat?.weekday == day}
     aria-label="Rest on {day_names[day]}"
     aria-pressed={@is_rest}
+    disabled={@lived is not none}
     on.click={keeper.toggle_rest(day)}
   >
-    <strong>{day_names[day].first_bytes(3)}</strong>
+    <strong>{short_name(day)}</strong>
     <small>
       if @is_rest { "Rest" } else { "Play" }
     </small>

@@ -5,7 +5,9 @@ import ../beats { Beat, day_names }
 import ../hand
 import ../keeper
 import ../playback
-import ../rules/tips { tip_for }
+import ../rules/checkup { examine }
+import ../rules/tips { Tip, tip_for }
+import ../rules/week { Week }
 
 pub view StageBar() {
   <div class="stage-bar">
@@ -57,12 +59,19 @@ fn describe(beat: Beat) -> Text {
   }
 }
 
+fn hint_for(week: Week) -> Str {
+  if week.is_finished() { return tip_for(week).words }
+  if examine(week.last_goat().body).is_passed() { return Tip.ready.words }
+  "Change anything for the days that are left."
+}
+
 view Report() {
   if keeper.weeks.last() is some(week) {
     games = week.games_played().with_noun("game", "games")
     floats = week.times_floated().with_noun("float", "floats")
-    <strong>"Week {keeper.weeks.size}: {games}, {floats}"</strong>
-    <span>{tip_for(week).words}</span>
+    so_far = if week.is_finished() { "" } else { ", after {day_names[week.days.size - 1]}" }
+    <strong>"Week {keeper.weeks.size}{so_far}: {games}, {floats}"</strong>
+    <span>{hint_for(week)}</span>
   } else {
     <strong>"{keeper.name} would rather float"</strong>
     <span>

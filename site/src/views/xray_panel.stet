@@ -1,4 +1,4 @@
-// The X-ray. It shows the week as it's played, or what a game would do, or how she changed last
+// The X-ray. It shows the week as it's played, or what a game would do, or how she changed in a
 // week.
 import browser
 
@@ -42,7 +42,8 @@ fn after_week(number: Int) -> Exposure {
 
   changes = film.of_change(week.first_goat(), week.last_goat())
   counts = "{changes.count(:thickening)} thicker, {changes.count(:thinning)} thinner"
-  Exposure { film: changes, caption: "X-ray after week {number}: {counts}" }
+  when = if week.is_finished() { "after" } else { "so far in" }
+  Exposure { film: changes, caption: "X-ray {when} week {number}: {counts}" }
 }
 
 fn choose_at(event: PointerEvent) {
