@@ -21,7 +21,7 @@ import ./views/xray_panel { XrayPanel }
 // A story is never given up unless the keeper has just agreed to it.
 claim before keeper.start_over(_, given_up) { given_up is none or dialog.confirm returned true }
 
-// There's no other way to the save, but to add a deed or change next week's plan.
+// There's no other way to the save, but to add deeds or change the plan.
 claim never uses Storage.set except [keeper.start_over, keeper.record, keeper.replan]
 
 view Page() {

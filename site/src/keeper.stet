@@ -1,4 +1,4 @@
-// What's saved in the browser: the keeper's story so far, and the plan for next week.
+// What's saved in the browser: the keeper's story so far, and the plan for the days to come.
 import storage
 
 import ./rules/anatomy { Side }
@@ -33,15 +33,24 @@ pub fn pack(side: Side, rocks: Rocks) {
 
 pub fn toggle_rest(day: Weekday) { replan(it => it.rest_days[day] = not it.rest_days[day]) }
 
-fn record(deed: Deed) { @story.change(it => it.deeds.push(copy deed)) }
-
-pub fn play_week() { record(:play_week(@next_plan)) }
-
-pub fn examine() {
-  if @nursery.checkup is none { record(:examine) }
+fn record(deeds: List<Deed>, seen: Story? = none) -> ignorable Bool {
+  @story.change(it => it.add(deeds, seen))
 }
 
-pub fn fly() { record(:fly) }
+// This goes on from the newest save, whichever tab made it.
+pub fn play_day() { record([:play_day(@next_plan)]) }
+
+// Returns false, and plays none, if another tab has played a day, flown or started over since
+// `seen`.
+pub fn play_on(plan: Plan, days: Int, seen: Story) -> ignorable Bool {
+  record(List.filled(days, Deed.play_day(plan)), seen: seen)
+}
+
+pub fn examine() {
+  if @nursery.checkup is none { record([:examine]) }
+}
+
+pub fn fly() { record([:fly]) }
 
 // Another tab may have saved since this one last looked, so the newest save is the one that's
 // judged. If that's kept, this returns false, and the page then shows it.

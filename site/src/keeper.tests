@@ -1,8 +1,12 @@
+import json
 import test_tabs { css, open_tab, wait }
 
 import ./rules/keepers { habits }
 import ./rules/old_save { old_save }
-import ./visits { open_nursery, skip_a_week, text_of }
+import ./visits {
+  cinder_after, cinder_plan, open_nursery, pebble_after, save_elsewhere, saved, skip_a_week,
+  text_of, wait_for,
+}
 
 with test_tabs
 
@@ -11,11 +15,101 @@ test "two tabs keep one goat, even when both play a week at once" {
   first = open_nursery()
   second = open_nursery()
   first.click("Play week 1")
-  second.click("Play week 2")
+  second.click("Finish week 1")
   first.click("Skip")
+  expect saved(first) == pebble_after(2)
   second.click("Skip")
-  expect first.is_visible("Play week 3") and second.is_visible("Play week 3")
+  expect first.is_visible("Play week 2") and second.is_visible("Play week 2")
   expect text_of(first, ".calcium dd") == text_of(second, ".calcium dd")
+  expect saved(first) == pebble_after(7)
+}
+
+test "a fresh start in another tab on Tuesday leaves both with a kid who has lived no day" {
+  set_time_limit(2m)
+  first = open_nursery()
+  second = open_nursery()
+  first.click("Play week 1")
+  wait_for(first, "Tuesday morning")
+  for control in ["New kid", "Raise Toffee", "Start over"] { second.click(control) }
+  wait(1m)
+  for tab in [first, second] {
+    expect tab.is_visible("Toffee would rather float") and tab.is_visible("Play week 1")
+  }
+
+  expect saved(first) == Story { kid: :toffee }
+}
+
+test "whatever another tab does, heard or not, only a checkup lets this one play on" {
+  set_time_limit(2m)
+  (is_heard, is_skipped) = (each(true, false), each(true, false))
+  tab = open_nursery()
+  friday = cinder_after(75)
+  saturday = Deed.play_day(habits(3))
+  for (other, plays_on) in [
+    (Story { ..friday, deeds: friday.deeds + [saturday] }, false),
+    (Story { ..friday, deeds: friday.deeds + [:examine, :fly] }, false),
+    (Story { ..friday, kid: :toffee }, false),
+    (Story { kid: :cinder }, false),
+    (Story { ..friday, deeds: friday.deeds + [:examine] }, true),
+  ] {
+    save_elsewhere(tab, cinder_after(74))
+    plan = cinder_plan(74)
+    tab.store(:local, "moon-goat-plan", json.encode(plan))
+    tab.click("Finish week 11")
+    expect saved(tab) == friday
+    save_elsewhere(tab, other, is_heard: is_heard)
+
+    // Once her trip is heard of, the ending takes the place of the buttons.
+    has_buttons = not (is_heard and other.deeds.has(:fly))
+    if is_skipped and has_buttons { tab.click("Skip") } else { wait(17s) }
+    added = List.filled(if plays_on { 2 } else { 0 }, Deed.play_day(plan))
+    expect saved(tab) == Story { ..other, deeds: other.deeds + added }
+    expect tab.count(css(".playing")) == 0
+  }
+}
+
+test "a fresh start in another tab stops this one, even if it then plays the very same day" {
+  set_time_limit(2m)
+  tab = open_nursery()
+  tab.click("Play week 1")
+  save_elsewhere(tab, Story {})
+  save_elsewhere(tab, pebble_after(1))
+  wait(10s)
+  expect saved(tab) == pebble_after(1)
+  skip_a_week(tab)
+  expect saved(tab) == pebble_after(7)
+}
+
+test "the days that were asked for keep their plan, whatever another tab does to it" {
+  set_time_limit(2m)
+  tab = open_nursery()
+  tab.click("Play week 1")
+  tab.store(:local, "moon-goat-plan", json.encode(habits(3)))
+  wait_for(tab, "Tuesday morning")
+  tab.click("Skip")
+  expect saved(tab) == pebble_after(7)
+  expect text_of(tab, ".segmented [aria-pressed=true]") == "3 | 3 | Hearty"
+}
+
+test "a tab that hasn't heard of the latest days goes on from them, and no further than Sunday" {
+  tab = open_nursery(pebble_after(1))
+  save_elsewhere(tab, pebble_after(5), is_heard: false)
+  tab.click("Finish week 1")
+  expect text_of(tab, ".caption strong") == "Saturday morning"
+  tab.click("Skip")
+  expect saved(tab) == pebble_after(7)
+}
+
+test "a tab that hasn't heard of her trip doesn't show her last day again" {
+  tab = open_nursery(cinder_after(73))
+  save_elsewhere(
+    tab,
+    Story { kid: :cinder, deeds: cinder_after(73).deeds + [:examine, :fly] },
+    is_heard: false,
+  )
+  tab.click("Finish week 11")
+  expect text_of(tab, ".exposure").starts_with("X-ray so far in week 11")
+  expect text_of(tab, ".ending dd") == "10 + 3 days | 99 | 5 | 21"
 }
 
 test "a week that's being shown outlasts a fresh start in another tab" {

@@ -6,7 +6,7 @@ import ./rules/keepers { habits }
 import ./rules/nursery { Deed, Story }
 import ./rules/plan { Bags, Plan, Ration }
 import ./visits {
-  cinder_after, expect_wednesday_goat, open_nursery, pebble_after, save_elsewhere, text_of,
+  cinder_after, expect_wednesday_goat, open_nursery, pebble_after, save_elsewhere, saved, text_of,
 }
 
 with test_tabs
@@ -80,5 +80,5 @@ test "starting over names the weeks and days that would be lost, and declining k
   tab.click("Raise Toffee")
   expect tab.is_visible("Pebble's {lost} of play will be forgotten.")
   tab.press("escape")
-  expect tab.stored(:local, "moon-goat-story") == json.encode(pebble_after(days))
+  expect saved(tab) == pebble_after(days)
 }

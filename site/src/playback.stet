@@ -1,21 +1,32 @@
-// Shows a week that has just been played. The week is already saved, so skipping it or reloading
-// the page loses only the show. The panels read the goat and the plan from here, so that they all
-// follow it together.
+// Plays the days that the keeper has asked for. Each is saved as it's first shown or skipped, so a
+// reload loses the rest of its show, and leaves the later days unplayed. The panels read the goat
+// and the plan from here, so that they all follow it together.
 import math { pi }
 
-import ./beats { Beat, beats_of, seconds_for }
+import ./beats { Beat, Part, beats_of, seconds_for }
 import ./draw/choreography { Move, asleep, leap, playing, still_moment }
 import ./draw/pose { floating }
 import ./keeper
 import ./motion
+import ./rules/nursery { Story }
+import ./rules/plan { days_in_week }
 import ./rules/week { Week }
 
 const leap_seconds = 0.65
 const fast_speed = 3.0
 
+// This ends with the day that's being shown.
 var shown_week: Week? = none
 var position = 0
 pub var is_fast = false
+var is_paused = false
+
+// How many days she had lived when the button was pressed, and how many are still to begin.
+var days_before = 0
+var days_to_come = 0
+
+// The story as this tab left it when the day began.
+var seen = Story {}
 
 // The seconds since this beat began, and how she was holding herself then.
 var elapsed = leap_seconds
@@ -39,6 +50,13 @@ pub live days_done = if @shown_week is some(week) and @beat is some(now) {
   week.days[..now.nights_passed()].list()
 } else {
   keeper.weeks.last()?.days else []
+}
+
+// The days that can be told without giving away the show.
+pub live days_told = if @is_playing {
+  keeper.nursery.days[..min(@days_before, keeper.nursery.days.size)].list()
+} else {
+  keeper.nursery.days
 }
 
 // The days that she has begun of a week that isn't over yet.
@@ -78,21 +96,61 @@ fn routine() -> Move {
   }
 }
 
+// Plays the days up to Sunday.
 pub fn play_week() {
   if @is_playing { return }
-  keeper.play_week()
-  go_to(0)
-  @shown_week = keeper.weeks.last()
+  keeper.play_day()
+
+  // Another tab may have flown her since this one last looked.
+  if keeper.nursery.is_on_earth { return }
+  @days_before = keeper.nursery.days.size - 1
+  @days_to_come = days_in_week - 1 - @days_before % days_in_week
+  show_latest_day()
 }
 
-pub fn skip() { go_to(@all_beats.size) }
-pub fn toggle_speed() { @is_fast = not @is_fast }
+pub fn skip() {
+  if @days_to_come > 0 { keeper.play_on(@plan, @days_to_come, @seen) }
+  end()
+}
 
-fn go_to(next: Int) {
+// Ends the show at once, and leaves any days that are still to come unplayed.
+pub fn end() {
+  @days_to_come = 0
+  go_to(none, 0)
+}
+
+pub fn toggle_speed() { @is_fast = not @is_fast }
+pub fn set_paused(is_on: Bool) { @is_paused = is_on }
+
+fn advance() {
+  if @position + 1 < @all_beats.size {
+    go_to(@shown_week, @position + 1)
+  } else if @days_to_come > 0 and keeper.play_on(@plan, 1, @seen) {
+    @days_to_come -= 1
+    show_latest_day()
+  } else {
+    end()
+  }
+}
+
+fn show_latest_day() {
+  week = keeper.weeks.last() else panic("she has just lived a day")
+  @seen = keeper.story_so_far
+  go_to(week, (week.days.size - 1) * Part.all.size)
+}
+
+fn go_to(week: Week?, next: Int) {
   @departure = @move.pose
   @elapsed = 0.0
+  @shown_week = week
   @position = next
-  if next >= @all_beats.size { @shown_week = none }
+}
+
+// `play_on` can't tell if another tab has started over and then played the very same days.
+task give_way_to_another_tab {
+  run while not keeper.story_so_far.is_as_far_as(@seen)
+
+  @days_to_come = 0
 }
 
 task keep_time {
@@ -105,7 +163,8 @@ task keep_time {
     last_frame = now
     @is_still = motion.is_unwanted()
     if not @is_still { @clock += seconds }
+    if @is_paused { continue }
     @elapsed += if @is_fast and @is_playing { seconds * fast_speed } else { seconds }
-    if @is_playing and @elapsed >= @duration { go_to(@position + 1) }
+    if @is_playing and @elapsed >= @duration { advance() }
   }
 }

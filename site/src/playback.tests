@@ -1,6 +1,8 @@
 import test_tabs { css, wait }
 
-import ./visits { empty_the_nursery, open_nursery, skip_a_week, text_of }
+import ./visits {
+  empty_the_nursery, expect_wednesday_goat, open_nursery, pebble_after, text_of, wait_for,
+}
 
 with test_tabs
 
@@ -42,12 +44,57 @@ test "the plan is locked while a week is shown, and Fast gets through it sooner"
   expect tab.is_visible("Play week 2") and not tab.is_disabled("Boulder")
 }
 
-test "a double click plays one week, and a reload in the middle of it keeps the week" {
+test "a double click plays one week, and a reload in the middle of it keeps the days that began" {
   tab = open_nursery()
   tab.double_click("Play week 1")
   wait(1s)
   tab.reload()
-  expect tab.is_visible("Play week 2")
-  skip_a_week(tab)
-  expect tab.is_visible("Play week 3") and tab.is_focused("Play week 3")
+  expect text_of(tab, ".caption strong") == "Week 1, after Monday: 2 games, 0 floats"
+  tab.double_click("Finish week 1")
+  tab.click("Skip")
+  expect tab.is_visible("Play week 2") and tab.is_focused("Play week 2")
+}
+
+test "a reload on Wednesday afternoon leaves her waiting after Wednesday" {
+  set_time_limit(2m)
+  tab = open_nursery()
+  tab.click("Play week 1")
+  wait_for(tab, "Wednesday afternoon")
+  tab.reload()
+  wait(10s)
+  expect_wednesday_goat(tab)
+}
+
+test "the diary gives away nothing of the days that are being shown" {
+  set_time_limit(2m)
+  tab = open_nursery(pebble_after(3))
+  diary = text_of(tab, ".diary tbody")
+  tab.click("Finish week 1")
+  expect text_of(tab, ".caption strong") == "Thursday morning"
+  expect text_of(tab, ".movements").starts_with("Over 3 nights")
+  for beat in ["Thursday morning", "Friday night", "Sunday night"] {
+    wait_for(tab, beat)
+    expect text_of(tab, ".diary tbody") == diary
+  }
+
+  wait_for(tab, "Week 1: 11 games, 1 float")
+  expect text_of(tab, ".calcium dd") == "43,083 | 1,028 | 27,749 | 140"
+}
+
+test "no day begins while the keeper is asked about starting over" {
+  set_time_limit(2m)
+  tab = open_nursery()
+  tab.click("Play week 1")
+  tab.click("New kid")
+  tab.click("Raise Toffee")
+  wait(15s)
+  expect tab.is_visible("Pebble's 1 day of play will be forgotten.")
+  if each(true, false) {
+    tab.click("Start over")
+    wait(15s)
+    expect tab.is_visible("Toffee would rather float") and tab.count(css("dialog[open]")) == 0
+  } else {
+    tab.press("escape")
+    wait_for(tab, "Tuesday morning")
+  }
 }

@@ -1,12 +1,12 @@
 // What the page tests share: ways to open the page, and to read it back.
 import json
-import test_tabs { BrowserTab, TestColor, css, open_blank_tab }
+import test_tabs { BrowserTab, TestColor, becomes_true, css, open_blank_tab }
 
 import ./draw/lattice
 import ./draw/point { Point }
 import ./rules/keepers { coach, habits }
 import ./rules/nursery { Deed, Story }
-import ./rules/plan { Plan, floor_of }
+import ./rules/plan { Plan, Toy, floor_of }
 
 pub fn open_nursery(story: Story? = none) -> BrowserTab {
   tab = open_blank_tab()
@@ -59,14 +59,20 @@ pub fn pebble_after(days: Int) -> Story {
   Story { deeds: List.filled(days, Deed.play_day(starting_plan)) }
 }
 
-// Cinder has full bags and two rests, and her toys change every week. Day 73 makes her ready.
-pub fn cinder_after(days: Int) -> Story {
-  floors = [
-    floor_of([:climbing_ramp, :trampoline, :skid_ramp]), floor_of([:boulder, :tug_rope, :seesaw]),
-  ]
+// Cinder has full bags and two rests, and her toys change every week. Days are counted from 0.
+pub fn cinder_plan(day: Int) -> Plan {
+  toys: List<Toy> = if day / 7 % 2 == 0 {
+    [:climbing_ramp, :trampoline, :skid_ramp]
+  } else {
+    [:boulder, :tug_rope, :seesaw]
+  }
 
-  plans = List.filled_by(days, day => Plan { ..habits(3), floor: floors[day / 7 % 2] })
-  Story { kid: :cinder, deeds: plans.map(plan => :play_day(plan)) }
+  Plan { ..habits(3), floor: floor_of(toys) }
+}
+
+// It takes 73 days to make her ready.
+pub fn cinder_after(days: Int) -> Story {
+  Story { kid: :cinder, deeds: List.filled_by(days, day => Deed.play_day(cinder_plan(day))) }
 }
 
 // Pebble after three days of the starting plan.
@@ -97,6 +103,15 @@ pub fn click_xray(tab: BrowserTab, point: Point) {
 
 pub fn xray_color(tab: BrowserTab, point: Point) -> TestColor {
   tab.color_at(css("#xray"), on_screen(tab, point).x, on_screen(tab, point).y)
+}
+
+// Lets the show go on until the caption has this title.
+pub fn wait_for(tab: BrowserTab, title: Str) {
+  expect becomes_true(1m, () => text_of(tab, ".caption strong") == title)
+}
+
+pub fn saved(tab: BrowserTab) -> Story? {
+  json.try_decode<Story>(try tab.stored(:local, "moon-goat-story"))
 }
 
 pub fn skip_a_week(tab: BrowserTab) {

@@ -91,6 +91,29 @@ pub data Story { kid: Kid = :pebble, deeds: List<Deed> = [] }
 
 pub Story is Json
 
+// Whether nobody has played a day, flown or started over between the two. A checkup doesn't count.
+pub fn Story.is_as_far_as(self, seen: Story) -> Bool {
+  @kid == seen.kid
+    and @deeds.filter(it => it != :examine) == seen.deeds.filter(it => it != :examine)
+}
+
+// `seen` is the story that these deeds follow on from, if that matters. Returns false, and changes
+// nothing, if this one has moved on since.
+pub fn Story.add(edit self, deeds: [Deed], seen: Story?) -> Bool {
+  claim result == (seen is not some(it) or (old self).is_as_far_as(it))
+  claim @kid == old @kid
+  claim if result { @deeds == old @deeds + deeds } else { identical(self, old self) }
+
+  // Days that were asked for earlier never go to another kid, or land on other days of her life.
+  claim if result and seen is some(it) {
+    it.kid == @kid and plans_in(it.deeds) == plans_in(old @deeds)
+  }
+
+  if seen is some(it) and not @is_as_far_as(it) { return false }
+  @deeds.extend(deeds)
+  true
+}
+
 // `given_up` is the story that the keeper has agreed to lose, if any. Returns false, and changes
 // nothing, if this one has days to lose and isn't that one.
 pub fn Story.start_over(edit self, kid: Kid, given_up: Story?) -> Bool {

@@ -3,13 +3,12 @@ import fields
 import extra/data_table
 
 import ../beats { short_name }
-import ../keeper
 import ../playback
 import ../rules/checkup { examine }
 import ../rules/games { Game }
 import ../rules/plan { days_in_week }
 import ../rules/strut { percent_of_earth }
-import ../rules/week { Week }
+import ../rules/week { Week, weeks_of }
 
 data Entry {
   week: Int,
@@ -61,9 +60,8 @@ fn tally(week: Week) -> Text {
 }
 
 pub view Diary() {
-  // A week that's still being shown isn't given away.
-  live finished = keeper.weeks.size - (if playback.is_playing { 1 } else { 0 })
-  live entries = List.filled_by(max(@finished, 0), i => entry_for(i + 1, keeper.weeks[i]))
+  live weeks = weeks_of(playback.days_told)
+  live entries = List.filled_by(@weeks.size, i => entry_for(i + 1, @weeks[i]))
   live columns = [
     data_table.column("week", "Week"),
     data_table.column("games", "Games", sortable: false),

@@ -19,6 +19,10 @@ action adopt(kid: Kid) {
   skip if running
 
   @is_open = false
+
+  // No day begins while the keeper is being asked what may be lost.
+  playback.set_paused(true)
+  on_exit(() => playback.set_paused(false))
   var given_up: Story? = none
   while not keeper.start_over(kid, given_up) {
     given_up = keeper.story_so_far
@@ -33,7 +37,7 @@ action adopt(kid: Kid) {
     }
   }
 
-  playback.skip()
+  playback.end()
   hand.let_go()
   inspector.choose(none)
 }

@@ -1,18 +1,13 @@
-import json
 import test_tabs { BrowserTab, css, wait }
 
 import ../rules/nursery { Deed }
 import ../rules/plan { Plan }
-import ../visits { open_nursery, save_elsewhere, skip_a_week, text_of, well_raised }
+import ../visits { open_nursery, save_elsewhere, saved, skip_a_week, text_of, well_raised }
 
 with test_tabs
 
 fn raised_for(weeks: Int, kid: Kid) -> Story {
   Story { kid, deeds: List.filled(weeks, Deed.play_week(Plan {})) }
-}
-
-fn saved(tab: BrowserTab) -> Story? {
-  json.try_decode<Story>(try tab.stored(:local, "moon-goat-story"))
 }
 
 test "agreeing to give up one kid doesn't give up another that a second tab has raised since" {

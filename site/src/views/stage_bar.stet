@@ -29,7 +29,13 @@ view Controls() {
     }
     <button id="play" class="primary" disabled={playback.is_playing} on.click={play()}>
       <Icon name={icons.play}/>
-      if playback.is_playing { "Week {@weeks}…" } else { "Play week {@weeks + 1}" }
+      if playback.is_playing {
+        "Week {@weeks}…"
+      } else if playback.days_this_week.is_empty() {
+        "Play week {@weeks + 1}"
+      } else {
+        "Finish week {@weeks}"
+      }
     </button>
   </div>
 }
