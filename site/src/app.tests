@@ -31,7 +31,7 @@ test "starting over asks first, and then forgets the weeks and the plan" {
 test "the handbook opens and closes" {
   tab = open_nursery()
   tab.click("How to play")
-  expect tab.is_visible("About Pebble")
+  expect tab.is_visible("About Pebble") and tab.is_visible("Step in between days")
   tab.click("Got it")
   expect not tab.is_visible("About Pebble")
 }

@@ -33,7 +33,7 @@ pub fn pack(side: Side, rocks: Rocks) {
 
 pub fn toggle_rest(day: Weekday) { replan(it => it.rest_days[day] = not it.rest_days[day]) }
 
-fn record(deeds: List<Deed>, seen: Story? = none) -> ignorable Bool {
+fn record(deeds: List<Deed>, seen: read Story? = none) -> ignorable Bool {
   @story.change(it => it.add(deeds, seen))
 }
 

@@ -24,6 +24,7 @@ var is_paused = false
 // How many days she had lived when the button was pressed, and how many are still to begin.
 var days_before = 0
 var days_to_come = 0
+pub var is_stopping = false
 
 // The story as this tab left it when the day began.
 var seen = Story {}
@@ -51,6 +52,9 @@ pub live days_done = if @shown_week is some(week) and @beat is some(now) {
 } else {
   keeper.weeks.last()?.days else []
 }
+
+// The week that's being shown, counted from 1.
+pub live week_number = @days_before / days_in_week + 1
 
 // The days that can be told without giving away the show.
 pub live days_told = if @is_playing {
@@ -96,16 +100,24 @@ fn routine() -> Move {
   }
 }
 
-// Plays the days up to Sunday.
-pub fn play_week() {
+// A week is played up to Sunday, from whichever day is next.
+pub type Span = day | week
+
+pub fn play(span: Span) {
   if @is_playing { return }
   keeper.play_day()
 
   // Another tab may have flown her since this one last looked.
   if keeper.nursery.is_on_earth { return }
   @days_before = keeper.nursery.days.size - 1
-  @days_to_come = days_in_week - 1 - @days_before % days_in_week
+  @days_to_come = if span == :week { days_in_week - 1 - @days_before % days_in_week } else { 0 }
+  @is_stopping = false
   show_latest_day()
+}
+
+pub fn stop_tonight() {
+  @days_to_come = 0
+  @is_stopping = true
 }
 
 pub fn skip() {

@@ -119,6 +119,13 @@ pub fn skip_a_week(tab: BrowserTab) {
   tab.click("Skip")
 }
 
+pub fn skip_days(tab: BrowserTab, days: [Str]) {
+  for day in days {
+    tab.click("Play {day}")
+    tab.click("Skip")
+  }
+}
+
 pub fn empty_the_nursery(tab: BrowserTab) {
   tab.click("Put away Climbing ramp")
   tab.click("Put away Trampoline")

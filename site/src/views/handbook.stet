@@ -34,6 +34,13 @@ pub view Handbook(on.close) {
         "A day of rest restores her energy, and that night a loaded strut can grow three times as "
         "fast. Two rests a week is a good start."
       </dd>
+      <dt>"Step in between days"</dt>
+      <dd>
+        "Play a whole week, or just the next day. Stop tonight ends the show after the present "
+        "night, and Skip jumps to the end of the days that you asked for. Between days you can "
+        "change the toys, saddlebags, feed and the rest days still to come, or take her for her "
+        "checkup. Each day is saved as it begins, and can't be changed after that."
+      </dd>
       <dt>"About {@kid.label}"</dt>
       <dd>
         "She loves {@kid.favorite.label.lower_ascii()}, dislikes "

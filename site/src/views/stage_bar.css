@@ -21,14 +21,18 @@
 }
 
 .caption span { color: #cbd5f0; font-size: 0.83rem }
-.controls { display: flex; flex: none; gap: 0.4rem; pointer-events: auto }
-.controls .primary { min-width: 9.2rem; font-weight: 700 }
+.controls { display: grid; flex: none; gap: 0.4rem; width: 18rem; outline: none; pointer-events: auto }
+.controls button { padding-inline: 0.4rem; white-space: nowrap }
+.controls .primary { font-weight: 700 }
+.ask { display: grid; grid-template-columns: 1fr 1.1fr; gap: 0.4rem }
+.watch { display: grid; grid-template-columns: 1fr 1.7fr 1fr; gap: 0.4rem }
 .controls button:not(.primary) { border-color: var(--edge); background: var(--raised) }
+.controls button:not(.primary):disabled { background: var(--panel); color: #7684a8; opacity: 1 }
 .controls button[aria-pressed="true"] { border-color: var(--amber); color: var(--amber) }
 
+/* The buttons go on top, where a longer caption can't move them. */
 @media (max-width: 44rem) {
-  .stage-bar { position: static; min-height: 6.6rem }
-  .caption { padding: 0; background: none }
-  .controls { flex-wrap: wrap-reverse; width: 9.2rem }
-  .controls button { flex: 1 }
+  .stage-bar { position: static; flex-direction: column-reverse; justify-content: start; min-height: 10rem }
+  .caption { max-width: none; padding: 0; background: none }
+  .controls { width: 100% }
 }

@@ -1,10 +1,10 @@
-// What's happening in the nursery, in words, and the button that plays a week.
+// What's happening in the nursery, in words, and the buttons that play a day or a week.
 import icons { Icon }
 
 import ../beats { Beat, day_names }
 import ../hand
 import ../keeper
-import ../playback
+import ../playback { Span }
 import ../rules/checkup { examine }
 import ../rules/tips { Tip, tip_for }
 import ../rules/week { Week }
@@ -18,36 +18,65 @@ pub view StageBar() {
   </div>
 }
 
-// Skip is never where Play is, so that a late click on it can't play another week.
+// Skip and Stop tonight have a row of their own, so that a late click on one can't play a day. If
+// one has the focus when the show ends, that goes to the group, where a late key does nothing.
 view Controls() {
+  var last_played = Span.week
   live weeks = keeper.weeks.size
+  live days = playback.days_this_week.size
 
-  <div class="controls">
+  fn play(span: Span) {
+    @last_played = span
+    hand.let_go()
+    playback.play(span)
+
+    // The button is now disabled, and would lose the focus.
+    Window.focus("controls")
+  }
+
+  fn skip() {
+    playback.skip()
+    Window.focus(if @last_played == :week { "play" } else { "play-day" })
+  }
+
+  // Skip hands the focus to a Play button, which a key that's still held down mustn't press.
+  <div
+    id="controls"
+    class="controls"
+    role="group"
+    aria-label="Play"
+    tabindex="-1"
+    on.keydown.enter={if event.repeat { event.prevent_default() }}
+  >
+    <div class="ask">
+      <button id="play-day" disabled={playback.is_playing} on.click={play(:day)}>
+        if playback.beat is some(beat) {
+          "{day_names[beat.weekday]}…"
+        } else {
+          "Play {day_names[@days]}"
+        }
+      </button>
+      <button id="play" class="primary" disabled={playback.is_playing} on.click={play(:week)}>
+        <Icon name={icons.play}/>
+        if playback.is_playing {
+          "Week {playback.week_number}…"
+        } else if @days == 0 {
+          "Play week {@weeks + 1}"
+        } else {
+          "Finish week {@weeks}"
+        }
+      </button>
+    </div>
     if playback.is_playing {
-      <button aria-pressed={playback.is_fast} on.click={playback.toggle_speed()}>"Fast"</button>
-      <button on.click={skip()}>"Skip"</button>
+      <div class="watch">
+        <button aria-pressed={playback.is_fast} on.click={playback.toggle_speed()}>"Fast"</button>
+        <button aria-pressed={playback.is_stopping} on.click={playback.stop_tonight()}>
+          "Stop tonight"
+        </button>
+        <button on.click={skip()}>"Skip"</button>
+      </div>
     }
-    <button id="play" class="primary" disabled={playback.is_playing} on.click={play()}>
-      <Icon name={icons.play}/>
-      if playback.is_playing {
-        "Week {@weeks}…"
-      } else if playback.days_this_week.is_empty() {
-        "Play week {@weeks + 1}"
-      } else {
-        "Finish week {@weeks}"
-      }
-    </button>
   </div>
-}
-
-fn play() {
-  hand.let_go()
-  playback.play_week()
-}
-
-fn skip() {
-  playback.skip()
-  Window.focus("play")
 }
 
 view Commentary(beat: Beat) {
