@@ -10,7 +10,7 @@ import ./keeper
 import ./motion
 import ./rules/nursery { Story }
 import ./rules/plan { days_in_week }
-import ./rules/week { Week }
+import ./rules/week { Week, weeks_of }
 
 const leap_seconds = 0.65
 const fast_speed = 3.0
@@ -21,8 +21,11 @@ var position = 0
 pub var is_fast = false
 var is_paused = false
 
-// How many days she had lived when the button was pressed, and how many are still to begin.
-var days_before = 0
+// Her life when the button was pressed, and the week that the asked days are in, counted from 1.
+var weeks_before: List<Week> = []
+pub var week_number = 0
+
+// How many of the days that were asked for are still to begin.
 var days_to_come = 0
 pub var is_stopping = false
 
@@ -53,15 +56,8 @@ pub live days_done = if @shown_week is some(week) and @beat is some(now) {
   keeper.weeks.last()?.days else []
 }
 
-// The week that's being shown, counted from 1.
-pub live week_number = @days_before / days_in_week + 1
-
-// The days that can be told without giving away the show.
-pub live days_told = if @is_playing {
-  keeper.nursery.days[..min(@days_before, keeper.nursery.days.size)].list()
-} else {
-  keeper.nursery.days
-}
+// The weeks that can be told without giving away the show.
+pub live weeks_told = if @is_playing { @weeks_before } else { keeper.weeks }
 
 // The days that she has begun of a week that isn't over yet.
 pub live days_this_week = if @shown_week is some(week) {
@@ -109,8 +105,10 @@ pub fn play(span: Span) {
 
   // Another tab may have flown her since this one last looked.
   if keeper.nursery.is_on_earth { return }
-  @days_before = keeper.nursery.days.size - 1
-  @days_to_come = if span == :week { days_in_week - 1 - @days_before % days_in_week } else { 0 }
+  lived = keeper.nursery.days.size - 1
+  @weeks_before = weeks_of(keeper.nursery.days[..lived])
+  @week_number = keeper.weeks.size
+  @days_to_come = if span == :week { days_in_week - 1 - lived % days_in_week } else { 0 }
   @is_stopping = false
   show_latest_day()
 }

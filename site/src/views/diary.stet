@@ -8,7 +8,7 @@ import ../rules/checkup { examine }
 import ../rules/games { Game }
 import ../rules/plan { days_in_week }
 import ../rules/strut { percent_of_earth }
-import ../rules/week { Week, weeks_of }
+import ../rules/week { Week }
 
 data Entry {
   week: Int,
@@ -60,7 +60,7 @@ fn tally(week: Week) -> Text {
 }
 
 pub view Diary() {
-  live weeks = weeks_of(playback.days_told)
+  live weeks = playback.weeks_told
   live entries = List.filled_by(@weeks.size, i => entry_for(i + 1, @weeks[i]))
   live columns = [
     data_table.column("week", "Week"),
