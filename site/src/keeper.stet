@@ -33,7 +33,7 @@ pub fn pack(side: Side, rocks: Rocks) {
 
 pub fn toggle_rest(day: Weekday) { replan(it => it.rest_days[day] = not it.rest_days[day]) }
 
-fn record(deeds: List<Deed>, seen: read Story? = none) -> ignorable Bool {
+fn record(deeds: List<Deed>, seen: Story? = none) -> ignorable Bool {
   @story.change(it => it.add(deeds, seen))
 }
 
@@ -43,7 +43,7 @@ pub fn play_day() { record([:play_day(@next_plan)]) }
 // Returns false, and plays none, if another tab has played a day, flown or started over since
 // `seen`.
 pub fn play_on(plan: Plan, days: Int, seen: Story) -> ignorable Bool {
-  record(List.filled(days, Deed.play_day(plan)), seen: seen)
+  record(List.filled(days, Deed.play_day(plan)), seen: copy seen)
 }
 
 pub fn examine() {

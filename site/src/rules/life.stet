@@ -3,7 +3,7 @@
 import ./anatomy { StrutId }
 import ./body
 import ./goat { Session }
-import ./nursery { Nursery }
+import ./nursery { Nursery, Story, plans_in }
 import ./promises { accounts_for, at_bedtime, has_calcium_for_all, is_lived }
 import ./week { total_flows }
 
@@ -69,6 +69,33 @@ proof fn night_of(nursery: Nursery, number: Int, id: StrutId) {
   claim if has_calcium_for_all(day) {
     body.grows_if_loaded(evening, morning, day.plan.rest_days[number % 7])
   }
+}
+
+// Two saves that ask for the same plans on the same days give the same days, however they're split
+// into deeds and whatever checkups come between. Only a trip can cut one of them short.
+pub proof fn stopping_changes_nothing(one: Story, other: Story) {
+  require one.kid == other.kid and plans_in(one.deeds) == plans_in(other.deeds)
+
+  spec (a, b) = (one.replay(), other.replay())
+  claim every number in 0..min(a.days.size, b.days.size) {
+    identical(a.days[number], b.days[number])
+  }
+
+  claim a.is_on_earth or b.is_on_earth or identical(a.goat, b.goat)
+
+  prove every number in 0..min(a.days.size, b.days.size) {
+    identical(a.days[number], b.days[number])
+  } by {
+    same_plans_give_same_day(a, b, number)
+  }
+}
+
+proof fn same_plans_give_same_day(a: Nursery, b: Nursery, number: Int) {
+  require a.goat.kid == b.goat.kid and 0 <= number < min(a.days.size, b.days.size)
+  require every earlier in 0..=number { a.days[earlier].plan == b.days[earlier].plan }
+  claim identical(a.days[number], b.days[number])
+
+  if number > 0 { same_plans_give_same_day(a, b, number - 1) }
 }
 
 // The ledger adds up the nights of a week that have been shown so far.

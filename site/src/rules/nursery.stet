@@ -5,7 +5,7 @@ import ./checkup { Checkup, examine, names_weakest }
 import ./goat { Day, Goat }
 import ./kid { Kid }
 import ./plan { Plan, days_in_week }
-import ./promises { is_lived, is_newborn }
+import ./promises { day_lived_by, is_lived, is_newborn }
 import ./strut { earth_mass }
 import ./week { Week, weeks_of }
 
@@ -21,6 +21,13 @@ pub type Nursery {
   claim if @days.last() is some(day) { identical(@goat, day.woke_as) }
   // Each day was lived by its own plan, and the first was a Monday.
   claim every number, day in @days { is_lived(day, day.plan, day.plan.rest_days[number % 7]) }
+  // Nothing else has a say in a day, such as where the keeper stopped, or a checkup.
+  claim identical(@days.first()?.morning.goat else @goat, Goat(@goat.kid))
+  claim every number, day in @days {
+    is_rest_day = day.plan.rest_days[number % 7]
+    day_lived_by(day.morning.goat, day.plan, is_rest_day) returns _
+      and identical(day, day_lived_by(day.morning.goat, day.plan, is_rest_day))
+  }
   // A checkup is never out of date.
   claim if @checkup is some(checkup) { names_weakest(checkup, @goat.body) }
   // She's never on Earth without one, or with a strut that can't hold her up there.
@@ -110,6 +117,11 @@ pub fn Story.add(edit self, deeds: [Deed], seen: Story?) -> Bool {
   }
 
   if seen is some(it) and not @is_as_far_as(it) { return false }
+  if seen is some(it) {
+    proof checkups_ask_for_no_days(it.deeds)
+    proof checkups_ask_for_no_days(@deeds)
+  }
+
   @deeds.extend(deeds)
   true
 }
@@ -181,7 +193,13 @@ spec fn flies_when_told(nursery: Nursery, deeds: [Deed]) -> Bool {
   (not nursery.is_on_earth or is_asked_for) and is_granted
 }
 
-spec fn plans_in(deeds: [Deed]) -> [Plan] { deeds.flat_map(deed => days_asked(deed)) }
+pub spec fn plans_in(deeds: [Deed]) -> [Plan] { deeds.flat_map(deed => days_asked(deed)) }
+
+proof fn checkups_ask_for_no_days(deeds: [Deed]) {
+  claim plans_in(deeds.filter(it => it != :examine)) == plans_in(deeds)
+
+  if deeds.size > 0 { checkups_ask_for_no_days(deeds[..deeds.size - 1]) }
+}
 
 spec fn is_ready_after(nursery: Nursery, days: Int) -> Bool {
   nursery.days.get(days - 1) is some(day)

@@ -27,6 +27,11 @@ pub spec fn is_lived(day: Day, plan: Plan, is_rest_day: Bool) -> Bool {
     and calcium_is_counted(day, plan.ration)
 }
 
+// A claim can't call a method that edits, so this is a plain function.
+pub fn day_lived_by(take goat: Goat, plan: Plan, is_rest_day: Bool) -> Day {
+  goat.live_day(plan, is_rest_day)
+}
+
 // She naps on a day of rest. Otherwise she plays the most appealing game on offer, or floats if
 // none is over 90.
 pub spec fn is_her_choice(session: Session, plan: Plan, is_rest_day: Bool) -> Bool {
