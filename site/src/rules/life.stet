@@ -53,7 +53,6 @@ proof fn remembers(nursery: Nursery, number: Int, id: StrutId) {
   if number > 0 {
     remembers(nursery, number - 1, id)
     night_of(nursery, number - 1, id)
-    prove identical(nursery.days[number].morning.goat, nursery.days[number - 1].woke_as)
   }
 }
 
@@ -82,20 +81,6 @@ pub proof fn stopping_changes_nothing(one: Story, other: Story) {
   }
 
   claim a.is_on_earth or b.is_on_earth or identical(a.goat, b.goat)
-
-  prove every number in 0..min(a.days.size, b.days.size) {
-    identical(a.days[number], b.days[number])
-  } by {
-    same_plans_give_same_day(a, b, number)
-  }
-}
-
-proof fn same_plans_give_same_day(a: Nursery, b: Nursery, number: Int) {
-  require a.goat.kid == b.goat.kid and 0 <= number < min(a.days.size, b.days.size)
-  require every earlier in 0..=number { a.days[earlier].plan == b.days[earlier].plan }
-  claim identical(a.days[number], b.days[number])
-
-  if number > 0 { same_plans_give_same_day(a, b, number - 1) }
 }
 
 // The ledger adds up the nights of a week that have been shown so far.

@@ -117,6 +117,8 @@ pub fn Story.add(edit self, deeds: [Deed], seen: Story?) -> Bool {
   }
 
   if seen is some(it) and not @is_as_far_as(it) { return false }
+
+  // The two differ only in checkups, so they ask for the same days.
   if seen is some(it) {
     proof checkups_ask_for_no_days(it.deeds)
     proof checkups_ask_for_no_days(@deeds)
