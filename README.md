@@ -33,7 +33,7 @@ climbing ramp. It's worked out for a fresh goat, with today's bones and saddleba
 as her bones do, so the advice doesn't say where a strut will end up.
 
 Pointing at a game's row under the pads, or reaching it by Tab or a tap, previews that game on the
-X-ray until you leave the row. That's how to see what a dive loads. A week that's being shown comes
+X-ray until you leave the row. That's how to see what a dive loads. A day that's being shown comes
 first, then a toy in your hand, and then whichever row or toy you came to last.
 
 If you've asked your browser for less motion, each playtime and each night is one still picture: at
@@ -45,7 +45,8 @@ setting during a week takes effect at once. It also stills her drifting, the che
 
 "Play Monday" plays only the next day, and "Play week 3" or "Finish week 3" plays up to Sunday
 night. "Stop tonight" lets the present day and its night finish, and plays no more. Skip jumps to
-the end of the days that are still asked for. A late click on either never plays a day.
+the end of the days that are still asked for. A late click on either never plays a day. Skip hands
+the keyboard's focus back to the Play button that was pressed.
 
 Between days you can change the toys, saddlebags, feed, and the rest days that are still to come.
 Days that she has lived show what they were, and are locked. A day and its night go by the plan that
@@ -75,11 +76,15 @@ play, which is an accepted limit.
 ## The rules, and what's proved
 
 These are proved for every day of every nursery, from her birth, whatever the kid and the plans.
+That includes the days of a changed or unfinished week.
 
-- **A save is lived as it was planned.** Replaying it gives the chosen kid just the weeks that it
-  lists, in order, up to her trip, each with its own toys, saddlebags, feed and rest days. Every
-  playtime begins with the goat as the last playtime or night left her, and nothing else changes
-  her. A replay always ends, and never panics.
+- **A save is lived as it was planned.** Replaying it gives the chosen kid just the days that it
+  lists, in order, up to her trip, each with its own toys, saddlebags, feed and rest. A week in an
+  older save is seven days by one plan. Every playtime begins with the goat as the last playtime or
+  night left her, and nothing else changes her. A replay always ends, and never panics.
+- **Stopping changes nothing by itself.** Two saves of one kid with the same plans on the same days
+  give the same days, up to any trip, whether they list weeks or days and whatever checkups come
+  between.
 - **A strut thickens only when recent activity has loaded it.** If one gains bone overnight, then a
   game that she played that day, or on one of the two days before, pressed it harder than it was
   built for. The presses are those of the game that she picked, with the bones, vigor and saddlebags
@@ -107,11 +112,15 @@ only if it beats every toy's own game.
 The proofs stop at the values that the page is given, and say nothing of what it draws or stores.
 Only a replay is proved not to panic.
 
-Starting over is proved to lose no week, unless the save is just the one that was given up. Two
-claims about the page rest on Stet's experimental model of pages: no handler gives up a save unless
-the keeper has just agreed to a question, and only three functions in keeper.stet write to storage.
-What those three write, and that the question names the right kid and weeks, are only tested. A
-browser has no lock, so two tabs that save within a few milliseconds can still lose a deed.
+Adding to a save is proved to keep all that's in it. Days that were asked for earlier are added only
+if the save still has the same kid and the same days as the one that they follow on from. Starting
+over is proved to lose no day, unless the save is just the one that was given up.
+
+Two claims about the page rest on Stet's experimental model of pages: no handler gives up a save
+unless the keeper has just agreed to a question, and only three functions in keeper.stet write to
+storage. What those three write, and that the question names the right kid and days, are only
+tested. A browser has no lock, so two tabs that save within a few milliseconds can still lose a
+deed.
 
 ## What's only tested
 
@@ -128,9 +137,12 @@ browser has no lock, so two tabs that save within a few milliseconds can still l
   there in 16 weeks unchanged, with full bags, two rests and hearty or rich feed, and nor do
   generated plans in 30. That's evidence, and doesn't cover every way to play.
 - That the advice's forecast is the press that she gets when she really plays.
-- The rest of the advice, and the weekly tips, but for two things that are proved: the saddlebag
-  that's picked for more rocks has room if either does, and a week is only said to have gone well if
-  she gained bone.
+- The rest of the advice, and the weekly tips, but for three things that are proved: the saddlebag
+  that's picked for more rocks has room if either does, a week is only said to have gone well if she
+  gained bone, and the store is only said to have run out if some day got less than its feed.
+- Which days the buttons ask for, when each is saved, and that a tab gives way to another. Tests
+  play two tabs side by side, and also change the save behind a tab that doesn't hear of it.
+- That a late click or key plays no day. One test compares the buttons' places at six widths.
 - All that the page shows and saves. Page tests play it in Chromium, by mouse and by an emulated
   finger, and read back its figures and some pixels of its pictures. One checks that Tab reaches
   every tooltip.
@@ -146,7 +158,7 @@ browser has no lock, so two tabs that save within a few milliseconds can still l
 | draw/ | The pictures, on 2D canvases |
 | views/ | The panels and dialogs |
 | keeper.stet | What's saved |
-| hand.stet, playback.stet | The toy that's held, the game that's previewed, and the week that's being shown |
+| hand.stet, playback.stet | The toy that's held, the game that's previewed, and the days that are being played |
 
 Only the keeper's deeds are saved, and the goat is replayed from them. So a save can't break a rule,
 but a change to the rules' numbers changes the goats that people have already raised.
