@@ -39,15 +39,7 @@ view Controls() {
     Window.focus(if @last_played == :week { "play" } else { "play-day" })
   }
 
-  // Skip hands the focus to a Play button, which a key that's still held down mustn't press.
-  <div
-    id="controls"
-    class="controls"
-    role="group"
-    aria-label="Play"
-    tabindex="-1"
-    on.keydown.enter={if event.repeat { event.prevent_default() }}
-  >
+  <div id="controls" class="controls" role="group" aria-label="Play" tabindex="-1">
     <div class="ask">
       <button id="play-day" disabled={playback.is_playing} on.click={play(:day)}>
         if playback.beat is some(beat) {
