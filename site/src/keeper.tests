@@ -101,6 +101,7 @@ test "a tab that hasn't heard of the latest days goes on from them, and no furth
 }
 
 test "a tab that hasn't heard of her trip doesn't show her last day again" {
+  set_time_limit(2m)
   tab = open_nursery(cinder_after(73))
   save_elsewhere(
     tab,

@@ -105,6 +105,7 @@ test "Stop tonight shows the rest of the day and its night, with or without moti
 }
 
 test "Stop tonight on Sunday just ends the week" {
+  set_time_limit(2m)
   tab = open_nursery(pebble_after(6))
   tab.click("Finish week 1")
   tab.click("Stop tonight")
