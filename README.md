@@ -14,7 +14,8 @@ It's written in Stet. Stet's pages are experimental, and this one has been tried
 
 1. Put up to three toys on the pads, by dragging them or by clicking a toy and then a pad. Point at
    a toy, and the X-ray shows which struts it would load.
-2. Pack her saddlebags with moon rocks, choose her feed, and mark her days of rest.
+2. Pack her saddlebags with moon rocks, choose her feed, and mark her days of rest. Turn on the warm
+   wrap to give her weakest strut a hand.
 3. Play the week, or just the next day. Twice a day she picks a game, or floats, and the X-ray
    follows along.
 4. Take her for the Earth checkup. It names her weakest strut and the game that would help it. Once
@@ -41,6 +42,25 @@ her toy, floating, or asleep. She doesn't leap between them, the X-ray's marks d
 nursery doesn't darken at night. The captions, figures and pace are the same, and changing the
 setting during a week takes effect at once. It also stills her drifting, the checkup and the ending.
 
+### The warm wrap
+
+"Warm wrap" is a switch in the plan, beside the feed. It starts off, and it's off in any save or
+plan from before there was one. While it's on, the wrap goes on her weakest strut each bedtime:
+the one that a checkup would name then, ties included. The night's caption names it.
+
+That night the strut grows at the full rate: 18 mg, or 54 after a day of rest. It gets its calcium
+first, and the other struts share what's left, each getting the same fraction of what it asked for.
+The wrap costs no comfort or energy.
+
+The wrap speeds up growth, and doesn't take the place of play. As with any strut, a wrapped one
+thickens only if a game of the last three days loaded it, and never past that game's press or the
+ceiling of 1,300 mg. If it's unused, it still thins. The wrap stays on it even so, and doesn't move
+to the next weakest.
+
+**A question for the owner:** the wrap's ticket gives the full rate with no exceptions, but SPEC.md
+says that a strut thickens only when recent activity has loaded it. Where they clash, that rule is
+kept, so a wrapped strut often gains less than the full rate, or nothing. Is that what you want?
+
 ### Stepping in between days
 
 "Play Monday" plays only the next day, and "Play week 3" or "Finish week 3" plays up to Sunday
@@ -48,15 +68,16 @@ night. "Stop tonight" lets the present day and its night finish, and plays no mo
 the end of the days that are still asked for. A late click on either never plays a day. Skip hands
 the keyboard's focus back to the Play button that was pressed.
 
-Between days you can change the toys, saddlebags, feed, and the rest days that are still to come.
-Days that she has lived show what they were, and are locked. A day and its night go by the plan that
-stood when you pressed the button, and the next week starts with the plan as you left it. Stopping
-changes nothing by itself: the same plans on the same days give the same goat.
+Between days you can change the toys, saddlebags, feed, wrap, and the rest days that are still to
+come. Days that she has lived show what they were, and are locked. A day and its night go by the
+plan that stood when you pressed the button, and the next week starts with the plan as you left it.
+Stopping changes nothing by itself: the same plans on the same days give the same goat.
 
 While she waits midweek, the caption, the X-ray and the ledger count from Monday morning. She can
 have a checkup, and fly if she passes. The next day that she lives ends that checkup. The diary and
 the ending count only days that she has lived, and the diary gives each change of rocks or feed
-within a week. It takes in the days that you've asked for once their show is over.
+within a week. It takes in the days that you've asked for once their show is over. After a midweek
+trip, that week's X-ray is called "X-ray at her trip".
 
 The week's tip comes after Sunday, and weighs all seven days. The store ran out only if some day got
 less than its own feed. Whether her bags are full or her feed is rich goes by Sunday's plan.
@@ -71,7 +92,8 @@ from the newest save. A checkup or a change of plan in another tab doesn't stop 
 Choosing a new kid resets the plan, and asks first if the old one has lived even one day, and even
 if she's on Earth. Days that are being shown wait for your answer, so that the question stays true.
 If the save can't be read, the page says so. A browser that's killed can lose the last minute of
-play, which is an accepted limit.
+play, which is an accepted limit. So are the time that a long story takes to replay, and that an
+earlier build can't be relied on to read a newer save.
 
 ## The rules, and what's proved
 
