@@ -10,20 +10,27 @@ import ./week { live_week }
 test "without rest days, the vet's advice gets no kid there, whatever she eats or carries" {
   set_time_limit(2m)
   (kid, ration, rocks) = (each(Kid.all), each(Ration.all), each(0..=3))
-  expect coach(kid, habits(rocks, rest_days: [false; 7], ration: ration), 30) is none
+  plan = Plan {
+    ..habits(rocks, rest_days: [false; 7], ration: ration),
+    has_wrap: each(false, true),
+  }
+
+  expect coach(kid, plan, 30) is none
 }
 
 test "without saddlebags, it doesn't either" {
   set_time_limit(2m)
-  expect coach(each(Kid.all), habits(0, ration: each(Ration.all)), 30) is none
+  plan = Plan { ..habits(0, ration: each(Ration.all)), has_wrap: each(false, true) }
+  expect coach(each(Kid.all), plan, 30) is none
 }
 
 test "no three toys get any kid there if they're never changed" {
   set_time_limit(2m)
   (kid, ration, first) = (each(Kid.all), each(Ration.hearty, :rich), each(Toy.all))
+  has_wrap = each(false, true)
   for second in Toy.all.filter(toy => toy != first) {
     for third in Toy.all.filter(toy => toy != first and toy != second) {
-      plan = Plan { ..habits(3, ration: ration), floor: floor_of([first, second, third]) }
+      plan = Plan { ..habits(3, ration: ration), floor: floor_of([first, second, third]), has_wrap }
       expect not passes_within(16, kid, plan)
     }
   }

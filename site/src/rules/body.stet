@@ -1,7 +1,7 @@
 // Her bones, and the calcium that they're made of. The nursery is sealed, so calcium only ever
 // moves: from food to her body, between her body and her bones, on to waste, and back to food by
 // way of the greenhouse. All of it is counted in whole milligrams.
-import ./anatomy { strut_count }
+import ./anatomy { StrutId, strut_count }
 import ./games { Presses }
 import ./strut { Mass, Strut, thickest, thinnest }
 
@@ -70,7 +70,12 @@ pub data Flows {
 }
 
 // She has her supper, and her bones are rebuilt as she sleeps.
-pub fn Body.pass_night(edit self, ration: Calcium, has_rested: Bool) -> Flows {
+pub fn Body.pass_night(
+  edit self,
+  ration: Calcium,
+  has_rested: Bool,
+  wrapped: StrutId? = none,
+) -> Flows {
   // Each account changes by just what's reported.
   claim @food == old @food - result.eaten + result.composted
   claim @blood == old @blood + result.eaten + result.thinned - result.built - result.passed
@@ -79,20 +84,22 @@ pub fn Body.pass_night(edit self, ration: Calcium, has_rested: Bool) -> Flows {
   claim result.eaten == min(ration, old @food)
   claim result.thinned >= 0 and result.passed >= 0 and result.composted >= 0
   claim result.built == gained(old @struts, @struts)
-  claim result.wanted == (old @struts).sum(strut => strut.appetite(has_rested))
+  claim result.wanted == asked_for(old @struts, has_rested, wrapped)
   claim every id in 0..strut_count { follows(old @struts[id], @struts[id]) }
 
   // While she has the calcium to spare, no loaded strut is left out.
   spec spare = old @blood + result.eaten - blood_reserve
   claim if result.wanted <= spare {
-    every id in 0..strut_count { grows_if_loaded(old @struts[id], @struts[id], has_rested) }
+    every id in 0..strut_count {
+      grows_if_loaded(old @struts[id], @struts[id], has_rested, wrapped == id)
+    }
   }
 
   // Otherwise they share it out, all but what's lost to rounding.
   claim if result.wanted > spare { result.built >= spare - strut_count }
 
   eaten = min(ration, @food)
-  flows = remodel(edit @struts, @blood + eaten - blood_reserve, has_rested)
+  flows = remodel(edit @struts, @blood + eaten - blood_reserve, has_rested, wrapped)
   blood = @blood + eaten + flows.thinned - flows.built
   passed = max((blood - blood_reserve) / passed_share, blood - blood_limit)
   composted = @waste.ceil_div(composted_share)
@@ -116,11 +123,21 @@ pub spec fn follows(evening: Strut, morning: Strut) -> Bool {
 }
 
 // A loaded strut gets all that it asked for.
-pub spec fn grows_if_loaded(evening: Strut, morning: Strut, has_rested: Bool) -> Bool {
+pub spec fn grows_if_loaded(
+  evening: Strut,
+  morning: Strut,
+  has_rested: Bool,
+  is_wrapped: Bool,
+) -> Bool {
   hardest = max(evening.today, max(evening.yesterday, evening.day_before))
   if hardest <= evening.mass { return true }
-  morning.mass == evening.mass + evening.appetite(has_rested)
+  morning.mass == evening.mass + evening.appetite(has_rested, is_wrapped: is_wrapped)
     and (morning.mass > evening.mass or morning.mass == thickest)
+}
+
+// All that her struts ask for in a night.
+pub spec fn asked_for(struts: [Strut], has_rested: Bool, wrapped: StrutId?) -> Int {
+  range_list(0, struts.size).sum(id => struts[id].appetite(has_rested, is_wrapped: wrapped == id))
 }
 
 // What was added to the struts that thickened.
@@ -131,40 +148,46 @@ pub spec fn gained(evening: [Strut], morning: [Strut]) -> Int {
     .sum(id => max(morning[id].mass - evening[id].mass, 0))
 }
 
-// If there's too little to spare, each strut gets the same fraction of what it asked for.
-fn remodel(edit struts: List<Strut>, spare: Int, has_rested: Bool) -> Flows {
-  require spare >= 0
+// The wrapped strut is served first. If there's too little left for the others, each gets the same
+// fraction of what it asked for.
+fn remodel(edit struts: List<Strut>, spare: Int, has_rested: Bool, wrapped: StrutId?) -> Flows {
+  require spare >= 0 and struts.size == strut_count
   claim struts.size == old struts.size
   claim 0 <= result.built <= spare and result.thinned >= 0
   claim bone_in(struts) == bone_in(old struts) + result.built - result.thinned
   claim every id in 0..struts.size { follows(old struts[id], struts[id]) }
   claim result.built == gained(old struts, struts)
-  claim result.wanted == (old struts).sum(strut => strut.appetite(has_rested))
+  claim result.wanted == asked_for(old struts, has_rested, wrapped)
   claim if result.wanted > spare { result.built >= spare - struts.size }
   claim if result.wanted <= spare {
-    every id in 0..struts.size { grows_if_loaded(old struts[id], struts[id], has_rested) }
+    every id in 0..struts.size {
+      grows_if_loaded(old struts[id], struts[id], has_rested, wrapped == id)
+    }
   }
 
-  wanted = struts.sum(strut => strut.appetite(has_rested))
+  wrap_wants = if wrapped is some(id) {
+    struts[id].appetite(has_rested, is_wrapped: true)
+  } else {
+    0
+  }
+
+  wrap_gets = min(wrap_wants, spare)
+  appetites = List.filled_by(struts.size, id => if wrapped == id {
+    0
+  } else {
+    struts[id].appetite(has_rested)
+  })
+
+  (others_want, left) = (appetites.sum(), spare - wrap_gets)
   var built = 0, thinned = 0
   spec evening = struts
   for id in 0..struts.size {
     // The struts that are done have had their night, and `built` is what they gained.
     invariant every done in 0..id { follows(evening[done], struts[done]) }
     invariant built == gained(evening[..id], struts[..id])
-    invariant if wanted <= spare {
-      built == evening[..id].sum(strut => strut.appetite(has_rested))
-        and every done in 0..id { grows_if_loaded(evening[done], struts[done], has_rested) }
-    }
 
-    // Rounding costs each strut less than a milligram of its share.
-    invariant if wanted > spare and built < spare {
-      (built + id) * wanted >= evening[..id].sum(strut => strut.appetite(has_rested)) * spare
-    }
-
-    appetite = struts[id].appetite(has_rested)
-    share = if wanted > spare { appetite * spare / wanted } else { appetite }
-    growth = min(share, spare - built)
+    share = if others_want > left { appetites[id] * left / others_want } else { appetites[id] }
+    growth = if wrapped == id { wrap_gets } else { share }
     loss = struts[id].loss()
     spec finished = struts[..id]
     struts[id] = struts[id].next_morning(struts[id].mass + growth - loss)
@@ -178,7 +201,7 @@ fn remodel(edit struts: List<Strut>, spare: Int, has_rested: Bool) -> Flows {
     thinned += loss
   }
 
-  Flows { built, thinned, wanted }
+  Flows { built, thinned, wanted: wrap_wants + others_want }
 }
 
 proof fn gained_by_last(evening: [Strut], morning: [Strut]) {

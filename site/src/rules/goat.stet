@@ -1,6 +1,7 @@
 // A goat, and a day of her life: two playtimes or a rest, and then a night.
 import ./anatomy { StrutId }
 import ./body { Body, Flows }
+import ./checkup { examine }
 import ./games { Manner, Offer, Presses, no_presses, offers, presses }
 import ./kid { Kid }
 import ./mood { Mood, Opinion, pick }
@@ -65,7 +66,15 @@ fn Goat.spend_session(edit self, plan: Plan, is_rest_day: Bool) -> Session {
   session
 }
 
-pub data Day { plan: Plan, morning: Session, afternoon: Session, flows: Flows, woke_as: Goat }
+// `wrapped` is the strut that wore the warm wrap that night.
+pub data Day {
+  plan: Plan,
+  morning: Session,
+  afternoon: Session,
+  wrapped: StrutId?,
+  flows: Flows,
+  woke_as: Goat,
+}
 
 pub fn Day.is_rest(self) -> Bool { @morning.pastime == :nap }
 
@@ -78,9 +87,10 @@ pub fn Goat.live_day(edit self, plan: Plan, is_rest_day: Bool) -> Day {
   morning = @spend_session(plan, is_rest_day)
   afternoon = @spend_session(plan, is_rest_day)
   spec evening = @body.struts
-  flows = @body.pass_night(plan.ration.calcium, is_rest_day)
+  wrapped = if plan.has_wrap { some(examine(@body).weakest) } else { none }
+  flows = @body.pass_night(plan.ration.calcium, is_rest_day, wrapped: wrapped)
   @mood.sleep(offers(plan.floor), is_rest_day)
-  day = Day { plan, morning, afternoon, flows, woke_as: self }
+  day = Day { plan, morning, afternoon, wrapped, flows, woke_as: self }
 
   // The night was given just the struts that the day's claims describe.
   prove identical(at_bedtime(day), evening)

@@ -66,7 +66,7 @@ proof fn night_of(nursery: Nursery, number: Int, id: StrutId) {
   claim evening.today == max(strut.today, press_on_day(nursery, number, id))
   claim body.follows(evening, morning)
   claim if has_calcium_for_all(day) {
-    body.grows_if_loaded(evening, morning, day.plan.rest_days[number % 7])
+    body.grows_if_loaded(evening, morning, day.plan.rest_days[number % 7], day.wrapped == id)
   }
 }
 

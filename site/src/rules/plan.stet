@@ -1,4 +1,4 @@
-// What the keeper decides for a week: the toys, the saddlebags, the feed and the days of rest.
+// What the keeper decides for a week: the toys, saddlebags, feed, days of rest and warm wrap.
 import json { Json }
 
 import ./anatomy { Side }
@@ -75,6 +75,7 @@ pub data Plan {
   bags: Bags = Bags {},
   ration: Ration = :hearty,
   rest_days: [Bool; 7] = [false; 7],
+  has_wrap: Bool = false,
 }
 
 pub Toy is Json

@@ -2,7 +2,7 @@
 // claims on a day and a nursery say. Figures are written out here and in life.stet, and not
 // imported, so that a change to one of the code's constants breaks a proof.
 import ./anatomy { StrutId, strut_count }
-import ./body { Body, Flows, follows, gained, grows_if_loaded }
+import ./body { Body, Flows, asked_for, follows, gained, grows_if_loaded }
 import ./games { Game, Manner, Offer, is_on_offer, offers, presses }
 import ./goat { Day, Goat, Session }
 import ./mood { Mood }
@@ -148,10 +148,12 @@ pub spec fn has_calcium_for_all(day: Day) -> Bool { day.flows.wanted <= spare_ca
 // The night answers the day's play.
 pub spec fn bone_follows_use(day: Day, is_rest_day: Bool) -> Bool {
   (before, after) = (at_bedtime(day), day.woke_as.body.struts)
-  day.flows.wanted == before.sum(strut => strut.appetite(is_rest_day))
+  day.flows.wanted == asked_for(before, is_rest_day, day.wrapped)
     and (every id in 0..strut_count { follows(before[id], after[id]) })
     and if has_calcium_for_all(day) {
-      every id in 0..strut_count { grows_if_loaded(before[id], after[id], is_rest_day) }
+      every id in 0..strut_count {
+        grows_if_loaded(before[id], after[id], is_rest_day, day.wrapped == id)
+      }
     } else {
       day.flows.built >= spare_calcium(day) - 48
     }

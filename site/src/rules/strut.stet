@@ -27,8 +27,9 @@ pub fn trend(mass: Int, press: Int) -> Trend {
 
 pub fn Strut.trend(self) -> Trend { trend(@mass, @recent_press()) }
 
-// The calcium that it asks for tonight. It never grows past the press that it's answering.
-pub fn Strut.appetite(self, has_rested: Bool) -> Int {
+// The calcium that it asks for tonight. It never grows past the press that it's answering, even
+// in the warm wrap, which only brings it up to the full rate.
+pub fn Strut.appetite(self, has_rested: Bool, is_wrapped: Bool = false) -> Int {
   claim 0 <= result <= thickest - @mass
   claim (result > 0) == (@recent_press() > @mass and @mass < thickest)
   claim result == 0 or @mass + result <= @recent_press()
@@ -36,7 +37,7 @@ pub fn Strut.appetite(self, has_rested: Bool) -> Int {
 
   if @trend() != :thickening { return 0 }
   overload = @recent_press() - @mass
-  usual = min(4 + overload / 10, most_nightly_growth)
+  usual = if is_wrapped { most_nightly_growth } else { min(4 + overload / 10, most_nightly_growth) }
   min(if has_rested { usual * rest_bonus } else { usual }, min(overload, thickest - @mass))
 }
 
@@ -64,6 +65,8 @@ expect Strut { mass: 400, today: 402 }.appetite(true) == 2
 expect Strut { mass: 400, yesterday: 450 }.appetite(false) == 9
 expect Strut { mass: 400, day_before: 2000 }.appetite(false) == 18
 expect Strut { mass: 400, day_before: 2000 }.appetite(true) == 54
+expect Strut { mass: 400, yesterday: 450 }.appetite(false, is_wrapped: true) == 18
+expect Strut { mass: 400, yesterday: 460 }.appetite(true, is_wrapped: true) == 54
 expect Strut { mass: 600, today: 300 }.loss() == 0
 expect Strut { mass: 600, today: 299 }.loss() == 5
 expect Strut { mass: 152 }.loss() == 2
