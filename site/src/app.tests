@@ -32,6 +32,7 @@ test "the handbook opens and closes" {
   tab = open_nursery()
   tab.click("How to play")
   expect tab.is_visible("About Pebble") and tab.is_visible("Step in between days")
+  expect tab.is_visible("The warm wrap")
   tab.click("Got it")
   expect not tab.is_visible("About Pebble")
 }

@@ -1,5 +1,6 @@
 // A week is shown as a row of beats: each day's morning, afternoon and night.
 import ./film { Film }
+import ./rules/anatomy { StrutId }
 import ./rules/goat { Day, Goat, Pastime }
 import ./rules/plan { Weekday }
 import ./rules/week { Week }
@@ -7,7 +8,7 @@ import ./rules/week { Week }
 pub type Part = morning | afternoon | night
 
 // `goat` is how she is during the beat. At night that's with the night's bone already built.
-pub data Beat { weekday: Weekday, part: Part, pastime: Pastime, goat: Goat, film: Film }
+pub data Beat { weekday: Weekday, part: Part, pastime: Pastime, goat: Goat, film: Film, wrapped: StrutId? = none }
 
 pub const day_names: List<Text> = [
   "Monday", "Tuesday", "Wednesday", "Thursday", "Friday", "Saturday", "Sunday",
@@ -28,7 +29,7 @@ fn beat_of(weekday: Weekday, day: Day, part: Part) -> Beat {
   session = if part == :morning { day.morning } else { day.afternoon }
   if part == :night {
     changes = film.of_change(session.goat, day.woke_as)
-    return Beat { weekday, part, pastime: :nap, goat: day.woke_as, film: changes }
+    return Beat { weekday, part, pastime: :nap, goat: day.woke_as, film: changes, wrapped: day.wrapped }
   }
 
   loads = film.of_presses(session.goat, session.presses)

@@ -26,6 +26,7 @@ fn replan(change: pure fn(edit Plan)) { @draft.change(change) }
 pub fn place(toy: Toy, pad: Pad) { replan(it => it.floor.place(toy, pad)) }
 pub fn put_away(pad: Pad) { replan(it => it.floor.clear(pad)) }
 pub fn feed(ration: Ration) { replan(it => it.ration = ration) }
+pub fn set_wrap(is_on: Bool) { replan(it => it.has_wrap = is_on) }
 
 pub fn pack(side: Side, rocks: Rocks) {
   replan(it => if side == :left { it.bags.left = rocks } else { it.bags.right = rocks })

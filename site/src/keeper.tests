@@ -1,5 +1,5 @@
 import json
-import test_tabs { css, open_tab, wait }
+import test_tabs { css, open_tab, role, wait }
 
 import ./rules/keepers { habits }
 import ./rules/old_save { old_save }
@@ -109,7 +109,7 @@ test "a tab that hasn't heard of her trip doesn't show her last day again" {
     is_heard: false,
   )
   tab.click("Finish week 11")
-  expect text_of(tab, ".exposure").starts_with("X-ray so far in week 11")
+  expect text_of(tab, ".exposure").starts_with("X-ray at her trip")
   expect text_of(tab, ".ending dd") == "10 + 3 days | 99 | 5 | 21"
 }
 
@@ -176,6 +176,7 @@ test "an old plan for next week is still read" {
   expect tab.is_visible("Left pad: empty") and tab.is_visible("Middle pad: Tug rope")
   expect text_of(tab, ".segmented [aria-pressed=true]") == "3 | 1 | Light"
   expect text_of(tab, ".day small") == "Rest | Play | Play | Rest | Play | Play | Play"
+  expect not tab.is_checked(role(:switch, "Warm wrap"))
 }
 
 test "a save that can't be read is reported, and left alone until the keeper plays on" {

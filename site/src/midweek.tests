@@ -7,6 +7,7 @@ import ./rules/nursery { Deed, Story }
 import ./rules/plan { Bags, Plan, Ration }
 import ./visits {
   cinder_after, expect_wednesday_goat, open_nursery, pebble_after, save_elsewhere, saved, text_of,
+  well_raised,
 }
 
 with test_tabs
@@ -71,6 +72,25 @@ test "she can pass her checkup midweek and fly, and the ending counts only the d
     == "Right hind leg, thigh, front wall | 103% of Earth strength"
   tab.click("Fly to Earth")
   expect text_of(tab, ".ending dd") == "10 + 3 days | 99 | 5 | 21"
+}
+
+test "after a midweek trip, that week's X-ray is the one at her trip, with the same counts" {
+  set_time_limit(2m)
+  tab = open_nursery(cinder_after(73))
+  tab.click("Earth checkup")
+  expect text_of(tab, ".exposure") == "X-ray so far in week 11: 36 thicker, 4 thinner"
+  tab.click("Fly to Earth")
+  expect text_of(tab, ".exposure") == "X-ray at her trip: 36 thicker, 4 thinner"
+  tab.type("Week of the X-ray", "10")
+  expect text_of(tab, ".exposure").starts_with("X-ray after week 10: ")
+}
+
+test "after a trip at the end of a week, the X-ray still names that week" {
+  set_time_limit(2m)
+  weeks = well_raised().deeds
+  tab = open_nursery(Story { deeds: weeks + [:examine, :fly] })
+  expect tab.is_visible("Pebble is standing on Earth")
+  expect text_of(tab, ".exposure").starts_with("X-ray after week {weeks.size}: ")
 }
 
 test "starting over names the weeks and days that would be lost, and declining keeps them" {

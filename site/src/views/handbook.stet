@@ -34,12 +34,18 @@ pub view Handbook(on.close) {
         "A day of rest restores her energy, and that night a loaded strut can grow three times as "
         "fast. Two rests a week is a good start."
       </dd>
+      <dt>"The warm wrap"</dt>
+      <dd>
+        "While it's on, it goes on her weakest strut each bedtime. That strut gets its calcium "
+        "first, and grows at the full rate: 18 mg, or 54 after a day of rest. It still needs a game "
+        "to load it, and never grows past that game's press. The wrap costs no comfort or energy."
+      </dd>
       <dt>"Step in between days"</dt>
       <dd>
         "Play a whole week, or just the next day. Stop tonight ends the show after the present "
         "night, and Skip jumps to the end of the days that you asked for. Between days you can "
-        "change the toys, saddlebags, feed and the rest days still to come, or take her for her "
-        "checkup. Each day is saved as it begins, and can't be changed after that."
+        "change the toys, saddlebags, feed, wrap and the rest days still to come, or take her for "
+        "her checkup. Each day is saved as it begins, and can't be changed after that."
       </dd>
       <dt>"About {@kid.label}"</dt>
       <dd>

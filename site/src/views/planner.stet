@@ -1,4 +1,4 @@
-// The rest of the week's plan: the saddlebags, the feed and the days of rest.
+// The rest of the week's plan: the saddlebags, the feed, the warm wrap and the days of rest.
 import ../beats { day_names, short_name }
 import ../keeper
 import ../playback
@@ -11,6 +11,7 @@ pub view Planner() {
       <Saddlebag side={:left}/>
       <Saddlebag side={:right}/>
       <Feed/>
+      <Wrap/>
     </div>
     <div class="days" role="group" aria-label="Days of rest">
       for day in 0..days_in_week { <DayButton day={day}/> }
@@ -55,6 +56,27 @@ view Feed() {
         </button>
       }
     </div>
+  </div>
+}
+
+view Wrap() {
+  <div class="choice wrap">
+    <span
+      tabindex="0"
+      data-tip="Each bedtime it goes on her weakest strut. If play has loaded that strut, it grows at the full rate, and gets its calcium first."
+    >
+      "Warm wrap"
+    </span>
+    <label>
+      <input
+        type="checkbox"
+        role="switch"
+        aria-label="Warm wrap"
+        checked={playback.plan.has_wrap}
+        on.change={keeper.set_wrap(checked)}
+      />
+      if playback.plan.has_wrap { "On" } else { "Off" }
+    </label>
   </div>
 }
 

@@ -35,4 +35,7 @@
   .stage-bar { position: static; flex-direction: column-reverse; justify-content: start; min-height: 10rem }
   .caption { max-width: none; padding: 0; background: none }
   .controls { width: 100% }
+
+  /* A wrapped night's caption takes two lines, and mustn't push the picture down. */
+  .caption span { min-height: 2.25rem; line-height: 1.125rem }
 }

@@ -5,6 +5,7 @@ import ../beats { Beat, day_names }
 import ../hand
 import ../keeper
 import ../playback { Span }
+import ../rules/anatomy { strut_name }
 import ../rules/checkup { examine }
 import ../rules/tips { Tip, tip_for }
 import ../rules/week { Week }
@@ -78,7 +79,11 @@ view Commentary(beat: Beat) {
 
 fn describe(beat: Beat) -> Text {
   (thickening, thinning) = (beat.film.count(:thickening), beat.film.count(:thinning))
-  if beat.part == :night { return "Struts: {thickening} thicker, {thinning} thinner." }
+  if beat.part == :night {
+    wrap = beat.wrapped.map(id => " Wrapped: {strut_name(id)}.") else ""
+    return "Struts: {thickening} thicker, {thinning} thinner.{wrap}"
+  }
+
   match beat.pastime {
     :play(offer) => "{offer.game.label} loads {thickening.with_noun("strut", "struts")}."
     :float => "No game tempts her, so she floats."

@@ -42,8 +42,15 @@ fn after_week(number: Int) -> Exposure {
 
   changes = film.of_change(week.first_goat(), week.last_goat())
   counts = "{changes.count(:thickening)} thicker, {changes.count(:thinning)} thinner"
-  when = if week.is_finished() { "after" } else { "so far in" }
-  Exposure { film: changes, caption: "X-ray {when} week {number}: {counts}" }
+  when = if week.is_finished() {
+    "after week {number}"
+  } else if keeper.nursery.is_on_earth {
+    "at her trip"
+  } else {
+    "so far in week {number}"
+  }
+
+  Exposure { film: changes, caption: "X-ray {when}: {counts}" }
 }
 
 fn choose_at(event: PointerEvent) {
