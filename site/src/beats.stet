@@ -8,7 +8,14 @@ import ./rules/week { Week }
 pub type Part = morning | afternoon | night
 
 // `goat` is how she is during the beat. At night that's with the night's bone already built.
-pub data Beat { weekday: Weekday, part: Part, pastime: Pastime, goat: Goat, film: Film, wrapped: StrutId? = none }
+pub data Beat {
+  weekday: Weekday,
+  part: Part,
+  pastime: Pastime,
+  goat: Goat,
+  film: Film,
+  wrapped: StrutId? = none,
+}
 
 pub const day_names: List<Text> = [
   "Monday", "Tuesday", "Wednesday", "Thursday", "Friday", "Saturday", "Sunday",
@@ -29,7 +36,14 @@ fn beat_of(weekday: Weekday, day: Day, part: Part) -> Beat {
   session = if part == :morning { day.morning } else { day.afternoon }
   if part == :night {
     changes = film.of_change(session.goat, day.woke_as)
-    return Beat { weekday, part, pastime: :nap, goat: day.woke_as, film: changes, wrapped: day.wrapped }
+    return Beat {
+      weekday,
+      part,
+      pastime: :nap,
+      goat: day.woke_as,
+      film: changes,
+      wrapped: day.wrapped,
+    }
   }
 
   loads = film.of_presses(session.goat, session.presses)

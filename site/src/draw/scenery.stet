@@ -15,6 +15,9 @@ pub const pad_width = 230.0
 
 pub const bed = at(bed_width / 2.0 + 4.0, floor_level)
 
+// It hangs low enough to clear the two rows of buttons that lie over the sky.
+pub const earth_center = at(716.0, 138.0)
+
 pub fn pad_center(pad: Pad) -> Point { at(bed_width + pad_width * (F64(pad) + 0.5), floor_level) }
 
 data Star { place: Point, radius: F64, phase: F64 }
@@ -37,7 +40,7 @@ pub fn paint(pen: Pen, seconds: F64) {
     pen.disc(star.place, star.radius, "rgb(235 240 255 / {twinkle.to_fixed(2)})")
   }
 
-  pen.placed(at(716.0, 116.0), () => paint_earth(pen))
+  pen.placed(earth_center, () => paint_earth(pen))
   paint_hills(pen)
   paint_dome(pen)
   paint_floor(pen)

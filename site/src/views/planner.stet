@@ -59,11 +59,13 @@ view Feed() {
   </div>
 }
 
+// The tooltip goes on top, so that it doesn't cover the switch.
 view Wrap() {
   <div class="choice wrap">
     <span
       tabindex="0"
       data-tip="Each bedtime it goes on her weakest strut. If play has loaded that strut, it grows at the full rate, and gets its calcium first."
+      data-tip-side="top"
     >
       "Warm wrap"
     </span>

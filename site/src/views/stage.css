@@ -58,5 +58,5 @@
 .remove:hover { background: rgb(40 24 8 / 0.9) }
 
 @media (max-width: 40rem) {
-  .pads { top: 40% }
+  .pads { top: 48% }
 }

@@ -21,7 +21,7 @@
 }
 
 .caption span { color: #cbd5f0; font-size: 0.83rem }
-.controls { display: grid; flex: none; gap: 0.4rem; width: 18rem; outline: none; pointer-events: auto }
+.controls { display: grid; flex: none; gap: 0.4rem; width: 17rem; outline: none; pointer-events: auto }
 .controls button { padding-inline: 0.4rem; white-space: nowrap }
 .controls .primary { font-weight: 700 }
 .ask { display: grid; grid-template-columns: 1fr 1.1fr; gap: 0.4rem }
@@ -29,6 +29,11 @@
 .controls button:not(.primary) { border-color: var(--edge); background: var(--raised) }
 .controls button:not(.primary):disabled { background: var(--panel); color: #7684a8; opacity: 1 }
 .controls button[aria-pressed="true"] { border-color: var(--amber); color: var(--amber) }
+
+/* Smaller labels keep the buttons clear of the sun lamp. */
+@media (width > 44rem) {
+  .controls button { font-size: 0.875rem }
+}
 
 /* The buttons go on top, where a longer caption can't move them. */
 @media (max-width: 44rem) {

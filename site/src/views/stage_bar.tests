@@ -1,5 +1,8 @@
-import test_tabs { BrowserTab, css, wait }
+import test_tabs { BoundingBox, BrowserTab, css, wait }
 
+import ../draw/point { Point, at }
+import ../draw/scenery
+import ../rules/plan { warm_pad }
 import ../visits {
   cinder_after, expect_wednesday_goat, open_nursery, open_on_phone, pebble_after, save_elsewhere,
   saved, skip_a_week, skip_days, text_of, wait_for,
@@ -138,6 +141,33 @@ test "no Play button is ever where Skip or Stop tonight was, at any width" {
     for box in tab.bounding_boxes(css(".controls button")) {
       expect before.all(it => not it.overlaps(box))
     }
+  }
+}
+
+// Where a square around this point of the nursery's picture is on the screen.
+fn square_around(tab: BrowserTab, center: Point, reach: F64) -> BoundingBox {
+  picture = tab.bounding_box(css("#nursery"))
+  scale = picture.width / scenery.width
+  (corner, side) = ((center - at(reach, reach)) * scale, 2.0 * reach * scale)
+  BoundingBox { x: picture.x + corner.x, y: picture.y + corner.y, width: side, height: side }
+}
+
+test "at 1280 wide, no button covers the sun lamp or the Earth" {
+  set_time_limit(2m)
+
+  // The second has the longest labels, and a scroll bar takes up to 17 from the width.
+  (story, play) = each((pebble_after(3), "Play Thursday"), (cinder_after(72), "Play Wednesday"))
+  tab = open_nursery(story)
+  tab.resize(each(1280, 1263), 900)
+  for control in [play, "Skip"] {
+    lamp = square_around(tab, at(scenery.pad_center(warm_pad).x, 27.0), 27.0)
+    earth = square_around(tab, scenery.earth_center, 40.0)
+    for box in tab.bounding_boxes(css(".controls button")) {
+      expect not box.overlaps(lamp) and not box.overlaps(earth)
+    }
+
+    expect not tab.overflows_horizontally(css(".controls, .controls button"))
+    tab.click(control)
   }
 }
 
