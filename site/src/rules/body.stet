@@ -3,6 +3,7 @@
 // way of the greenhouse. All of it is counted in whole milligrams.
 import ./anatomy { StrutId, strut_count }
 import ./games { Presses }
+import ./shares { share_out }
 import ./strut { Mass, Strut, thickest, thinnest }
 
 pub const total_calcium = 72_000
@@ -98,6 +99,11 @@ pub fn Body.pass_night(
   // Otherwise they share it out, all but what's lost to rounding.
   claim if result.wanted > spare { result.built >= spare - strut_count }
 
+  // Either way, the wrapped strut comes first.
+  claim if wrapped is some(id) {
+    is_served_first(old @struts[id], @struts[id], has_rested, spare)
+  }
+
   eaten = min(ration, @food)
   flows = remodel(edit @struts, @blood + eaten - blood_reserve, has_rested, wrapped)
   blood = @blood + eaten + flows.thinned - flows.built
@@ -135,6 +141,15 @@ pub spec fn grows_if_loaded(
     and (morning.mass > evening.mass or morning.mass == thickest)
 }
 
+// A wrapped strut that's loaded gains the full rate, whatever the others ask for. Only its press,
+// the ceiling and the calcium that she can spare hold it back.
+pub spec fn is_served_first(evening: Strut, morning: Strut, has_rested: Bool, spare: Int) -> Bool {
+  hardest = max(evening.today, max(evening.yesterday, evening.day_before))
+  if hardest <= evening.mass { return true }
+  full_rate = if has_rested { 54 } else { 18 }
+  morning.mass == min(evening.mass + min(full_rate, spare), min(hardest, 1300))
+}
+
 // All that her struts ask for in a night.
 pub spec fn asked_for(struts: [Strut], has_rested: Bool, wrapped: StrutId?) -> Int {
   range_list(0, struts.size).sum(id => struts[id].appetite(has_rested, is_wrapped: wrapped == id))
@@ -148,10 +163,8 @@ pub spec fn gained(evening: [Strut], morning: [Strut]) -> Int {
     .sum(id => max(morning[id].mass - evening[id].mass, 0))
 }
 
-// The wrapped strut is served first. If there's too little left for the others, each gets the same
-// fraction of what it asked for.
-fn remodel(edit struts: List<Strut>, spare: Int, has_rested: Bool, wrapped: StrutId?) -> Flows {
-  require spare >= 0 and struts.size == strut_count
+fn remodel(edit struts: List<Strut>, spare: Calcium, has_rested: Bool, wrapped: StrutId?) -> Flows {
+  require struts.size == strut_count
   claim struts.size == old struts.size
   claim 0 <= result.built <= spare and result.thinned >= 0
   claim bone_in(struts) == bone_in(old struts) + result.built - result.thinned
@@ -165,29 +178,25 @@ fn remodel(edit struts: List<Strut>, spare: Int, has_rested: Bool, wrapped: Stru
     }
   }
 
-  wrap_wants = if wrapped is some(id) {
-    struts[id].appetite(has_rested, is_wrapped: true)
-  } else {
-    0
+  claim if wrapped is some(id) {
+    is_served_first(old struts[id], struts[id], has_rested, spare)
   }
 
-  wrap_gets = min(wrap_wants, spare)
-  appetites = List.filled_by(struts.size, id => if wrapped == id {
-    0
-  } else {
-    struts[id].appetite(has_rested)
-  })
-
-  (others_want, left) = (appetites.sum(), spare - wrap_gets)
+  appetites =
+    List.filled_by(struts.size, id => struts[id].appetite(has_rested, is_wrapped: wrapped == id))
+  growths = share_out(appetites, spare, wrapped)
   var built = 0, thinned = 0
   spec evening = struts
-  for id in 0..struts.size {
+  for id, growth in growths {
     // The struts that are done have had their night, and `built` is what they gained.
     invariant every done in 0..id { follows(evening[done], struts[done]) }
-    invariant built == gained(evening[..id], struts[..id])
+    invariant every done in 0..id {
+      max(struts[done].mass - evening[done].mass, 0) == growths[done]
+    }
 
-    share = if others_want > left { appetites[id] * left / others_want } else { appetites[id] }
-    growth = if wrapped == id { wrap_gets } else { share }
+    invariant built == gained(evening[..id], struts[..id]) and built == growths[..id].sum()
+
+    prove 0 <= growth <= struts[id].appetite(has_rested, is_wrapped: wrapped == id)
     loss = struts[id].loss()
     spec finished = struts[..id]
     struts[id] = struts[id].next_morning(struts[id].mass + growth - loss)
@@ -201,7 +210,7 @@ fn remodel(edit struts: List<Strut>, spare: Int, has_rested: Bool, wrapped: Stru
     thinned += loss
   }
 
-  Flows { built, thinned, wanted: wrap_wants + others_want }
+  Flows { built, thinned, wanted: appetites.sum() }
 }
 
 proof fn gained_by_last(evening: [Strut], morning: [Strut]) {

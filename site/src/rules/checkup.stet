@@ -16,6 +16,7 @@ pub spec fn names_weakest(checkup: Checkup, body: Body) -> Bool {
 // Of struts that tie, it names the first.
 pub fn examine(body: Body) -> Checkup {
   claim names_weakest(result, body)
+  claim every id in 0..result.weakest { body.struts[id].mass > result.mass }
   claim result.is_passed() == body.struts.all(strut => strut.mass >= earth_mass)
 
   var weakest: StrutId = 0

@@ -2,6 +2,7 @@
 // birth, and run on from one week to the next.
 import ./anatomy { StrutId }
 import ./body
+import ./checkup { examine }
 import ./goat { Session }
 import ./nursery { Nursery, Story, plans_in }
 import ./promises { accounts_for, at_bedtime, has_calcium_for_all, is_lived }
@@ -39,6 +40,31 @@ pub proof fn bone_follows_recent_play(nursery: Nursery, number: Int, id: StrutId
 
   remembers(nursery, number, id)
   night_of(nursery, number, id)
+}
+
+// The wrap never goes on a strut while another is weaker, and never builds bone that play didn't
+// ask for. Playtimes don't change a strut's mass, so a checkup at bedtime names what the morning's
+// would.
+pub proof fn the_wrap_only_helps_play(nursery: Nursery, number: Int) {
+  require 0 <= number < nursery.days.size
+
+  spec day = nursery.days[number]
+  spec (before, after) = (day.morning.goat.body, day.woke_as.body)
+  claim (day.wrapped is not none) == day.plan.has_wrap
+  claim if day.wrapped is some(id) {
+    id == examine(before).weakest and before.struts.all(it => it.mass >= before.struts[id].mass)
+  }
+
+  claim if day.wrapped is some(id) and after.struts[id].mass > before.struts[id].mass {
+    any ago in 0..3 {
+      press_on_day(nursery, number - ago, id) >= after.struts[id].mass
+    }
+  }
+
+  if day.wrapped is some(id) {
+    remembers(nursery, number, id)
+    night_of(nursery, number, id)
+  }
 }
 
 // Each morning, a strut remembers the games of the two days before and nothing else.

@@ -2,7 +2,7 @@
 // claims on a day and a nursery say. Figures are written out here and in life.stet, and not
 // imported, so that a change to one of the code's constants breaks a proof.
 import ./anatomy { StrutId, strut_count }
-import ./body { Body, Flows, asked_for, follows, gained, grows_if_loaded }
+import ./body { Body, Flows, asked_for, follows, gained, grows_if_loaded, is_served_first }
 import ./games { Game, Manner, Offer, is_on_offer, offers, presses }
 import ./goat { Day, Goat, Session }
 import ./mood { Mood }
@@ -24,6 +24,7 @@ pub spec fn is_lived(day: Day, plan: Plan, is_rest_day: Bool) -> Bool {
     and tires_of_games(day)
     and (not is_rest_day or restores_energy(day))
     and bone_follows_use(day, is_rest_day)
+    and wraps_her_weakest(day, plan, is_rest_day)
     and calcium_is_counted(day, plan.ration)
 }
 
@@ -157,6 +158,17 @@ pub spec fn bone_follows_use(day: Day, is_rest_day: Bool) -> Bool {
     } else {
       day.flows.built >= spare_calcium(day) - 48
     }
+}
+
+// The wrap is on just when the plan says so. It goes on her weakest strut, or on the first of those
+// that tie, as a checkup does.
+pub spec fn wraps_her_weakest(day: Day, plan: Plan, is_rest_day: Bool) -> Bool {
+  id = day.wrapped else return not plan.has_wrap
+  struts = at_bedtime(day)
+  plan.has_wrap
+    and (every other in 0..strut_count { struts[other].mass >= struts[id].mass })
+    and (every earlier in 0..id { struts[earlier].mass > struts[id].mass })
+    and is_served_first(struts[id], day.woke_as.body.struts[id], is_rest_day, spare_calcium(day))
 }
 
 // She eats the plan's feed while it lasts, and the day reports just what moved.
