@@ -66,7 +66,7 @@ kept, so a wrapped strut often gains less than the full rate, or nothing. Is tha
 "Play Monday" plays only the next day, and "Play week 3" or "Finish week 3" plays up to Sunday
 night. "Stop tonight" lets the present day and its night finish, and plays no more. Skip jumps to
 the end of the days that are still asked for. A late click on either never plays a day. Skip hands
-the keyboard's focus back to the Play button that was pressed.
+the keyboard's focus back to the Play button that was pressed, so a second Enter does play.
 
 Between days you can change the toys, saddlebags, feed, wrap, and the rest days that are still to
 come. Days that she has lived show what they were, and are locked. A day and its night go by the
@@ -101,9 +101,9 @@ These are proved for every day of every nursery, from her birth, whatever the ki
 That includes the days of a changed or unfinished week.
 
 - **A save is lived as it was planned.** Replaying it gives the chosen kid just the days that it
-  lists, in order, up to her trip, each with its own toys, saddlebags, feed and rest. A week in an
-  older save is seven days by one plan. Every playtime begins with the goat as the last playtime or
-  night left her, and nothing else changes her. A replay always ends, and never panics.
+  lists, in order, up to her trip, each with its own toys, saddlebags, feed, wrap and rest. A week
+  in an older save is seven days by one plan. Every playtime begins with the goat as the last
+  playtime or night left her, and nothing else changes her. A replay always ends, and never panics.
 - **Stopping changes nothing by itself.** Two saves of one kid with the same plans on the same days
   give the same days, up to any trip, whether they list weeks or days and whatever checkups come
   between.
@@ -115,6 +115,11 @@ That includes the days of a changed or unfinished week.
   that hard, down to a floor of 150 mg. When there's calcium for all that her struts ask, every
   loaded one thickens, up to a ceiling of 1,300 mg. When there isn't, they get all that she can
   spare, but for at most 48 mg. None asks for more than 18 mg a night, or 54 after a day of rest.
+- **The wrap goes on her weakest strut.** One strut is wrapped on a night whose plan has the wrap
+  on, and none on any other. It's the one that a checkup would name, so no other is weaker. If it's
+  loaded, it gains 18 mg, or 54 after a day of rest, whatever the others ask for. It gains less only
+  if it reaches its press or the ceiling, or has had all that she can spare. The two rules above
+  hold for it too.
 - **Calcium is counted exactly.** Food, body, bone and waste always add up to 72,000 mg, and none is
   ever negative. She eats the plan's feed while the store lasts. Each account changes by just the
   amounts that a day reports, and by just the ledger's totals for a week so far.
@@ -148,16 +153,20 @@ deed.
 
 - How hard a game presses each strut. Each bone is solved as a small truss, in floating point. Tests
   check that the forces balance, and compare some with answers that were worked out by hand.
-- How fast struts grow and thin, which get scarce calcium, how much is passed and composted,
-  which game each toy gives, and the sums for comfort, vigor, energy and the return of novelty.
-- That an old save gives the same goat. One of 32 weeks is held to exact figures for each kid, week
-  by week, and its last ledger is read back in Chromium. Those figures were recorded from the
-  program, so they show that nothing has changed, and not that it's right.
+- How fast unwrapped struts grow, how they split scarce calcium, and how fast any strut thins. Nights
+  of generated plans, with and without the wrap, are compared with a plain model.
+- How much is passed and composted, which game each toy gives, and the sums for comfort, vigor,
+  energy and the return of novelty, including that the wrap costs none of them.
+- That an old save, or any with the wrap off, gives the same goat as before. One of 32 weeks is held
+  to exact figures for each kid, week by week, and its last ledger is read back in Chromium. Those
+  figures were recorded from the program, so they show that nothing has changed, and not that it's
+  right.
 - That she can get to Earth, and that it takes variety and rest. A simulated keeper who follows the
   vet's advice gets each kid there within 16 weeks. With every kid and feed, it fails for 30 weeks
   if it gives no rest days or no saddlebags. None of the 120 ways to set out three toys gets any kid
   there in 16 weeks unchanged, with full bags, two rests and hearty or rich feed, and nor do
-  generated plans in 30. That's evidence, and doesn't cover every way to play.
+  generated plans in 30. The wrap rescues none of those. That's evidence, and doesn't cover every
+  way to play.
 - That the advice's forecast is the press that she gets when she really plays.
 - The rest of the advice, and the weekly tips, but for three things that are proved: the saddlebag
   that's picked for more rocks has room if either does, a week is only said to have gone well if she
@@ -165,6 +174,8 @@ deed.
 - Which days the buttons ask for, when each is saved, and that a tab gives way to another. Tests
   play two tabs side by side, and also change the save behind a tab that doesn't hear of it.
 - That a late click or key plays no day. One test compares the buttons' places at six widths.
+- That the buttons clear the sun lamp and the Earth at 1280 wide, with a mouse. In a narrower
+  window, or with a touch screen's taller buttons, they can still lie over them.
 - All that the page shows and saves. Page tests play it in Chromium, by mouse and by an emulated
   finger, and read back its figures and some pixels of its pictures. One checks that Tab reaches
   every tooltip.
