@@ -153,8 +153,8 @@ deed.
 
 - How hard a game presses each strut. Each bone is solved as a small truss, in floating point. Tests
   check that the forces balance, and compare some with answers that were worked out by hand.
-- How fast unwrapped struts grow, how they split scarce calcium, and how fast any strut thins. Nights
-  of generated plans, with and without the wrap, are compared with a plain model.
+- How fast unwrapped struts grow, how they split scarce calcium, and how fast any strut thins.
+  Nights of generated plans, with and without the wrap, are compared with a plain model.
 - How much is passed and composted, which game each toy gives, and the sums for comfort, vigor,
   energy and the return of novelty, including that the wrap costs none of them.
 - That an old save, or any with the wrap off, gives the same goat as before. One of 32 weeks is held
