@@ -98,28 +98,31 @@ earlier build can't be relied on to read a newer save.
 ## The rules, and what's proved
 
 These are proved for every day of every nursery, from her birth, whatever the kid and the plans.
-That includes the days of a changed or unfinished week.
+That includes the days of a changed or unfinished week. A game *loads* a strut if it presses it
+harder than the strut is built for. The calcium that she can *spare* is all that her body holds over
+1,000 mg, after supper.
 
 - **A save is lived as it was planned.** Replaying it gives the chosen kid just the days that it
   lists, in order, up to her trip, each with its own toys, saddlebags, feed, wrap and rest. A week
   in an older save is seven days by one plan. Every playtime begins with the goat as the last
-  playtime or night left her, and nothing else changes her. A replay always ends, and never panics.
+  playtime or night left her, and nothing else changes her. A replay always ends, and never crashes.
 - **Stopping changes nothing by itself.** Two saves of one kid with the same plans on the same days
   give the same days, up to any trip, whether they list weeks or days and whatever checkups come
   between.
 - **A strut thickens only when recent activity has loaded it.** If one gains bone overnight, then a
-  game that she played that day, or on one of the two days before, pressed it harder than it was
-  built for. The presses are those of the game that she picked, with the bones, vigor and saddlebags
-  that she had then. Floating and napping press nothing.
-- **Bone follows use.** A strut thins just when no game in those three days pressed it even half
-  that hard, down to a floor of 150 mg. When there's calcium for all that her struts ask, every
-  loaded one thickens, up to a ceiling of 1,300 mg. When there isn't, they get all that she can
-  spare, but for at most 48 mg. None asks for more than 18 mg a night, or 54 after a day of rest.
+  game that she played that day, or on one of the two days before, loaded it. The presses are those
+  of the game that she picked, with the bones, vigor and saddlebags that she had then. Floating and
+  napping press nothing.
+- **Bone follows use.** A strut thins just when no game in those three days pressed it even half as
+  hard as it's built for, down to a floor of 150 mg. Each loaded strut asks for calcium to grow: at
+  most 18 mg a night, or 54 after a day of rest, up to a ceiling of 1,300 mg. If she can spare it
+  all, each gets what it asked for. If not, they share what she can spare, and at most 48 mg of that
+  goes unused.
 - **The wrap goes on her weakest strut.** One strut is wrapped on a night whose plan has the wrap
   on, and none on any other. It's the one that a checkup would name, so no other is weaker. If it's
   loaded, it gains 18 mg, or 54 after a day of rest, whatever the others ask for. It gains less only
-  if it reaches its press or the ceiling, or has had all that she can spare. The two rules above
-  hold for it too.
+  if it reaches its press or the ceiling, or has had all that she can spare. If it isn't loaded,
+  it gains nothing, and thins as any other would.
 - **Calcium is counted exactly.** Food, body, bone and waste always add up to 72,000 mg, and none is
   ever negative. She eats the plan's feed while the store lasts. Each account changes by just the
   amounts that a day reports, and by just the ledger's totals for a week so far.
@@ -129,25 +132,30 @@ That includes the days of a changed or unfinished week.
 - **She tires of repeated games.** A game loses novelty each time that she plays it, and at no other
   time. One night never makes up for that.
 - **The checkup comes before any trip.** It names a strut that no other is weaker than, and it's
-  never out of date. She can fly just when she has had one and every strut holds 1,000 mg. No kid is
-  born ready.
+  never out of date. She can fly just when she has had one since her last day, and every strut holds
+  1,000 mg. No kid is born ready.
 
 Which game is advised is proved too. By the forecast for a fresh goat, with today's bones and
 saddlebags, no game presses a strut harder than the one that's advised for it, and a dive is advised
-only if it beats every toy's own game.
+only if it beats every toy's own game. What the advice goes on to say isn't proved, and "that can
+take it all the way" is sometimes wrong (REVIEWS.md).
 
-The proofs stop at the values that the page is given, and say nothing of what it draws or stores.
-Only a replay is proved not to panic.
+These are proved of a save that can be read:
 
-Adding to a save is proved to keep all that's in it. Days that were asked for earlier are added only
-if the save still has the same kid and the same days as the one that they follow on from. Starting
-over is proved to lose no day, unless the save is just the one that was given up.
+- **Playing on keeps all that's in the save.** The rest of a week is added only if the save still
+  has the kid and the days that it was to follow.
+- **Starting over loses days only if the keeper has said yes to a question,** and only if the save
+  hasn't changed from the one that was given up. That the question is about that save, and names the
+  right kid and days, is only tested.
+- **Only three functions, in keeper.stet, write to the browser's storage.** This, and that the
+  keeper has said yes, rest on Stet's experimental model of pages.
 
-Two claims about the page rest on Stet's experimental model of pages: no handler gives up a save
-unless the keeper has just agreed to a question, and only three functions in keeper.stet write to
-storage. What those three write, and that the question names the right kid and days, are only
-tested. A browser has no lock, so two tabs that save within a few milliseconds can still lose a
-deed.
+A save that can't be read has none of that protection. The page warns of it, and then a day, a
+checkup or a new kid replaces it without a question. And two tabs that save within a few
+milliseconds of each other can still lose a day or a checkup, since a browser has no lock.
+
+The proofs don't cover what the page draws, what it hands to these rules, or what those three
+functions store. Only a replay is proved not to crash.
 
 ## What's only tested
 
@@ -173,7 +181,8 @@ deed.
   gained bone, and the store is only said to have run out if some day got less than its feed.
 - Which days the buttons ask for, when each is saved, and that a tab gives way to another. Tests
   play two tabs side by side, and also change the save behind a tab that doesn't hear of it.
-- That a late click or key plays no day. One test compares the buttons' places at six widths.
+- That a late click or key plays no day. One test compares the buttons' places at six widths. On a
+  page that's scrolled, a late click can still play one (REVIEWS.md).
 - That the buttons clear the sun lamp and the Earth at 1280 wide, with a mouse. In a narrower
   window, or with a touch screen's taller buttons, they can still lie over them.
 - All that the page shows and saves. Page tests play it in Chromium, by mouse and by an emulated
