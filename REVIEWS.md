@@ -65,3 +65,66 @@ None of those plans got her to Earth.
   30 days for good. At 0.25 s, or with a mouse's double click, the question stayed open.
 - **At 980 wide, "Play Monday" hides the sun lamp,** which marks the pad that adds comfort. README.md
   names this gap.
+
+## 2027-01-09, a second look, of 2321d40
+
+The code hasn't changed since the review above, so its bugs still stand, and the numbers go on from
+there. I looked where it didn't, on the built page in Chromium, by mouse, keyboard and an emulated
+finger. Beyond what's listed below, these went as they should:
+
+- Saves that I played in three earlier builds (462035c, 33d35f0 and a64e4e6) opened with the same 48
+  struts, calcium, diary and plan, and with the wrap off.
+- Storage that's blocked, cleared during a show, or full and then freed. Coming back by Back after
+  another tab has played. Two tabs that press Play together lost a day at up to 15 ms apart, as
+  README.md warns, and kept both from 35 ms.
+- The keyboard's focus around the dialogs, sorting the diary, dragging on a scrolled page, a phone
+  on its side, and forced colors.
+- In native code, "Keep at it" was never said of a strut that the advised game didn't load, in about
+  40,000 cases. I also checked the tips of about 550,000 weeks, and count none as a new bug. The
+  nearest was "Richer feed would help": in 258 of 9,806 cases it gained her no more the next week.
+
+### Bugs, worst first
+
+**5. A slow tap or an unsteady click on "Put it here" doesn't put the toy there, if the pad has one.**
+- Input: on a 390 × 844 touch screen, with newborn Pebble, tap the boulder. Then tap "Put it here"
+  on the middle pad, which has the trampoline, and leave the finger down for 0.3 s. Or do it with a
+  mouse that moves 6 px while its button is down.
+- Right answer: the boulder takes the trampoline's place, as it does at 0.22 s or 4 px. README.md
+  says to place a toy "by clicking a toy and then a pad", and the same slow tap works on an empty pad.
+- What it did: the pads stayed as they were, and the toy in the hand was now the trampoline. The pads
+  still said "Put it here", but a second tap only set the trampoline back down, so the boulder was
+  never placed.
+
+**6. After the browser restarts its graphics, the pictures stay broken until a reload.**
+- Input: open the page at 1280 × 720, and have Chromium's GPU process restart, as it does after a
+  crash or a reset of the graphics driver. I sent the DevTools command `Browser.crashGpuProcess`.
+  Every canvas got `contextlost` and then `contextrestored`. Then play a week, and have a checkup.
+- Right answer: the same pictures as before, at least from the next time that they're drawn.
+- What it did: the nursery was drawn at half size in its top left corner, away from the pads'
+  buttons, and the shelf's six pictures were blank. The X-ray was blank, and then half size too, so
+  a click on the left hind cannon's front wall chose "Left hind leg, shin, back wall". The save was
+  unharmed.
+
+**7. Once a game's row has been tapped, dragging the X-ray's slider by finger does nothing.**
+- Input: raise Cinder for five weeks by her plan in the wrap's ticket. On a 390 × 844 touch screen,
+  choose "Left hind leg, shin, forward brace", and tap the Climbing row. Scroll down to the slider,
+  and drag it to "Birth".
+- Right answer: "X-ray at birth", and 500 mg. README.md says that a row is previewed "until you
+  leave the row".
+- What it did: the slider stood at "Birth", over today's 804 mg and today's bones. The caption was
+  still the climbing ramp's preview. It came right only after a tap somewhere else.
+
+### For the owner to decide
+
+- **A slow double tap on a kid can play her first week.** At 390 × 700, "Play week 1" lies under
+  Pebble's card. With a newborn in the nursery, so that nothing is asked, two taps there 0.45 or
+  0.6 s apart began the week and saved Monday. At 0.35 s or less they didn't.
+- **The warning that a save failed comes only once.** With full storage, I dismissed "Your changes
+  couldn't be saved on this device" and played another week. That wasn't saved either, and nothing
+  on the page said so.
+- **A toy in the hand overrides the slider too.** That's README.md's order, but as in bug 7, the
+  slider then says "Birth" over today's 804 mg.
+- **The X-ray marks struts as "Thickening" that can't thicken.** After ten weeks of Cinder's plan,
+  point at the boulder. Four of the six struts that it marks are at the ceiling of 1,300 mg.
+- **A trip in another tab cuts this one's show short.** README.md says that this tab "finishes showing
+  its day". The ending replaced the nursery at once, beside a "Live X-ray" that ran on until night.
