@@ -22,10 +22,10 @@ pub fn save_elsewhere(tab: BrowserTab, story: Story, is_heard: Bool = true) {
   tab.store(:local, "moon-goat-story", json.encode(story), is_heard: is_heard)
 }
 
-pub fn open_on_phone() -> BrowserTab {
+pub fn open_on_phone(height: Int = 800) -> BrowserTab {
   tab = open_blank_tab()
   tab.add_touch_screen()
-  tab.resize(390, 800)
+  tab.resize(390, height)
   tab.set_frame_rate(4)
   tab.visit("/")
   tab
@@ -113,6 +113,8 @@ pub fn wait_for(tab: BrowserTab, title: Str) {
 pub fn saved(tab: BrowserTab) -> Story? {
   json.try_decode<Story>(try tab.stored(:local, "moon-goat-story"))
 }
+
+pub fn days_saved(tab: BrowserTab) -> Int? { saved(tab).map(story => story.replay().days.size) }
 
 pub fn skip_a_week(tab: BrowserTab) {
   tab.click(css("#play"))

@@ -4,7 +4,7 @@ import ../draw/point { Point, at }
 import ../draw/scenery
 import ../rules/plan { warm_pad }
 import ../visits {
-  cinder_after, expect_wednesday_goat, open_nursery, open_on_phone, pebble_after, save_elsewhere,
+  cinder_after, days_saved, expect_wednesday_goat, open_nursery, open_on_phone, pebble_after, save_elsewhere,
   saved, skip_a_week, skip_days, text_of, wait_for,
 }
 
@@ -15,8 +15,6 @@ fn open_after_wednesday() -> BrowserTab {
   skip_days(tab, ["Monday", "Tuesday", "Wednesday"])
   tab
 }
-
-fn days_saved(tab: BrowserTab) -> Int? { saved(tab).map(story => story.replay().days.size) }
 
 test "three days are played one at a time, and are the same after a reload" {
   set_time_limit(2m)
