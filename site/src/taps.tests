@@ -1,9 +1,12 @@
 // Taps and clicks that land on a button that has only just come under them.
-import test_tabs { BrowserTab, css, wait }
+import test_tabs { BoundingBox, BrowserTab, css, wait }
 
 import ./draw/point { Point, at }
 import ./rules/nursery { Story }
-import ./visits { cinder_after, days_saved, open_on_phone, save_elsewhere, saved }
+import ./visits {
+  Pointer, cinder_after, days_saved, open_nursery, open_on_phone, pebble_after, press_for,
+  save_elsewhere, saved,
+}
 
 with test_tabs
 
@@ -13,6 +16,12 @@ fn tap_at(tab: BrowserTab, point: Point) {
   box = tab.bounding_box(layer)
   tab.finger_down(layer, point.x - box.x, point.y - box.y)
   tab.finger_up()
+}
+
+fn middle_of(box: BoundingBox) -> Point { at(box.x + box.width / 2.0, box.y + box.height / 2.0) }
+
+fn covers(box: BoundingBox, point: Point) -> Bool {
+  box.x < point.x < box.x + box.width and box.y < point.y < box.y + box.height
 }
 
 test "a slow double tap on a kid doesn't agree to start over" {
@@ -45,4 +54,88 @@ test "a slow double tap on a kid doesn't play her first week" {
   wait(900ms)
   tab.tap("Play week 1")
   expect days_saved(tab) == 1 and tab.is_visible("Monday morning")
+}
+
+// Who is in the nursery when a kid is chosen.
+type Nursery = newborn | waiting | playing
+
+fn choose_toffee(tab: BrowserTab, nursery: Nursery) {
+  save_elsewhere(tab, pebble_after(if nursery == :newborn { 0 } else { 3 }))
+  tab.reload()
+  if nursery == :playing { tab.click("Finish week 1") }
+  for control in ["New kid", "Raise Toffee"] { tab.click(control) }
+}
+
+test "for a second after a kid is chosen, no press of a finger or a mouse changes the save" {
+  set_time_limit(2m)
+  pointer = each(Pointer.finger, :mouse)
+  tab = open_nursery()
+  for (nursery, controls) in [
+    (Nursery.newborn, ["Play Monday"].list()),
+    (Nursery.newborn, ["Play week 1"].list()),
+    (Nursery.waiting, ["Start over"].list()),
+    (Nursery.waiting, ["Cancel", "Play Thursday"].list()),
+    (Nursery.waiting, ["Cancel", "Finish week 1"].list()),
+    (Nursery.playing, ["Start over"].list()),
+    (Nursery.playing, ["Cancel", "Skip"].list()),
+  ] {
+    // The slow press begins within the second, and ends after it.
+    for held_for in [0ms, 300ms] {
+      choose_toffee(tab, nursery)
+      before = saved(tab)
+      wait(950ms)
+      for control in controls {
+        press_for(tab, pointer, control, if control == "Cancel" { 0ms } else { held_for })
+      }
+
+      expect saved(tab) == before
+
+      // The same press works once the second is over.
+      wait(600ms)
+      press_for(tab, pointer, controls[controls.size - 1], held_for)
+      expect saved(tab) != before
+    }
+  }
+}
+
+test "the keyboard agrees or plays at once, even after a stray click" {
+  set_time_limit(2m)
+  (nursery, control, days) = each((Nursery.waiting, "Start over", 0), (:newborn, "Play week 1", 1))
+  tab = open_nursery()
+  for key in ["enter", "space"] {
+    choose_toffee(tab, nursery)
+    wait(600ms)
+    tab.click(control)
+    tab.press_in(control, key)
+    expect saved(tab)?.kid == :toffee and days_saved(tab) == days
+  }
+}
+
+test "a slow double tap on Start over doesn't play, where a Play button lies under it" {
+  set_time_limit(2m)
+  tab = open_on_phone()
+  tab.resize(320, 460)
+  choose_toffee(tab, :waiting)
+  wait(1500ms)
+  point = middle_of(tab.bounding_box("Start over"))
+  tap_at(tab, point)
+  expect covers(tab.bounding_box("Play week 1"), point)
+  wait(900ms)
+  tap_at(tab, point)
+  expect saved(tab) == Story { kid: :toffee }
+}
+
+test "a slow double tap on Start over doesn't agree to a question about another tab's goat" {
+  set_time_limit(2m)
+  tab = open_on_phone()
+  choose_toffee(tab, :waiting)
+  wait(1500ms)
+  save_elsewhere(tab, cinder_after(3))
+  for _ in 0..2 {
+    tab.tap("Start over")
+    wait(900ms)
+  }
+
+  expect saved(tab) == cinder_after(3)
+  expect tab.is_visible("Cinder's 3 days of play will be forgotten.")
 }

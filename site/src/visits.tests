@@ -1,6 +1,6 @@
 // What the page tests share: ways to open the page, and to read it back.
 import json
-import test_tabs { BrowserTab, TestColor, becomes_true, css, open_blank_tab }
+import test_tabs { BrowserTab, TestColor, becomes_true, css, open_blank_tab, wait }
 
 import ./draw/lattice
 import ./draw/point { Point }
@@ -103,6 +103,20 @@ pub fn click_xray(tab: BrowserTab, point: Point) {
 
 pub fn xray_color(tab: BrowserTab, point: Point) -> TestColor {
   tab.color_at(css("#xray"), on_screen(tab, point).x, on_screen(tab, point).y)
+}
+
+pub type Pointer = finger | mouse
+
+pub fn press_for(tab: BrowserTab, pointer: Pointer, target: Str, time: Duration) {
+  if pointer == :finger {
+    tab.finger_down(target, 20.0, 20.0)
+  } else {
+    tab.point_at(target, 20.0, 20.0)
+    tab.pointer_down()
+  }
+
+  wait(time)
+  if pointer == :finger { tab.finger_up() } else { tab.pointer_up() }
 }
 
 // Lets the show go on until the caption has this title.
