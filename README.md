@@ -91,6 +91,10 @@ from the newest save. A checkup or a change of plan in another tab doesn't stop 
 
 Choosing a new kid resets the plan, and asks first if the old one has lived even one day, and even
 if she's on Earth. Days that are being shown wait for your answer, so that the question stays true.
+For one second after a kid is chosen, no tap or click agrees to the question, plays a day or skips.
+Nor does one where "Start over" stood, for one second after it's pressed. A press counts from when
+it begins. Declining and the keyboard work at once.
+
 If the save can't be read, the page says so. A browser that's killed can lose the last minute of
 play, which is an accepted limit. So are the time that a long story takes to replay, and that an
 earlier build can't be relied on to read a newer save.

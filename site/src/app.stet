@@ -1,10 +1,12 @@
 // The page's frame. The rules are in rules/, the pictures in draw/ and the panels in views/.
+import browser
 import widgets/dialog
 import widgets/tooltips
 
 import ./hand
 import ./keeper
 import ./playback
+import ./taps
 import ./views/calcium { CalciumPanel }
 import ./views/diary { Diary }
 import ./views/ending { Ending }
@@ -21,11 +23,15 @@ import ./views/xray_panel { XrayPanel }
 // A story is never given up unless the keeper has just agreed to it.
 claim before keeper.start_over(_, given_up) { given_up is none or dialog.confirm returned true }
 
+// No stray tap plays a day, or skips to later ones.
+claim before playback.play(_) { last taps.is_stray returned false }
+claim before playback.skip() { last taps.is_stray returned false }
+
 // There's no other way to the save, but to add deeds or change the plan.
 claim never uses Storage.set except [keeper.start_over, keeper.record, keeper.replan]
 
 view Page() {
-  <div class="page dark" on.keydown.escape={hand.let_go()}>
+  <div class="page dark" on.mount={taps.watch(element)} on.keydown.escape={hand.let_go()}>
     <Masthead/>
     if keeper.is_save_unreadable {
       <p class="alert warning" role="alert">

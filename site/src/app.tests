@@ -1,6 +1,6 @@
 import test_tabs { css, wait }
 
-import ./visits { lopsided, open_nursery, skip_a_week, text_of }
+import ./visits { agree_to_start_over, lopsided, open_nursery, skip_a_week, text_of }
 
 with test_tabs
 
@@ -19,7 +19,7 @@ test "starting over asks first, and then forgets the weeks and the plan" {
   tab.click("Play week 2")
   tab.click("New kid")
   tab.click("Raise Cinder")
-  tab.click("Start over")
+  agree_to_start_over(tab)
   wait(1s)
   expect tab.is_visible("Cinder would rather float") and tab.is_visible("Play week 1")
   expect text_of(tab, ".segmented [aria-pressed=true]") == "0 | 0 | Hearty"

@@ -4,8 +4,8 @@ import test_tabs { css, open_tab, role, wait }
 import ./rules/keepers { habits }
 import ./rules/old_save { old_save }
 import ./visits {
-  cinder_after, cinder_plan, open_nursery, pebble_after, save_elsewhere, saved, skip_a_week,
-  text_of, wait_for,
+  agree_to_start_over, cinder_after, cinder_plan, open_nursery, pebble_after, save_elsewhere, saved,
+  skip_a_week, text_of, wait_for,
 }
 
 with test_tabs
@@ -30,7 +30,8 @@ test "a fresh start in another tab on Tuesday leaves both with a kid who has liv
   second = open_nursery()
   first.click("Play week 1")
   wait_for(first, "Tuesday morning")
-  for control in ["New kid", "Raise Toffee", "Start over"] { second.click(control) }
+  for control in ["New kid", "Raise Toffee"] { second.click(control) }
+  agree_to_start_over(second)
   wait(1m)
   for tab in [first, second] {
     expect tab.is_visible("Toffee would rather float") and tab.is_visible("Play week 1")

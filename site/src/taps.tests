@@ -68,7 +68,9 @@ fn choose_toffee(tab: BrowserTab, nursery: Nursery) {
 
 test "for a second after a kid is chosen, no press of a finger or a mouse changes the save" {
   set_time_limit(2m)
-  pointer = each(Pointer.finger, :mouse)
+
+  // The slow press begins within the second, and ends after it.
+  (pointer, held_for) = (each(Pointer.finger, :mouse), each(0ms, 300ms))
   tab = open_nursery()
   for (nursery, controls) in [
     (Nursery.newborn, ["Play Monday"].list()),
@@ -79,22 +81,19 @@ test "for a second after a kid is chosen, no press of a finger or a mouse change
     (Nursery.playing, ["Start over"].list()),
     (Nursery.playing, ["Cancel", "Skip"].list()),
   ] {
-    // The slow press begins within the second, and ends after it.
-    for held_for in [0ms, 300ms] {
-      choose_toffee(tab, nursery)
-      before = saved(tab)
-      wait(950ms)
-      for control in controls {
-        press_for(tab, pointer, control, if control == "Cancel" { 0ms } else { held_for })
-      }
-
-      expect saved(tab) == before
-
-      // The same press works once the second is over.
-      wait(600ms)
-      press_for(tab, pointer, controls[controls.size - 1], held_for)
-      expect saved(tab) != before
+    choose_toffee(tab, nursery)
+    before = saved(tab)
+    wait(950ms)
+    for control in controls {
+      press_for(tab, pointer, control, if control == "Cancel" { 0ms } else { held_for })
     }
+
+    expect saved(tab) == before
+
+    // The same press works once the second is over.
+    wait(600ms)
+    press_for(tab, pointer, controls[controls.size - 1], held_for)
+    expect saved(tab) != before
   }
 }
 

@@ -142,6 +142,12 @@ pub fn skip_days(tab: BrowserTab, days: [Str]) {
   }
 }
 
+// A click can't agree until a second after the kid was chosen.
+pub fn agree_to_start_over(tab: BrowserTab) {
+  wait(1s)
+  tab.click("Start over")
+}
+
 pub fn empty_the_nursery(tab: BrowserTab) {
   tab.click("Put away Climbing ramp")
   tab.click("Put away Trampoline")

@@ -11,6 +11,7 @@ import ../playback
 import ../rules/kid { Kid }
 import ../rules/nursery { Story }
 import ../rules/plan { Bags, days_in_week }
+import ../taps
 import ./inspector
 
 var is_open = false
@@ -19,6 +20,7 @@ action adopt(kid: Kid) {
   skip if running
 
   @is_open = false
+  taps.distrust_all()
 
   // No day begins while the keeper is being asked what may be lost.
   playback.set_paused(true)

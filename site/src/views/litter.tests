@@ -2,7 +2,9 @@ import test_tabs { BrowserTab, css, wait }
 
 import ../rules/nursery { Deed }
 import ../rules/plan { Plan }
-import ../visits { open_nursery, save_elsewhere, saved, skip_a_week, text_of, well_raised }
+import ../visits {
+  agree_to_start_over, open_nursery, save_elsewhere, saved, skip_a_week, text_of, well_raised,
+}
 
 with test_tabs
 
@@ -15,7 +17,7 @@ test "agreeing to give up one kid doesn't give up another that a second tab has 
   tab.click("New kid")
   tab.click("Raise Cinder")
   save_elsewhere(tab, raised_for(9, :toffee))
-  tab.click("Start over")
+  agree_to_start_over(tab)
   expect tab.is_visible("Toffee's 9 weeks of play will be forgotten.")
   tab.press("escape")
   expect saved(tab) == raised_for(9, :toffee) and tab.is_visible("Play week 10")
@@ -45,7 +47,7 @@ fn start_over_beside(tab: BrowserTab, other: Story, timing: Timing, is_heard: Bo
   for _ in 0..2 {
     if tab.count(css("dialog[open]")) == 0 { break }
     question = text_of(tab, "dialog p")
-    tab.click("Start over")
+    agree_to_start_over(tab)
     wait(1s)
   }
 
@@ -83,7 +85,7 @@ test "starting over works when the browser's storage is full" {
   tab.click("New kid")
   tab.click("Raise Cinder")
   expect tab.is_visible("Pebble's 2 weeks of play will be forgotten.")
-  tab.click("Start over")
+  agree_to_start_over(tab)
   expect tab.is_visible("Cinder would rather float")
 }
 

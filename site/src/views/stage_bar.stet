@@ -9,6 +9,7 @@ import ../rules/anatomy { strut_name }
 import ../rules/checkup { examine }
 import ../rules/tips { Tip, tip_for }
 import ../rules/week { Week }
+import ../taps
 
 pub view StageBar() {
   <div class="stage-bar">
@@ -27,6 +28,7 @@ view Controls() {
   live days = playback.days_this_week.size
 
   fn play(span: Span) {
+    if taps.is_stray() { return }
     @last_played = span
     hand.let_go()
     playback.play(span)
@@ -36,6 +38,7 @@ view Controls() {
   }
 
   fn skip() {
+    if taps.is_stray() { return }
     playback.skip()
     Window.focus(if @last_played == :week { "play" } else { "play-day" })
   }

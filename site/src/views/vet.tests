@@ -4,7 +4,8 @@ import ../draw/lattice { along }
 import ../rules/nursery { Deed, Story }
 import ../rules/plan { Plan }
 import ../visits {
-  lopsided, open_nursery, save_elsewhere, skip_a_week, text_of, well_raised, xray_color,
+  agree_to_start_over, lopsided, open_nursery, save_elsewhere, skip_a_week, text_of, well_raised,
+  xray_color,
 }
 
 with test_tabs
@@ -77,7 +78,7 @@ test "a strong goat is examined, flies, and is still on Earth after a reload" {
 
   tab.click("Raise another kid")
   tab.click("Raise Toffee")
-  tab.click("Start over")
+  agree_to_start_over(tab)
   expect tab.is_visible("Toffee would rather float")
 }
 
