@@ -1,5 +1,5 @@
 // Taps and clicks that land on a button that has only just come under them.
-import test_tabs { BoundingBox, BrowserTab, css, wait }
+import test_tabs { BoundingBox, BrowserTab, becomes_true, css, wait }
 
 import ./draw/point { Point, at }
 import ./rules/nursery { Story }
@@ -137,4 +137,38 @@ test "a slow double tap on Start over doesn't agree to a question about another 
 
   expect saved(tab) == cinder_after(3)
   expect tab.is_visible("Cinder's 3 days of play will be forgotten.")
+}
+
+fn scroll_down(tab: BrowserTab, distance: F64) {
+  before = tab.bounding_box(css("html")).y
+  tab.scroll_by(css("#nursery"), 0.0, distance)
+  expect (before - tab.bounding_box(css("html")).y - distance).abs() < 1.0
+}
+
+fn wait_for_the_show_to_end(tab: BrowserTab) {
+  expect becomes_true(10s, () => tab.count(css(".playing")) == 0)
+}
+
+test "on a scrolled page, a late tap on Skip or Stop tonight leaves her waiting after Monday" {
+  set_time_limit(2m)
+  tab = open_on_phone(height: 700)
+  tab.tap("Play Monday")
+  scroll_down(tab, each(190.0, 230.0, 260.0))
+  point = middle_of(tab.bounding_box(each("Skip", "Stop tonight")))
+  wait_for_the_show_to_end(tab)
+  wait(400ms)
+  tap_at(tab, point)
+  expect days_saved(tab) == 1 and tab.is_visible("Play Tuesday")
+}
+
+test "on a scrolled page, a slow double tap on Skip plays one week" {
+  set_time_limit(2m)
+  tab = open_on_phone(height: 700)
+  tab.tap("Play week 1")
+  scroll_down(tab, each(190.0, 230.0, 260.0))
+  point = middle_of(tab.bounding_box("Skip"))
+  tap_at(tab, point)
+  wait(600ms)
+  tap_at(tab, point)
+  expect days_saved(tab) == 7 and tab.is_visible("Play week 2")
 }
