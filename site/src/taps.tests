@@ -11,11 +11,10 @@ import ./visits {
 with test_tabs
 
 // Taps this point of the screen, whatever is there.
-fn tap_at(tab: BrowserTab, point: Point) {
+fn tap_at(tab: BrowserTab, point: Point, pointer: Pointer = :finger) {
   layer = css(if tab.count(css("dialog[open]")) > 0 { "dialog[open]" } else { "html" })
   box = tab.bounding_box(layer)
-  tab.finger_down(layer, point.x - box.x, point.y - box.y)
-  tab.finger_up()
+  press_for(tab, pointer, layer, 0ms, point: point - at(box.x, box.y))
 }
 
 fn middle_of(box: BoundingBox) -> Point { at(box.x + box.width / 2.0, box.y + box.height / 2.0) }
@@ -171,4 +170,52 @@ test "on a scrolled page, a slow double tap on Skip plays one week" {
   wait(600ms)
   tap_at(tab, point)
   expect days_saved(tab) == 7 and tab.is_visible("Play week 2")
+}
+
+// Scrolls the page until the button's top is this far down the window.
+fn bring(tab: BrowserTab, button: Str, top: F64) {
+  scroll_down(tab, tab.bounding_box(button).y - top)
+}
+
+test "wherever the page moves, nothing plays for a second where Skip or Stop tonight stood" {
+  set_time_limit(2m)
+  (width, height, pointer) = each(
+    (320, 568, Pointer.finger),
+    (700, 390, Pointer.finger),
+    (720, 500, Pointer.mouse),
+    (1280, 720, Pointer.mouse),
+  )
+
+  tab = if pointer == :finger { open_on_phone() } else { open_nursery() }
+  tab.resize(width, height)
+  tab.set_reduced_motion(true)
+  for is_skipped in [true, false] {
+    save_elsewhere(tab, cinder_after(23))
+    tab.click("Play Wednesday")
+    bring(tab, "Skip", 10.0)
+    boxes = [tab.bounding_box("Skip"), tab.bounding_box("Stop tonight")]
+    if is_skipped { tap_at(tab, middle_of(boxes[0]), pointer: pointer) }
+    wait_for_the_show_to_end(tab)
+    wait(700ms)
+
+    // First the page is where the browser left it, and then it's in the worst place of all.
+    for is_moved in [false, true] {
+      if is_moved { bring(tab, "Finish week 4", 10.0) }
+      for box in boxes {
+        for corner in [
+          at(box.x + 2.0, box.y + 2.0),
+          at(box.x + box.width - 2.0, box.y + box.height - 2.0),
+        ] {
+          tap_at(tab, corner, pointer: pointer)
+        }
+      }
+
+      expect days_saved(tab) == 24
+    }
+
+    wait(600ms)
+    tap_at(tab, middle_of(boxes[0]), pointer: pointer)
+    expect days_saved(tab) == 25
+    tab.reload()
+  }
 }

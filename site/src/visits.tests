@@ -3,7 +3,7 @@ import json
 import test_tabs { BrowserTab, TestColor, becomes_true, css, open_blank_tab, wait }
 
 import ./draw/lattice
-import ./draw/point { Point }
+import ./draw/point { Point, at }
 import ./rules/keepers { coach, habits }
 import ./rules/nursery { Deed, Story }
 import ./rules/plan { Plan, Toy, floor_of }
@@ -107,11 +107,11 @@ pub fn xray_color(tab: BrowserTab, point: Point) -> TestColor {
 
 pub type Pointer = finger | mouse
 
-pub fn press_for(tab: BrowserTab, pointer: Pointer, target: Str, time: Duration) {
+pub fn press_for(tab: BrowserTab, pointer: Pointer, target: Str, time: Duration, point: Point = at(20.0, 20.0)) {
   if pointer == :finger {
-    tab.finger_down(target, 20.0, 20.0)
+    tab.finger_down(target, point.x, point.y)
   } else {
-    tab.point_at(target, 20.0, 20.0)
+    tab.point_at(target, point.x, point.y)
     tab.pointer_down()
   }
 
