@@ -65,8 +65,10 @@ kept, so a wrapped strut often gains less than the full rate, or nothing. Is tha
 
 "Play Monday" plays only the next day, and "Play week 3" or "Finish week 3" plays up to Sunday
 night. "Stop tonight" lets the present day and its night finish, and plays no more. Skip jumps to
-the end of the days that are still asked for. A late click on either never plays a day. Skip hands
-the keyboard's focus back to the Play button that was pressed, so a second Enter does play.
+the end of the days that are still asked for. For one second after the show ends, a tap or click
+where either last stood plays no day, even if the page has moved a Play button there. Anywhere else,
+Play works at once. Skip hands the keyboard's focus back to the Play button that was pressed, so a
+second Enter does play.
 
 Between days you can change the toys, saddlebags, feed, wrap, and the rest days that are still to
 come. Days that she has lived show what they were, and are locked. A day and its night go by the
@@ -185,8 +187,11 @@ functions store. Only a replay is proved not to crash.
   gained bone, and the store is only said to have run out if some day got less than its feed.
 - Which days the buttons ask for, when each is saved, and that a tab gives way to another. Tests
   play two tabs side by side, and also change the save behind a tab that doesn't hear of it.
-- That a late click or key plays no day. One test compares the buttons' places at six widths. On a
-  page that's scrolled, a late click can still play one (REVIEWS.md).
+- Which taps and clicks are stray, and that one can't agree to start over. Tests press each button
+  within its second and after it, and tap where Skip and Stop tonight stood at four sizes, with the
+  page scrolled. Another compares the buttons' places at six widths. A page that's pinched larger
+  was only tried by hand.
+- That a late key plays no day.
 - That the buttons clear the sun lamp and the Earth at 1280 wide, with a mouse. In a narrower
   window, or with a touch screen's taller buttons, they can still lie over them.
 - All that the page shows and saves. Page tests play it in Chromium, by mouse and by an emulated

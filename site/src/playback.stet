@@ -11,6 +11,7 @@ import ./motion
 import ./rules/nursery { Story }
 import ./rules/plan { days_in_week }
 import ./rules/week { Week, weeks_of }
+import ./taps
 
 const leap_seconds = 0.65
 const fast_speed = 3.0
@@ -110,6 +111,9 @@ pub fn play(span: Span) {
   @week_number = keeper.weeks.size
   @days_to_come = if span == :week { days_in_week - 1 - lived % days_in_week } else { 0 }
   @is_stopping = false
+
+  // Skip is back, and works at once.
+  taps.trust_places()
   show_latest_day()
 }
 
@@ -125,6 +129,8 @@ pub fn skip() {
 
 // Ends the show at once, and leaves any days that are still to come unplayed.
 pub fn end() {
+  // Skip and Stop tonight go, and the page may move a Play button to where they stood.
+  taps.distrust_place_of("#watch")
   @days_to_come = 0
   go_to(none, 0)
 }

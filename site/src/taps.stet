@@ -5,7 +5,7 @@ import page { Rect }
 
 const grace = 1s
 
-// Where in the window, and when, the pointer went down. Its click won't do, since that comes later,
+// Where on the screen, and when, the pointer went down. Its click won't do, since that comes later,
 // and a browser moves a finger's click onto the nearest button.
 data Press { x: F64, y: F64, time: MonotonicTime }
 
@@ -22,8 +22,18 @@ pub fn distrust_all() { distrust(none) }
 
 // Call this while the element is still drawn.
 pub fn distrust_place_of(selector: Str) {
-  if page.rect(selector) is some(box) { distrust(box) }
+  box = page.rect(selector) else return
+  (x, y) = on_screen(box.x, box.y)
+  distrust(Rect { ..box, x, y })
 }
+
+// A page that's pinched larger can also move within its window.
+fn on_screen(x: F64, y: F64) -> (F64, F64) {
+  shown = window.visual_viewport else return (x, y)
+  (x - shown.offset_left, y - shown.offset_top)
+}
+
+pub fn trust_places() { @hazards.retain(hazard => hazard.box is none) }
 
 action distrust(box: Rect?) {
   overlap if running
@@ -53,7 +63,8 @@ pub fn watch(root: HTMLElement) {
 }
 
 fn hear_press(event: browser.PointerEvent) {
-  @latest_press = Press { x: event.client_x, y: event.client_y, time: Clock.monotonic() }
+  (x, y) = on_screen(event.client_x, event.client_y)
+  @latest_press = Press { x, y, time: Clock.monotonic() }
 }
 
 // The question's buttons are dialog.confirm's, so a stray click is stopped on its way there.

@@ -20,8 +20,8 @@ pub view StageBar() {
   </div>
 }
 
-// Skip and Stop tonight have a row of their own, so that a late click on one can't play a day. If
-// one has the focus when the show ends, that goes to the group, where a late key does nothing.
+// Skip and Stop tonight have a row of their own, so that Play needn't wait out a late click on one.
+// If one has the focus when the show ends, that goes to the group, where a late key does nothing.
 view Controls() {
   var last_played = Span.week
   live weeks = keeper.weeks.size
@@ -64,7 +64,7 @@ view Controls() {
       </button>
     </div>
     if playback.is_playing {
-      <div class="watch">
+      <div id="watch" class="watch">
         <button aria-pressed={playback.is_fast} on.click={playback.toggle_speed()}>"Fast"</button>
         <button aria-pressed={playback.is_stopping} on.click={playback.stop_tonight()}>
           "Stop tonight"

@@ -4,8 +4,8 @@ import ../draw/point { Point, at }
 import ../draw/scenery
 import ../rules/plan { warm_pad }
 import ../visits {
-  cinder_after, days_saved, expect_wednesday_goat, open_nursery, open_on_phone, pebble_after, save_elsewhere,
-  saved, skip_a_week, skip_days, text_of, wait_for,
+  cinder_after, days_saved, expect_wednesday_goat, open_nursery, open_on_phone, pebble_after,
+  save_elsewhere, saved, skip_a_week, skip_days, text_of, wait_for,
 }
 
 with test_tabs
