@@ -107,7 +107,8 @@ pub fn xray_color(tab: BrowserTab, point: Point) -> TestColor {
 
 pub type Pointer = finger | mouse
 
-pub fn press_for(tab: BrowserTab, pointer: Pointer, target: Str, time: Duration, point: Point = at(20.0, 20.0)) {
+// Presses a point of the target, waits, moves along the path, and lets go.
+pub fn press_for(tab: BrowserTab, pointer: Pointer, target: Str, time: Duration, point: Point = at(20.0, 20.0), path: [Point] = []) {
   if pointer == :finger {
     tab.finger_down(target, point.x, point.y)
   } else {
@@ -116,6 +117,10 @@ pub fn press_for(tab: BrowserTab, pointer: Pointer, target: Str, time: Duration,
   }
 
   wait(time)
+  for next in path.filter(it => it != point) {
+    if pointer == :finger { tab.finger_move(target, next.x, next.y) } else { tab.point_at(target, next.x, next.y) }
+  }
+
   if pointer == :finger { tab.finger_up() } else { tab.pointer_up() }
 }
 

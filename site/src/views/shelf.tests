@@ -1,6 +1,9 @@
 import test_tabs { BrowserTab, css, wait }
 
-import ../visits { empty_the_nursery, open_nursery, open_on_phone, skip_a_week, text_of }
+import ../draw/point { at }
+import ../visits {
+  Pointer, empty_the_nursery, open_nursery, open_on_phone, press_for, skip_a_week, text_of,
+}
 
 with test_tabs
 
@@ -124,6 +127,26 @@ test "a tap picks a toy up, and another puts it on a pad" {
   tab.tap("Right pad: empty")
   expect pads(tab) == ["Climbing ramp", "Trampoline", "Boulder"] and is_hand_empty(tab)
   expect text_of(tab, ".exposure").starts_with("X-ray at birth")
+}
+
+test "a slow tap or an unsteady click on Put it here puts the toy there" {
+  set_time_limit(2m)
+  (toy, after) = each(
+    ("Boulder", "Climbing ramp, Boulder, empty"),
+    ("Left pad: Climbing ramp", "Trampoline, Climbing ramp, empty"),
+  )
+
+  (pointer, time, drift) = each(
+    (Pointer.finger, 300ms, 0.0),
+    (Pointer.finger, 2s, 0.0),
+    (Pointer.mouse, 0s, 6.0),
+    (Pointer.mouse, 0s, 20.0),
+  )
+
+  tab = if pointer == :finger { open_on_phone() } else { open_nursery() }
+  tab.click(toy)
+  press_for(tab, pointer, css("#pad-1"), time, path: [at(20.0 + drift, 20.0)])
+  expect pads(tab).join(", ") == after and is_hand_empty(tab)
 }
 
 test "the shelf shows each toy's novelty" {
