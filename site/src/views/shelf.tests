@@ -1,6 +1,6 @@
 import test_tabs { BrowserTab, css, wait }
 
-import ../draw/point { at }
+import ../draw/point { Point, at }
 import ../visits {
   Pointer, empty_the_nursery, open_nursery, open_on_phone, press_for, skip_a_week, text_of,
 }
@@ -147,6 +147,56 @@ test "a slow tap or an unsteady click on Put it here puts the toy there" {
   tab.click(toy)
   press_for(tab, pointer, css("#pad-1"), time, path: [at(20.0 + drift, 20.0)])
   expect pads(tab).join(", ") == after and is_hand_empty(tab)
+}
+
+fn hold_from_the_first_plan(tab: BrowserTab, toy: Str) {
+  tab.store(:local, "moon-goat-plan", none)
+  wait(1s)
+  tab.click(toy)
+}
+
+test "with a toy in the hand, any press that begins and ends on a pad does what a click does" {
+  set_time_limit(2m)
+
+  // The ramp is put back on its own pad, swapped with another toy, and moved to an empty pad.
+  (toy, pad) = each(("Climbing ramp", 0), ("Climbing ramp", 1), ("Climbing ramp", 2), ("Seesaw", 0))
+  pointer = each(Pointer.finger, :mouse)
+  tab = if pointer == :finger { open_on_phone() } else { open_nursery() }
+  target = css("#pad-{pad}")
+  hold_from_the_first_plan(tab, toy)
+  tab.click(target)
+  clicked = pads(tab)
+
+  // The last press is in the corner where the button that puts the toy away will appear.
+  box = tab.bounding_box(target)
+  (start, corner) = (at(20.0, 20.0), at(box.width - 10.0, box.height - 10.0))
+  for (time, point, path) in [
+    (1s, start, List<Point>()),
+    (0s, start, [at(45.0, 20.0)].list()),
+    (0s, at(20.0, 50.0), [start].list()),
+    (1s, start, [corner].list()),
+    (1s, start, [at(-30.0, 20.0), at(30.0, 20.0)].list()),
+    (1s, corner, List<Point>()),
+  ] {
+    hold_from_the_first_plan(tab, toy)
+    press_for(tab, pointer, target, time, point: point, path: path)
+    expect pads(tab) == clicked and is_hand_empty(tab)
+  }
+}
+
+test "with a toy in the hand, a press that leaves its pad still scrolls, or drags the pad's toy" {
+  set_time_limit(2m)
+  tab = open_on_phone()
+  tab.tap("Boulder")
+  before = scrolled(tab)
+  press_for(tab, :finger, css("#pad-{each(1, 2)}"), 0s, path: [at(20.0, -100.0)])
+  expect scrolled(tab) > before and text_of(tab, ".toy[aria-pressed=true] strong") == "Boulder"
+  expect pads(tab) == ["Climbing ramp", "Trampoline", "empty"]
+
+  lift_by_finger(tab, "Left pad: Climbing ramp")
+  slide_to_pad(tab, 2)
+  tab.finger_up()
+  expect pads(tab) == ["empty", "Trampoline", "Climbing ramp"] and is_hand_empty(tab)
 }
 
 test "the shelf shows each toy's novelty" {
