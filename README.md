@@ -33,6 +33,9 @@ hardest, whatever is on the pads. That can be diving, which takes the trampoline
 climbing ramp. It's worked out for a fresh goat, with today's bones and saddlebags. A press changes
 as her bones do, so the advice doesn't say where a strut will end up.
 
+With a toy in your hand, a press that begins and ends on one pad puts it there, however slow or
+unsteady the press is.
+
 Pointing at a game's row under the pads, or reaching it by Tab or a tap, previews that game on the
 X-ray until you leave the row. That's how to see what a dive loads. A day that's being shown comes
 first, then a toy in your hand, and then whichever row or toy you came to last.

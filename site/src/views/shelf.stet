@@ -28,7 +28,7 @@ pub view Shelf() {
   </section>
   if hand.drag.is_lifted and hand.held is some(toy) {
     <div class="carried" style.left="{hand.drag.pointer.x}px" style.top="{hand.drag.pointer.y}px">
-      <ToyPicture toy={toy}/>
+      <ToyPicture key={toy} toy={toy}/>
     </div>
   }
 }
@@ -43,7 +43,7 @@ view ToyCard(toy: Toy) {
     aria-description="{builds(toy)}. Novelty {@novelty}."
     aria-pressed={hand.held == toy}
     disabled={playback.is_playing}
-    on.pointerdown={if not playback.is_playing { hand.drag.begin(toy, event.handle) }}
+    on.pointerdown={if not playback.is_playing { hand.press_toy(toy, event.handle) }}
     on.pointerenter={hand.look_at(:pointed_toy(toy))}
     on.pointerleave={hand.look_away(:pointed_toy(toy))}
     on.click={hand.pick_up_or_let_go(toy)}

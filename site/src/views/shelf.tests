@@ -199,6 +199,18 @@ test "with a toy in the hand, a press that leaves its pad still scrolls, or drag
   expect pads(tab) == ["empty", "Trampoline", "Climbing ramp"] and is_hand_empty(tab)
 }
 
+test "a quick double tap on Put it here doesn't put the toy away again" {
+  tab = open_on_phone()
+  tab.tap("Boulder")
+  wait(1s)
+  box = tab.bounding_box(css("#pad-2"))
+  for _ in 0..2 {
+    press_for(tab, :finger, css("#pad-2"), 0s, point: at(box.width - 12.0, box.height - 12.0))
+  }
+
+  expect pads(tab) == ["Climbing ramp", "Trampoline", "Boulder"]
+}
+
 test "the shelf shows each toy's novelty" {
   set_time_limit(2m)
   tab = open_nursery()

@@ -57,6 +57,19 @@ table pad_name(pad: Pad) -> Str {
   else => "Right pad"
 }
 
+// Unlike the pointer's events, this one still comes once the page has begun to scroll, though it
+// then can't be canceled.
+fn hear_fingers(button: HTMLButtonElement) {
+  button.on_touchend(event => {
+    finger = event.changed_touches.first() else return
+    if not hand.lift_finger(finger.client_x, finger.client_y, not event.cancelable) { return }
+
+    // A click would pick the toy up again, but it would also have moved the focus.
+    if event.cancelable { event.prevent_default() }
+    button.focus(prevent_scroll: true)
+  })
+}
+
 view PadButton(pad: Pad) {
   live toy = keeper.next_plan.floor.toys[pad]
 
@@ -65,7 +78,8 @@ view PadButton(pad: Pad) {
       class="plain spot"
       aria-label="{pad_name(pad)}: {@toy?.label else "empty"}"
       disabled={@toy is none and hand.held is none}
-      on.pointerdown={if @toy is some(it) { hand.drag.begin(it, event.handle) }}
+      on.mount={hear_fingers(element)}
+      on.pointerdown={hand.press_pad(pad, event.handle)}
       on.click={hand.touch_pad(pad)}
     >
       if hand.held is not none {
