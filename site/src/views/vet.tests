@@ -1,8 +1,9 @@
 import test_tabs { css, wait }
 
 import ../draw/lattice { along }
+import ../rules/keepers { habits }
 import ../rules/nursery { Deed, Story }
-import ../rules/plan { Plan }
+import ../rules/plan { Floor, Plan }
 import ../visits {
   agree_to_start_over, lopsided, open_nursery, save_elsewhere, skip_a_week, text_of, well_raised,
   xray_color,
@@ -46,6 +47,23 @@ test "the vet advises a dive for newborn Cinder, and judges by the dive's press"
     == "Diving presses it hardest, with the trampoline just right of the climbing ramp. "
       + "With today's bones, that presses it to 89% of Earth strength. "
       + "For a harder press, add rocks to her saddlebags, right side first."
+}
+
+test "the vet doesn't promise that a hard press will take a strut all the way" {
+  var floor = Floor()
+  floor.place(:skid_ramp, 1)
+  week = Plan { ..habits(2), floor, rest_days: [false, false, false, false, false, false, true] }
+  tab = open_nursery(Story { kid: :cinder, deeds: List.filled(9, Deed.play_week(week)) })
+  for control in ["2 in left bag", "2 in right bag", "Earth checkup"] { tab.click(control) }
+  expect text_of(tab, ".weakest :is(strong, span)")
+    == "Left foreleg, arm, front wall | 15% of Earth strength"
+
+  advice = "The boulder presses it hardest. "
+    + "With today's bones, that presses it to 109% of Earth strength if she's fresh. "
+    + "Check again as she grows."
+  expect text_of(tab, "dialog .advice") == advice
+  tab.click("Back to the nursery")
+  expect text_of(tab, ".xray .advice") == advice
 }
 
 test "the vet doesn't ask for more rocks in a bag that's full" {

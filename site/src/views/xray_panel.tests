@@ -83,6 +83,20 @@ test "the advice for a strut names its toy, and follows the saddlebags" {
   expect text_of(tab, ".advice").ends_with("that can take it all the way.")
 }
 
+test "the advice says to check again from a press of 100%, and to add rocks below that" {
+  tab = open_nursery()
+  tab.type("Strut", "Right hind leg, shin, forward brace")
+  expect text_of(tab, ".advice")
+    == "The climbing ramp presses it hardest. "
+      + "With today's bones, that presses it to 100% of Earth strength if she's fresh. "
+      + "Check again as she grows."
+  tab.type("Strut", "Left hind leg, shin, forward brace")
+  expect text_of(tab, ".advice")
+    == "The climbing ramp presses it hardest. "
+      + "With today's bones, that presses it to 79% of Earth strength. "
+      + "For a harder press, add rocks to her saddlebags, left side first."
+}
+
 test "a dive is advised where it presses hardest, whatever is on the pads" {
   tab = open_nursery(four_weeks_of_diving())
   if each(false, true) { empty_the_nursery(tab) }
