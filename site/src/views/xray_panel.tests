@@ -107,7 +107,7 @@ test "a dive is advised where it presses hardest, whatever is on the pads" {
       + "If she's fresh when she plays, that can take it all the way."
 }
 
-test "any figure in any strut's advice is the press that play gives it today, and says so" {
+test "any strut's advice gives the press that play gives it today, and not where it will end up" {
   set_time_limit(2m)
   (story, bags) = each(
     (Story {}, Bags {}),
@@ -121,12 +121,22 @@ test "any figure in any strut's advice is the press that play gives it today, an
   goat = story.replay().goat
   for id, press in hardest_presses(goat, bags) {
     tab.type("Strut", strut_name(id))
-    figures = text_of(tab, ".advice").split_text(". ").filter(it => it.bytes.any(c => c.is_digit()))
-    if goat.body.struts[id].mass < press < 1000 {
-      expect figures == ["With today's bones, that presses it to {press / 10}% of Earth strength"]
+    mass = goat.body.struts[id].mass
+    today = "With today's bones, that presses it to {press / 10}% of Earth strength"
+    expected: Text = if mass >= 1000 {
+      "It's strong enough, but it will thin if it isn't used."
+    } else if press <= mass {
+      "Even that is too light to thicken it now, so add rocks to her saddlebags, left side first."
+    } else if press < 1000 {
+      "{today}. For a harder press, add rocks to her saddlebags, left side first."
     } else {
-      expect figures.is_empty()
+      "{today} if she's fresh. Check again as she grows."
     }
+
+    // The first sentence names the game. Another test checks which bag is named.
+    (game, rest) = text_of(tab, ".advice").cut_text(". ")
+    expect game.contains("presses it hardest") and not game.bytes.any(c => c.is_digit())
+    expect rest?.replace("right side", "left side") == expected
   }
 }
 
