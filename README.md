@@ -146,8 +146,7 @@ harder than the strut is built for. The calcium that she can *spare* is all that
 
 Which game is advised is proved too. By the forecast for a fresh goat, with today's bones and
 saddlebags, no game presses a strut harder than the one that's advised for it, and a dive is advised
-only if it beats every toy's own game. What the advice goes on to say isn't proved, and "that can
-take it all the way" is sometimes wrong (REVIEWS.md).
+only if it beats every toy's own game. What the advice goes on to say isn't proved.
 
 These are proved of a save that can be read:
 

@@ -11,7 +11,7 @@ pub fn forecast(goat: Goat, game: Game, bags: Bags) -> Presses {
 }
 
 // If even full bags press a strut too little, it's shielded by thicker struts beside it.
-pub type Outlook = already_ready | too_light | part_way | shielded | all_the_way
+pub type Outlook = already_ready | too_light | part_way | shielded | hard_enough_today
 
 // The game that presses a strut hardest today. A press changes as her bones do, so it doesn't say
 // where the strut will end up.
@@ -36,7 +36,7 @@ pub fn advise(goat: Goat, id: StrutId, bags: Bags) -> Advice {
 
 fn outlook(mass: Int, press: Int, bags: Bags) -> Outlook {
   if mass >= earth_mass { return :already_ready }
-  if press >= earth_mass { return :all_the_way }
+  if press >= earth_mass { return :hard_enough_today }
   if bags.are_full() { :shielded } else if press <= mass { :too_light } else { :part_way }
 }
 
@@ -52,7 +52,7 @@ expect outlook(1000, 0, Bags {}) == :already_ready
 expect outlook(800, 800, Bags {}) == :too_light
 expect outlook(800, 999, Bags { left: 3, right: 2 }) == :part_way
 expect outlook(800, 999, Bags { left: 3, right: 3 }) == :shielded
-expect outlook(800, 1000, Bags {}) == :all_the_way
+expect outlook(800, 1000, Bags {}) == :hard_enough_today
 
 // These are the four struts of her left fore cannon, and then of her left hind one.
 expect [8, 9, 10, 11, 32, 33, 34, 35].map(id => advise(Goat(:pebble), id, Bags {}).game)

@@ -70,6 +70,8 @@ pub view Advice(id: StrutId) {
   live best = advise(playback.goat, id, playback.plan.bags)
   live side = bag_to_fill(id, playback.plan.bags)
   live add_rocks = "add rocks to her saddlebags, {@side.name} side first"
+  live percent = @best.press * 100 / earth_mass
+  live press_today = "With today's bones, that presses it to {@percent}% of Earth strength"
 
   <p class="advice">
     if toy_for(@best.game) is some(toy) {
@@ -80,13 +82,9 @@ pub view Advice(id: StrutId) {
     match @best.outlook {
       :already_ready => "It's strong enough, but it will thin if it isn't used."
       :too_light => "Even that is too light to thicken it now, so {@add_rocks}."
-      :part_way => {
-        percent = @best.press * 100 / earth_mass
-        "With today's bones, that presses it to {percent}% of Earth strength. "
-        "For a harder press, {@add_rocks}."
-      }
+      :part_way => "{@press_today}. For a harder press, {@add_rocks}."
       :shielded => "Keep at it. It will take more of her weight as it thickens."
-      :all_the_way => "If she's fresh when she plays, that can take it all the way."
+      :hard_enough_today => "{@press_today} if she's fresh. Check again as she grows."
     }
   </p>
 }

@@ -80,7 +80,8 @@ test "the advice for a strut names its toy, and follows the saddlebags" {
   expect text_of(tab, ".advice b") == "tug rope"
   expect text_of(tab, ".advice").ends_with("add rocks to her saddlebags, left side first.")
   tab.click("2 in left bag")
-  expect text_of(tab, ".advice").ends_with("that can take it all the way.")
+  expect text_of(tab, ".advice")
+    .ends_with("123% of Earth strength if she's fresh. Check again as she grows.")
 }
 
 test "the advice says to check again from a press of 100%, and to add rocks below that" {
@@ -104,7 +105,8 @@ test "a dive is advised where it presses hardest, whatever is on the pads" {
   expect text_of(tab, ".reading span") == "887 of 1,000 mg"
   expect text_of(tab, ".advice")
     == "Diving presses it hardest, with the trampoline just right of the climbing ramp. "
-      + "If she's fresh when she plays, that can take it all the way."
+      + "With today's bones, that presses it to 100% of Earth strength if she's fresh. "
+      + "Check again as she grows."
 }
 
 test "any strut's advice gives the press that play gives it today, and not where it will end up" {
