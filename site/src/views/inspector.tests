@@ -1,9 +1,11 @@
 import json
-import test_tabs { BrowserTab, css, wait }
+import test_tabs { BrowserTab, TestColor, css, wait }
 
+import ../draw/lattice { along }
 import ../draw/point { at }
 import ../visits {
-  cinder_after, cinder_plan, open_nursery, open_on_phone, press_for, save_elsewhere, text_of,
+  Pointer, cinder_after, cinder_plan, open_nursery, open_on_phone, press_for, save_elsewhere,
+  text_of, xray_color,
 }
 
 with test_tabs
@@ -20,10 +22,10 @@ fn raise_cinder(tab: BrowserTab) {
   tab.type("Strut", shin_brace)
 }
 
-fn drag_to_birth(tab: BrowserTab) {
+fn drag_to_birth(tab: BrowserTab, pointer: Pointer) {
   box = tab.bounding_box(slider)
   (now, birth) = (at(box.width - 8.0, box.height / 2.0), at(2.0, box.height / 2.0))
-  press_for(tab, :finger, slider, 0s, point: now, path: [birth])
+  press_for(tab, pointer, slider, 0s, point: now, path: [birth])
 }
 
 test "a finger on the slider ends a row's preview, and another tap on the row brings it back" {
@@ -32,7 +34,7 @@ test "a finger on the slider ends a row's preview, and another tap on the row br
   raise_cinder(tab)
   tab.tap(row("Climbing"))
   wait(1s)
-  drag_to_birth(tab)
+  drag_to_birth(tab, :finger)
   expect reading(tab) == "X-ray at birth | 500 of 1,000 mg"
   tab.tap(row("Climbing"))
   expect reading(tab) == "When she's fresh, the climbing ramp loads 10 struts | 804 of 1,000 mg"
@@ -49,4 +51,61 @@ test "a key on the slider lets go of the toy in the hand" {
   for pad in ["Left pad: Climbing ramp", "Middle pad: Trampoline", "Right pad: Skid ramp"] {
     expect tab.is_visible(pad)
   }
+}
+
+// Every way to ask for a preview.
+type Asking = point_at_toy | point_at_row | tap_row | tab_to_row | click_toy | tap_toy | click_pad
+
+fn ask(tab: BrowserTab, asking: Asking) {
+  tab.hover(css("h1"))
+  match asking {
+    :point_at_toy => tab.hover("Boulder")
+    :point_at_row => tab.hover(row("Climbing"))
+    :tap_row => tab.tap(row("Climbing"))
+    :tab_to_row => tab.press_in(row("Climbing"), "tab")
+    :click_toy => tab.click("Boulder")
+    :tap_toy => tab.tap("Boulder")
+    :click_pad => tab.click("Left pad: Climbing ramp")
+  }
+}
+
+// The caption, the figure, and the edge of a strut that has thickened since her birth.
+fn all_shown(tab: BrowserTab) -> (Text, TestColor) {
+  (reading(tab), xray_color(tab, along(8, 0.5) + at(2.6, 0.0)))
+}
+
+test "whatever is previewed, the slider shows its own week, until a preview is asked for again" {
+  set_time_limit(2m)
+
+  // With no pointer, it's moved by a key.
+  pointer: Pointer? = each(some(Pointer.finger), some(Pointer.mouse), none)
+  tab = open_nursery()
+  raise_cinder(tab)
+  tab.type(slider, "0")
+  at_birth = all_shown(tab)
+  for asking in Asking.all {
+    tab.type(slider, "5")
+    ask(tab, asking)
+    preview = all_shown(tab)
+    expect preview.0.starts_with("When she's fresh") and preview.1 != at_birth.1
+
+    if pointer is some(it) { drag_to_birth(tab, it) } else { tab.press_in(slider, "home") }
+    wait(1s)
+    expect all_shown(tab) == at_birth and tab.count(css(".inviting")) == 0
+    ask(tab, asking)
+    expect all_shown(tab) == preview
+  }
+}
+
+test "a mouse that lets go of the slider over a toy hasn't asked for it, until it moves" {
+  set_time_limit(2m)
+  tab = open_nursery()
+  raise_cinder(tab)
+  (box, toy) = (tab.bounding_box(slider), tab.bounding_box("Seesaw"))
+  over_toy = at(toy.x + 30.0 - box.x, toy.y + 30.0 - box.y)
+  press_for(tab, :mouse, slider, 0s, point: at(box.width - 8.0, 9.0), path: [over_toy])
+  wait(1s)
+  expect reading(tab) == "X-ray at birth | 500 of 1,000 mg"
+  tab.hover("Seesaw")
+  expect reading(tab).starts_with("When she's fresh, the seesaw loads")
 }
