@@ -38,7 +38,9 @@ unsteady the press is.
 
 Pointing at a game's row under the pads, or reaching it by Tab or a tap, previews that game on the
 X-ray until you leave the row. That's how to see what a dive loads. A day that's being shown comes
-first, then a toy in your hand, and then whichever row or toy you came to last.
+first, then a toy in your hand, and then whichever row or toy you came to last. Moving the X-ray's
+slider ends any preview, lets go of any toy, and shows that week until you come to a row or toy
+again. One that merely ends up under a resting mouse isn't previewed until the mouse moves.
 
 If you've asked your browser for less motion, each playtime and each night is one still picture: at
 her toy, floating, or asleep. She doesn't leap between them, the X-ray's marks don't pulse, and the

@@ -1,4 +1,5 @@
 // The toy that the keeper has picked up, by a click or by dragging it, and what they're looking at.
+import browser
 import page { Rect }
 import extra/sortable/dragging
 
@@ -16,11 +17,14 @@ fn is_by_pointer(look: Look) -> Bool { look is not :reached_row(_) }
 // The pointer and the focus each have at most one, and the later is last.
 var looks: List<Look> = []
 
+// From when previews are ended until the pointer next moves, what's under it wasn't asked for.
+var is_pointer_idle = false
+
 // The X-ray previews this game.
 pub live considered: Game? = if @held is some(toy) {
   game_on(toy)
 } else {
-  @looks.last().map(game_in)
+  @looks.last_where(look => not (@is_pointer_idle and is_by_pointer(look))).map(game_in)
 }
 
 fn game_in(look: Look) -> Game {
@@ -90,6 +94,18 @@ pub fn look_at(look: Look) {
 }
 
 pub fn look_away(look: Look) { @looks.retain(other => other != look) }
+
+pub fn end_previews() {
+  @drag.stop()
+  let_go()
+  @looks.clear()
+  @is_pointer_idle = true
+}
+
+// A move that's pressed down may still be dragging the slider.
+pub fn move_pointer(handle: EventHandle) {
+  if browser.event_of(handle)?.as<MouseEvent>()?.buttons == 0 { @is_pointer_idle = false }
+}
 
 pub fn pick_up_or_let_go(toy: Toy) {
   @held = if @held == toy { none } else { toy }

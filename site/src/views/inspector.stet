@@ -1,4 +1,5 @@
 // What the X-ray says about one strut.
+import ../hand
 import ../keeper
 import ../playback
 import ../rules/advice { advise, bag_to_fill }
@@ -15,7 +16,14 @@ var weeks_back = 0
 
 pub live week_viewed = max(keeper.weeks.size - @weeks_back, 0)
 
-pub fn view_week(number: Int) { @weeks_back = max(keeper.weeks.size - number, 0) }
+fn slide_to(week: Int) {
+  @weeks_back = max(keeper.weeks.size - week, 0)
+  hand.end_previews()
+
+  // A finger's drag leaves the focus behind, and a row that kept it wouldn't hear its next tap.
+  Window.focus("time-lapse")
+}
+
 pub fn view_latest() { @weeks_back = 0 }
 
 task follow_the_story {
@@ -53,13 +61,14 @@ view TimeLapse() {
     <div class="time-lapse">
       "Birth"
       <input
+        id="time-lapse"
         type="range"
         aria-label="Week of the X-ray"
         min="0"
         max={@weeks}
         disabled={playback.is_playing}
         value={@week_viewed}
-        on.input={view_week(value)}
+        on.input={slide_to(value)}
       />
       "Now"
     </div>
