@@ -62,10 +62,6 @@ thickens only if a game of the last three days loaded it, and never past that ga
 ceiling of 1,300 mg. If it's unused, it still thins. The wrap stays on it even so, and doesn't move
 to the next weakest.
 
-**A question for the owner:** the wrap's ticket gives the full rate with no exceptions, but SPEC.md
-says that a strut thickens only when recent activity has loaded it. Where they clash, that rule is
-kept, so a wrapped strut often gains less than the full rate, or nothing. Is that what you want?
-
 ### Stepping in between days
 
 "Play Monday" plays only the next day, and "Play week 3" or "Finish week 3" plays up to Sunday
