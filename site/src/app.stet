@@ -23,9 +23,9 @@ import ./views/xray_panel { XrayPanel }
 // A story is never given up unless the keeper has just agreed to it.
 claim before keeper.start_over(_, given_up) { given_up is none or dialog.confirm returned true }
 
-// No stray tap plays a day, or skips to later ones.
-claim before playback.play(_) { last taps.is_stray returned false }
-claim before playback.skip() { last taps.is_stray returned false }
+// No handler plays a day, or skips to later ones, until it has found that its click isn't stray.
+claim before playback.play(_) { taps.is_stray returned false }
+claim before playback.skip() { taps.is_stray returned false }
 
 // There's no other way to the save, but to add deeds or change the plan.
 claim never uses Storage.set except [keeper.start_over, keeper.record, keeper.replan]
