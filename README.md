@@ -34,7 +34,7 @@ climbing ramp. It's worked out for a fresh goat, with today's bones and saddleba
 as her bones do, so the advice doesn't say where a strut will end up.
 
 With a toy in your hand, a press that begins and ends on one pad puts it there, however slow or
-unsteady the press is.
+unsteady the press is. A swipe that ends beyond where the pad stood only scrolls.
 
 Pointing at a game's row under the pads, or reaching it by Tab or a tap, previews that game on the
 X-ray until you leave the row. That's how to see what a dive loads. A day that's being shown comes
@@ -67,9 +67,9 @@ to the next weakest.
 "Play Monday" plays only the next day, and "Play week 3" or "Finish week 3" plays up to Sunday
 night. "Stop tonight" lets the present day and its night finish, and plays no more. Skip jumps to
 the end of the days that are still asked for. For one second after the show ends, a tap or click
-where either last stood plays no day, even if the page has moved a Play button there. Anywhere else,
-Play works at once. Skip hands the keyboard's focus back to the Play button that was pressed, so a
-second Enter does play.
+where their row last stood plays no day, even if the page has moved a Play button there. Anywhere
+else, Play works at once. Skip hands the keyboard's focus back to the Play button that was pressed,
+so a second Enter does play.
 
 Between days you can change the toys, saddlebags, feed, wrap, and the rest days that are still to
 come. Days that she has lived show what they were, and are locked. A day and its night go by the
@@ -160,6 +160,9 @@ A save that can't be read has none of that protection. The page warns of it, and
 checkup or a new kid replaces it without a question. And two tabs that save within a few
 milliseconds of each other can still lose a day or a checkup, since a browser has no lock.
 
+It's also proved, by that model, that nothing starts or skips a show without first checking that the
+click isn't a stray one, such as a late tap on Skip. Telling which are stray is only tested.
+
 The proofs don't cover what the page draws, what it hands to these rules, or what those three
 functions store. Only a replay is proved not to crash.
 
@@ -209,6 +212,7 @@ functions store. Only a replay is proved not to crash.
 | draw/ | The pictures, on 2D canvases |
 | views/ | The panels and dialogs |
 | keeper.stet | What's saved |
+| taps.stet | Which taps are too late or too soon to play a day or give up a goat |
 | hand.stet, playback.stet | The toy that's held, the game that's previewed, and the days that are being played |
 
 Only the keeper's deeds are saved, and the goat is replayed from them. So a save can't break a rule,
