@@ -31,7 +31,12 @@ claim before playback.skip() { taps.is_stray returned false }
 claim never uses Storage.set except [keeper.start_over, keeper.record, keeper.replan]
 
 view Page() {
-  <div class="page dark" on.mount={taps.watch(element)} on.pointermove={hand.move_pointer(event.handle)} on.keydown.escape={hand.let_go()}>
+  <div
+    class="page dark"
+    on.mount={taps.watch(element)}
+    on.pointermove={hand.move_pointer(event.handle)}
+    on.keydown.escape={hand.let_go()}
+  >
     <Masthead/>
     if keeper.is_save_unreadable {
       <p class="alert warning" role="alert">

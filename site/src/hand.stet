@@ -49,8 +49,12 @@ fn covers(box: Rect, x: F64, y: F64) -> Bool {
 
 var dragged: Toy? = none
 
-pub live drag =
-  dragging.drag<Toy>(on.lift: lift(value), on.follow: follow(), on.drop: drop(), on.cancel: let_go())
+pub live drag = dragging.drag<Toy>(
+  on.lift: lift(value),
+  on.follow: follow(),
+  on.drop: drop(),
+  on.cancel: let_go(),
+)
 
 pub fn press_toy(toy: Toy, handle: EventHandle) {
   @placing = none
@@ -60,7 +64,9 @@ pub fn press_toy(toy: Toy, handle: EventHandle) {
 pub fn press_pad(pad: Pad, handle: EventHandle) {
   @placing = none
   if keeper.next_plan.floor.toys[pad] is some(toy) { @drag.begin(toy, handle) }
-  if @held is some(toy) and page.rect("#pad-{pad}") is some(box) { @placing = Placing { toy, pad, box, began: Clock.monotonic() } }
+  if @held is some(toy) and page.rect("#pad-{pad}") is some(box) {
+    @placing = Placing { toy, pad, box, began: Clock.monotonic() }
+  }
 }
 
 fn lift(toy: Toy) {
@@ -69,7 +75,9 @@ fn lift(toy: Toy) {
 }
 
 // A pad's toy takes the place of the one in the hand only while it's dragged off that pad.
-fn follow() { @held = placing_at(@drag.pointer.x, @drag.pointer.y)?.toy else @dragged }
+fn follow() {
+  @held = placing_at(@drag.pointer.x, @drag.pointer.y)?.toy else @dragged
+}
 
 const quick_tap = 200ms
 

@@ -108,7 +108,14 @@ pub fn xray_color(tab: BrowserTab, point: Point) -> TestColor {
 pub type Pointer = finger | mouse
 
 // Presses a point of the target, waits, moves along the path, and lets go.
-pub fn press_for(tab: BrowserTab, pointer: Pointer, target: Str, time: Duration, point: Point = at(20.0, 20.0), path: [Point] = []) {
+pub fn press_for(
+  tab: BrowserTab,
+  pointer: Pointer,
+  target: Str,
+  time: Duration,
+  point: Point = at(20.0, 20.0),
+  path: [Point] = [],
+) {
   if pointer == :finger {
     tab.finger_down(target, point.x, point.y)
   } else {
@@ -118,7 +125,11 @@ pub fn press_for(tab: BrowserTab, pointer: Pointer, target: Str, time: Duration,
 
   wait(time)
   for next in path.filter(it => it != point) {
-    if pointer == :finger { tab.finger_move(target, next.x, next.y) } else { tab.point_at(target, next.x, next.y) }
+    if pointer == :finger {
+      tab.finger_move(target, next.x, next.y)
+    } else {
+      tab.point_at(target, next.x, next.y)
+    }
   }
 
   if pointer == :finger { tab.finger_up() } else { tab.pointer_up() }

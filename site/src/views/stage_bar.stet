@@ -20,8 +20,8 @@ pub view StageBar() {
   </div>
 }
 
-// Skip and Stop tonight have a row of their own, so that Play needn't wait out a late click on one.
-// If one has the focus when the show ends, that goes to the group, where a late key does nothing.
+// Skip and Stop tonight have a row of their own, whose place is distrusted when the show ends. If
+// one has the focus then, that goes to the group, where a late key does nothing.
 view Controls() {
   var last_played = Span.week
   live weeks = keeper.weeks.size
