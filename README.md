@@ -40,7 +40,8 @@ Pointing at a game's row under the pads, or reaching it by Tab or a tap, preview
 X-ray until you leave the row. That's how to see what a dive loads. A day that's being shown comes
 first, then a toy in your hand, and then whichever row or toy you came to last. Moving the X-ray's
 slider ends any preview, lets go of any toy, and shows that week until you come to a row or toy
-again. One that merely ends up under a resting mouse isn't previewed until the mouse moves.
+again. After the slider has moved, one that merely ends up under a resting mouse isn't previewed
+until the mouse moves.
 
 If you've asked your browser for less motion, each playtime and each night is one still picture: at
 her toy, floating, or asleep. She doesn't leap between them, the X-ray's marks don't pulse, and the
@@ -88,9 +89,10 @@ less than its own feed. Whether her bags are full or her feed is rich goes by Su
 ### Saving
 
 One goat is saved in the browser. A day is saved as it's first shown or skipped, so reloading during
-Wednesday leaves her waiting after Wednesday. If another tab plays a day, flies or starts over, this
-one finishes showing its day, and plays no more until you press a button again. That press goes on
-from the newest save. A checkup or a change of plan in another tab doesn't stop it.
+Wednesday leaves her waiting after Wednesday. If another tab plays a day or starts over, this one
+finishes showing its day, and plays no more until you press a button again. That press goes on from
+the newest save. If another tab flies her, the ending replaces the nursery at once. A checkup or a
+change of plan in another tab doesn't stop a show.
 
 Choosing a new kid resets the plan, and asks first if the old one has lived even one day, and even
 if she's on Earth. Days that are being shown wait for your answer, so that the question stays true.
