@@ -1,6 +1,7 @@
 import test_tabs { css, wait }
 
-import ./visits { agree_to_start_over, lopsided, open_nursery, skip_a_week, text_of }
+import ./rules/stories { lopsided }
+import ./visits { agree_to_start_over, open_nursery, skip_a_week, text_of }
 
 with test_tabs
 

@@ -1,11 +1,11 @@
 import json
-import test_tabs { css, open_tab, role, wait }
+import test_tabs { css, role, wait }
 
 import ./rules/keepers { habits }
 import ./rules/old_save { old_save }
+import ./rules/stories { cinder_after, cinder_plan, flown, followed_by, pebble_after }
 import ./visits {
-  agree_to_start_over, cinder_after, cinder_plan, open_nursery, pebble_after, save_elsewhere, saved,
-  skip_a_week, text_of, wait_for,
+  agree_to_start_over, open_nursery, save_elsewhere, saved, skip_a_week, text_of, wait_for,
 }
 
 with test_tabs
@@ -47,11 +47,11 @@ test "whatever another tab does, heard or not, only a checkup lets this one play
   friday = cinder_after(75)
   saturday = Deed.play_day(habits(3))
   for (other, plays_on) in [
-    (Story { ..friday, deeds: friday.deeds + [saturday] }, false),
-    (Story { ..friday, deeds: friday.deeds + [:examine, :fly] }, false),
+    (followed_by(friday, [saturday]), false),
+    (flown(friday), false),
     (Story { ..friday, kid: :toffee }, false),
     (Story { kid: :cinder }, false),
-    (Story { ..friday, deeds: friday.deeds + [:examine] }, true),
+    (followed_by(friday, [:examine]), true),
   ] {
     save_elsewhere(tab, cinder_after(74))
     plan = cinder_plan(74)
@@ -64,7 +64,7 @@ test "whatever another tab does, heard or not, only a checkup lets this one play
     has_buttons = not (is_heard and other.deeds.has(:fly))
     if is_skipped and has_buttons { tab.click("Skip") } else { wait(17s) }
     added = List.filled(if plays_on { 2 } else { 0 }, Deed.play_day(plan))
-    expect saved(tab) == Story { ..other, deeds: other.deeds + added }
+    expect saved(tab) == followed_by(other, added)
     expect tab.count(css(".playing")) == 0
   }
 }
@@ -104,11 +104,7 @@ test "a tab that hasn't heard of the latest days goes on from them, and no furth
 test "a tab that hasn't heard of her trip doesn't show her last day again" {
   set_time_limit(2m)
   tab = open_nursery(cinder_after(73))
-  save_elsewhere(
-    tab,
-    Story { kid: :cinder, deeds: cinder_after(73).deeds + [:examine, :fly] },
-    is_heard: false,
-  )
+  save_elsewhere(tab, flown(cinder_after(73)), is_heard: false)
   tab.click("Finish week 11")
   expect text_of(tab, ".exposure").starts_with("X-ray at her trip")
   expect text_of(tab, ".ending dd") == "10 + 3 days | 99 | 5 | 21"

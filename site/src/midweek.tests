@@ -5,10 +5,8 @@ import test_tabs { css }
 import ./rules/keepers { habits }
 import ./rules/nursery { Deed, Story }
 import ./rules/plan { Bags, Plan, Ration }
-import ./visits {
-  cinder_after, expect_wednesday_goat, open_nursery, pebble_after, save_elsewhere, saved, text_of,
-  well_raised,
-}
+import ./rules/stories { cinder_after, flown, pebble_after, well_raised }
+import ./visits { expect_wednesday_goat, open_nursery, save_elsewhere, saved, text_of }
 
 with test_tabs
 
@@ -87,10 +85,10 @@ test "after a midweek trip, that week's X-ray is the one at her trip, with the s
 
 test "after a trip at the end of a week, the X-ray still names that week" {
   set_time_limit(2m)
-  weeks = well_raised().deeds
-  tab = open_nursery(Story { deeds: weeks + [:examine, :fly] })
+  story = well_raised()
+  tab = open_nursery(flown(story))
   expect tab.is_visible("Pebble is standing on Earth")
-  expect text_of(tab, ".exposure").starts_with("X-ray after week {weeks.size}: ")
+  expect text_of(tab, ".exposure").starts_with("X-ray after week {story.deeds.size}: ")
 }
 
 test "starting over names the weeks and days that would be lost, and declining keeps them" {

@@ -3,7 +3,8 @@ import test_tabs { BrowserTab, TestColor, becomes_true, css, wait }
 import ./draw/lattice { along }
 import ./draw/point { Point, at }
 import ./rules/nursery { Story }
-import ./visits { open_nursery, text_of, well_raised, xray_color }
+import ./rules/stories { flown, well_raised }
+import ./visits { open_nursery, text_of, xray_color }
 
 with test_tabs
 
@@ -48,7 +49,7 @@ test "she wobbles at her checkup, unless less motion is asked for" {
 test "with less motion, the ending is a still picture of her in the meadow" {
   set_time_limit(2m)
   is_reduced = each(false, true)
-  tab = open_with(is_reduced, Story { deeds: well_raised().deeds + [:examine, :fly] })
+  tab = open_with(is_reduced, flown(well_raised()))
   wait(500ms)
 
   // Her flank is here once she has walked out of the rocket.
@@ -60,7 +61,7 @@ test "with less motion, the ending is a still picture of her in the meadow" {
 
 test "the ending stops if less motion is asked for while it plays" {
   set_time_limit(2m)
-  tab = open_with(false, Story { deeds: well_raised().deeds + [:examine, :fly] })
+  tab = open_with(false, flown(well_raised()))
   expect moves(tab, "#earth", 0.4)
   tab.set_reduced_motion(true)
   expect not moves(tab, "#earth", 0.4)

@@ -1,8 +1,7 @@
 import test_tabs { css, wait }
 
-import ./visits {
-  empty_the_nursery, expect_wednesday_goat, open_nursery, pebble_after, text_of, wait_for,
-}
+import ./rules/stories { pebble_after }
+import ./visits { empty_the_nursery, expect_wednesday_goat, open_nursery, text_of, wait_for }
 
 with test_tabs
 

@@ -3,9 +3,9 @@ import test_tabs { BoundingBox, BrowserTab, becomes_true, css, wait }
 
 import ./draw/point { Point, at }
 import ./rules/nursery { Story }
+import ./rules/stories { cinder_after, pebble_after }
 import ./visits {
-  Pointer, cinder_after, days_saved, open_nursery, open_on_phone, pebble_after, press_for,
-  save_elsewhere, saved,
+  Pointer, days_saved, open_nursery, open_on_phone, press_for, save_elsewhere, saved,
 }
 
 with test_tabs

@@ -4,9 +4,7 @@ import test_tabs { BrowserTab, TestColor, becomes_true, css, open_blank_tab, wai
 
 import ./draw/lattice
 import ./draw/point { Point, at }
-import ./rules/keepers { coach, habits }
-import ./rules/nursery { Deed, Story }
-import ./rules/plan { Plan, Toy, floor_of }
+import ./rules/nursery { Story }
 
 pub fn open_nursery(story: Story? = none) -> BrowserTab {
   tab = open_blank_tab()
@@ -29,50 +27,6 @@ pub fn open_on_phone(height: Int = 800) -> BrowserTab {
   tab.set_frame_rate(4)
   tab.visit("/")
   tab
-}
-
-// Pebble is strong enough after this, but hasn't had her checkup.
-pub fn well_raised() -> Story {
-  plans = coach(:pebble, habits(2, ration: :rich), 16) else panic("the vet's advice didn't work")
-  Story { deeds: plans.map(plan => :play_week(plan)) }
-}
-
-// Pebble has bounced and skidded, so the forward braces of her shins are thin beside their walls.
-pub fn lopsided() -> Story {
-  week = Plan { ..habits(3, ration: :rich), floor: floor_of([:skid_ramp, :trampoline]) }
-  Story { deeds: List.filled(4, Deed.play_week(week)) }
-}
-
-// Pebble has climbed, bounced and dived for four weeks, in full saddlebags. They're empty now.
-pub fn four_weeks_of_diving() -> Story {
-  week = Plan { ..habits(3), floor: floor_of([:climbing_ramp, :trampoline]) }
-  Story { deeds: List.filled(4, Deed.play_week(week)) }
-}
-
-// The plan as the page first sets it.
-pub const starting_plan = Plan {
-  floor: floor_of([:climbing_ramp, :trampoline]),
-  rest_days: [false, false, false, false, false, false, true],
-}
-
-pub fn pebble_after(days: Int) -> Story {
-  Story { deeds: List.filled(days, Deed.play_day(starting_plan)) }
-}
-
-// Cinder has full bags and two rests, and her toys change every week. Days are counted from 0.
-pub fn cinder_plan(day: Int) -> Plan {
-  toys: List<Toy> = if day / 7 % 2 == 0 {
-    [:climbing_ramp, :trampoline, :skid_ramp]
-  } else {
-    [:boulder, :tug_rope, :seesaw]
-  }
-
-  Plan { ..habits(3), floor: floor_of(toys) }
-}
-
-// It takes 73 days to make her ready.
-pub fn cinder_after(days: Int) -> Story {
-  Story { kid: :cinder, deeds: List.filled_by(days, day => Deed.play_day(cinder_plan(day))) }
 }
 
 // Pebble after three days of the starting plan.

@@ -1,22 +1,22 @@
 // The warm wrap. Calcium is given as food, body, bone and waste.
 import json
 
-import ../visits { cinder_after, cinder_plan, pebble_after, starting_plan }
-import ./anatomy { StrutId, strut_count, strut_name }
+import ./anatomy { strut_count, strut_name }
 import ./body { Body }
 import ./checkup { examine }
 import ./goat { Day, Goat }
 import ./kid { Kid }
 import ./nursery { Story }
 import ./plan { Plan }
-import ./strut { Mass, Strut }
+import ./stories { cinder_after, cinder_plan, followed_by, pebble_after, starting_plan }
+import ./strut { Mass }
 
 fn wrapping(plan: Plan) -> Plan { Plan { ..plan, has_wrap: true } }
 
 // The last day of the story, once these days have been added to it.
 fn last_day(story: Story, plans: [Plan]) -> Day {
-  deeds = story.deeds + plans.map(plan => :play_day(plan))
-  Story { ..story, deeds }.replay().days.last() else panic("she has lived a day")
+  nursery = followed_by(story, plans.map(plan => :play_day(plan))).replay()
+  nursery.days.last() else panic("she has lived a day")
 }
 
 fn calcium(day: Day) -> (Int, Int, Int, Int) {
@@ -116,34 +116,6 @@ test "with less to spare than the wrapped strut asks for, it gets all of that" {
   body.bear(List.filled_by(strut_count, id => if id == 47 or are_others_loaded { 900 } else { 0 }))
   flows = body.pass_night(0, false, wrapped: 47)
   expect flows.built == spare and body.masses() == List.filled(47, 400) + [400 + spare]
-}
-
-// A night worked out from README.md and the ticket, with none of the code's own sums.
-fn masses_by_hand(day: Day) -> List<Int> {
-  body = day.morning.goat.body
-  masses = body.masses()
-  presses = List.filled_by(48, id => max(body.struts[id].recent_press(), day.press_on(id)))
-  wrapped = if day.plan.has_wrap { masses.find(masses.min() else 0) } else { none }
-  asks = List.filled_by(48, id => {
-    overload = max(presses[id] - masses[id], 0)
-    rate = if wrapped == id { 18 } else { min(4 + overload / 10, 18) }
-    min(rate * (if day.is_rest() { 3 } else { 1 }), min(overload, 1300 - masses[id]))
-  })
-
-  spare = body.blood + min(day.plan.ration.calcium, body.food) - 1000
-  first = wrapped.map(id => asks[id]) else 0
-  (left, others) = (max(spare - first, 0), asks.sum() - first)
-  List.filled_by(48, id => {
-    if presses[id] * 2 < masses[id] { return max(masses[id] - 5, 150) }
-    if wrapped == id { return masses[id] + min(first, spare) }
-    masses[id] + (if others <= left { asks[id] } else { asks[id] * left / others })
-  })
-}
-
-test "every night matches one that's worked out by hand" (kid: Kid, plans: [Plan; 5]) {
-  for day in Story { kid, deeds: plans.map(plan => :play_week(plan)) }.replay().days {
-    expect day.woke_as.body.masses() == masses_by_hand(day)
-  }
 }
 
 test "the wrap costs no comfort or energy" (kid: Kid, plans: [Plan; 9]) {

@@ -3,9 +3,9 @@ import test_tabs { BrowserTab, TestColor, css, wait }
 
 import ../draw/lattice { along }
 import ../draw/point { at }
+import ../rules/stories { cinder_after, cinder_plan }
 import ../visits {
-  Pointer, cinder_after, cinder_plan, open_nursery, open_on_phone, press_for, save_elsewhere,
-  text_of, xray_color,
+  Pointer, open_nursery, open_on_phone, press_for, save_elsewhere, text_of, xray_color,
 }
 
 with test_tabs

@@ -1,34 +1,27 @@
 import test_tabs { BrowserTab, css, wait }
 
-import ../rules/nursery { Deed }
-import ../rules/plan { Plan }
-import ../visits {
-  agree_to_start_over, open_nursery, save_elsewhere, saved, skip_a_week, text_of, well_raised,
-}
+import ../rules/stories { floated_for, flown, well_raised }
+import ../visits { agree_to_start_over, open_nursery, save_elsewhere, saved, skip_a_week, text_of }
 
 with test_tabs
 
-fn raised_for(weeks: Int, kid: Kid) -> Story {
-  Story { kid, deeds: List.filled(weeks, Deed.play_week(Plan {})) }
-}
-
 test "agreeing to give up one kid doesn't give up another that a second tab has raised since" {
-  tab = open_nursery(raised_for(1, :pebble))
+  tab = open_nursery(floated_for(1, :pebble))
   tab.click("New kid")
   tab.click("Raise Cinder")
-  save_elsewhere(tab, raised_for(9, :toffee))
+  save_elsewhere(tab, floated_for(9, :toffee))
   agree_to_start_over(tab)
   expect tab.is_visible("Toffee's 9 weeks of play will be forgotten.")
   tab.press("escape")
-  expect saved(tab) == raised_for(9, :toffee) and tab.is_visible("Play week 10")
+  expect saved(tab) == floated_for(9, :toffee) and tab.is_visible("Play week 10")
 }
 
 test "a tab that still shows a newborn asks before it gives up weeks that it hadn't heard of" {
   tab = open_nursery()
-  save_elsewhere(tab, raised_for(9, :toffee), is_heard: false)
+  save_elsewhere(tab, floated_for(9, :toffee), is_heard: false)
   tab.click("New kid")
   tab.click("Raise Cinder")
-  expect saved(tab) == raised_for(9, :toffee)
+  expect saved(tab) == floated_for(9, :toffee)
   expect tab.is_visible("Toffee's 9 weeks of play will be forgotten.")
 }
 
@@ -66,12 +59,12 @@ test "whatever another tab saves and whenever, the weeks that are lost were the 
 
   tab = open_nursery()
   for (other, question) in [
-    (raised_for(3, :pebble), "Pebble's 3 weeks of play will be forgotten."),
-    (raised_for(1, :pebble), "Pebble's 1 week of play will be forgotten."),
-    (raised_for(2, :toffee), "Toffee's 2 weeks of play will be forgotten."),
+    (floated_for(3, :pebble), "Pebble's 3 weeks of play will be forgotten."),
+    (floated_for(1, :pebble), "Pebble's 1 week of play will be forgotten."),
+    (floated_for(2, :toffee), "Toffee's 2 weeks of play will be forgotten."),
   ] {
     for is_heard in [true, false] {
-      save_elsewhere(tab, raised_for(shown, :pebble))
+      save_elsewhere(tab, floated_for(shown, :pebble))
       expect start_over_beside(tab, other, timing, is_heard) == question
       expect saved(tab) == Story { kid: :cinder } and tab.count(css("dialog[open]")) == 0
     }
@@ -79,7 +72,7 @@ test "whatever another tab saves and whenever, the weeks that are lost were the 
 }
 
 test "starting over works when the browser's storage is full" {
-  tab = open_nursery(raised_for(1, :pebble))
+  tab = open_nursery(floated_for(1, :pebble))
   tab.set_storage_full(true)
   skip_a_week(tab)
   tab.click("New kid")
@@ -91,7 +84,7 @@ test "starting over works when the browser's storage is full" {
 
 test "a goat on Earth isn't forgotten without asking" {
   set_time_limit(2m)
-  story = Story { deeds: well_raised().deeds + [:examine, :fly] }
+  story = flown(well_raised())
   tab = open_nursery(story)
   tab.click(each("New kid", "Raise another kid"))
   tab.click("Raise Toffee")

@@ -4,9 +4,8 @@ import test_tabs { BrowserTab, css, wait }
 import ../draw/lattice { along }
 import ../draw/point { at }
 import ../rules/plan { Plan }
-import ../visits {
-  four_weeks_of_diving, open_nursery, open_on_phone, save_elsewhere, text_of, xray_color,
-}
+import ../rules/stories { four_weeks_of_diving }
+import ../visits { open_nursery, open_on_phone, save_elsewhere, text_of, xray_color }
 
 with test_tabs
 

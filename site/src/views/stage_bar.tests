@@ -3,9 +3,10 @@ import test_tabs { BoundingBox, BrowserTab, css, wait }
 import ../draw/point { Point, at }
 import ../draw/scenery
 import ../rules/plan { warm_pad }
+import ../rules/stories { cinder_after, pebble_after }
 import ../visits {
-  cinder_after, days_saved, expect_wednesday_goat, open_nursery, open_on_phone, pebble_after,
-  save_elsewhere, saved, skip_a_week, skip_days, text_of, wait_for,
+  days_saved, expect_wednesday_goat, open_nursery, open_on_phone, save_elsewhere, saved,
+  skip_a_week, skip_days, text_of, wait_for,
 }
 
 with test_tabs

@@ -4,9 +4,9 @@ import ../draw/lattice { along }
 import ../rules/keepers { habits }
 import ../rules/nursery { Deed, Story }
 import ../rules/plan { Floor, Plan }
+import ../rules/stories { flown, followed_by, lopsided, well_raised }
 import ../visits {
-  agree_to_start_over, lopsided, open_nursery, save_elsewhere, skip_a_week, text_of, well_raised,
-  xray_color,
+  agree_to_start_over, open_nursery, save_elsewhere, skip_a_week, text_of, xray_color,
 }
 
 with test_tabs
@@ -113,7 +113,7 @@ test "a pass doesn't outlast weeks of floating" {
 }
 
 test "a saved story that claims a trip doesn't get a weak goat to Earth" {
-  tab = open_nursery(Story { deeds: [:examine, :fly] })
+  tab = open_nursery(flown(Story {}))
   expect tab.is_visible("Play week 1") and not tab.is_visible("Pebble is standing on Earth")
 }
 
@@ -132,11 +132,11 @@ test "a report that another tab's week has closed doesn't open again by itself" 
 
 test "whatever another tab does, a report opens only when it's asked for in this one" {
   set_time_limit(2m)
-  examined = Story { deeds: well_raised().deeds + [:examine] }
+  examined = followed_by(well_raised(), [:examine])
   moves = each(
-    [Story { deeds: examined.deeds + [Deed.play_week(Plan {})] }].list(),
+    [followed_by(examined, [:play_week(Plan {})])].list(),
     [Story { kid: :cinder }].list(),
-    [Story { deeds: examined.deeds + [:fly] }, Story {}].list(),
+    [flown(well_raised()), Story {}].list(),
   )
 
   tab = open_nursery(examined)

@@ -6,11 +6,9 @@ import ../rules/advice { hardest_presses }
 import ../rules/anatomy { strut_name }
 import ../rules/kid { Kid }
 import ../rules/nursery { Story }
-import ../rules/plan { Bags, Plan }
-import ../visits {
-  click_xray, empty_the_nursery, four_weeks_of_diving, lopsided, open_nursery, skip_a_week, text_of,
-  xray_color,
-}
+import ../rules/plan { Bags }
+import ../rules/stories { floated_for, four_weeks_of_diving, lopsided }
+import ../visits { click_xray, empty_the_nursery, open_nursery, skip_a_week, text_of, xray_color }
 
 with test_tabs
 
@@ -164,7 +162,7 @@ test "with any saddlebags, the advice names one with room, and the strut's own i
 }
 
 test "the slider looks back at earlier X-rays, until another week is played" {
-  tab = open_nursery(Story { deeds: [:play_week(Plan {}), :play_week(Plan {})] })
+  tab = open_nursery(floated_for(2, :pebble))
   tab.type("Strut", "Left foreleg, cannon, front wall")
   expect text_of(tab, ".reading span") == "451 of 1,000 mg"
   tab.type("Week of the X-ray", "1")
