@@ -1,11 +1,11 @@
-import json
 import test_tabs { css, role, wait }
 
 import ./rules/keepers { habits }
 import ./rules/old_save { old_save }
 import ./rules/stories { cinder_after, cinder_plan, flown, followed_by, pebble_after }
 import ./visits {
-  agree_to_start_over, open_nursery, save_elsewhere, saved, skip_a_week, text_of, wait_for,
+  agree_to_start_over, open_nursery, save_elsewhere, saved, skip_a_week, store_plan, text_of,
+  wait_for,
 }
 
 with test_tabs
@@ -55,7 +55,7 @@ test "whatever another tab does, heard or not, only a checkup lets this one play
   ] {
     save_elsewhere(tab, cinder_after(74))
     plan = cinder_plan(74)
-    tab.store(:local, "moon-goat-plan", json.encode(plan))
+    store_plan(tab, plan)
     tab.click("Finish week 11")
     expect saved(tab) == friday
     save_elsewhere(tab, other, is_heard: is_heard)
@@ -85,7 +85,7 @@ test "the days that were asked for keep their plan, whatever another tab does to
   set_time_limit(2m)
   tab = open_nursery()
   tab.click("Play week 1")
-  tab.store(:local, "moon-goat-plan", json.encode(habits(3)))
+  store_plan(tab, habits(3))
   wait_for(tab, "Tuesday morning")
   tab.click("Skip")
   expect saved(tab) == pebble_after(7)

@@ -1,12 +1,11 @@
 // What the page shows while she waits between days.
-import json
 import test_tabs { css }
 
 import ./rules/keepers { habits }
 import ./rules/nursery { Deed, Story }
 import ./rules/plan { Bags, Plan, Ration }
 import ./rules/stories { cinder_after, flown, pebble_after, well_raised }
-import ./visits { expect_wednesday_goat, open_nursery, save_elsewhere, saved, text_of }
+import ./visits { expect_wednesday_goat, open_nursery, save_elsewhere, saved, store_plan, text_of }
 
 with test_tabs
 
@@ -18,7 +17,7 @@ test "after Wednesday, every panel counts her three days" {
 test "the days that she has lived show what they were, whatever the plan now says" {
   tab = open_nursery(Story { deeds: List.filled(3, Deed.play_day(habits(0))) })
   plan = Plan { rest_days: [true, false, false, true, false, false, false] }
-  tab.store(:local, "moon-goat-plan", json.encode(plan))
+  store_plan(tab, plan)
   expect text_of(tab, ".day small") == "Play | Play | Rest | Rest | Play | Play | Play"
   expect tab.is_disabled("Rest on Wednesday") and tab.is_enabled("Rest on Thursday")
 }

@@ -1,10 +1,10 @@
 import test_tabs { BrowserTab, TestColor, becomes_true, css, wait }
 
-import ./draw/lattice { along }
-import ./draw/point { Point, at }
+import ./draw/point { at }
+import ./pixels { amber, beside, color_in, fur }
 import ./rules/nursery { Story }
 import ./rules/stories { flown, well_raised }
-import ./visits { open_nursery, text_of, xray_color }
+import ./visits { open_nursery, text_of }
 
 with test_tabs
 
@@ -53,9 +53,7 @@ test "with less motion, the ending is a still picture of her in the meadow" {
   wait(500ms)
 
   // Her flank is here once she has walked out of the rocket.
-  scale = tab.bounding_box(css("#earth")).width / 840.0
-  flank = tab.color_at(css("#earth"), 450.0 * scale, 278.0 * scale)
-  expect ((flank.r, flank.g, flank.b) == (255, 250, 240)) == is_reduced
+  expect (color_in(tab, :earth, at(450.0, 278.0)) == fur) == is_reduced
   expect moves(tab, "#earth", 0.4) == not is_reduced
 }
 
@@ -86,22 +84,15 @@ const in_bed = at(88.0, 306.0)
 const afloat = at(275.0, 146.0)
 const far_floor = at(830.0, 360.0)
 
-const fur = TestColor { r: 255, g: 250, b: 240, a: 255 }
-
-fn nursery_color(tab: BrowserTab, point: Point) -> TestColor {
-  scale = tab.bounding_box(css("#nursery")).width / 840.0
-  tab.color_at(css("#nursery"), point.x * scale, point.y * scale)
-}
-
 // Enough of the nursery to show any move of hers, and any darkening.
 fn nursery_sample(tab: BrowserTab) -> List<TestColor> {
   line_across(tab, "#nursery", 0.72)
-    + [on_trampoline, in_bed, afloat, far_floor].map(point => nursery_color(tab, point))
+    + [on_trampoline, in_bed, afloat, far_floor].map(point => color_in(tab, :nursery, point))
 }
 
 // The marks of a wall that bouncing and diving load, and of a brace that climbing does.
 fn xray_sample(tab: BrowserTab) -> List<TestColor> {
-  [8, 34].map(id => xray_color(tab, along(id, 0.25) + at(2.6, 0.0)))
+  [8, 34].map(id => beside(tab, id, 2.6, part: 0.25))
 }
 
 fn title(tab: BrowserTab) -> Text { text_of(tab, ".caption strong") }
@@ -128,21 +119,21 @@ test "with less motion, she's still at her toy, and then asleep in a bright nurs
   set_time_limit(2m)
   tab = open_with(true)
   wait(frame)
-  by_day = nursery_color(tab, far_floor)
+  by_day = color_in(tab, :nursery, far_floor)
   start_week(tab)
   expect text_of(tab, ".caption > *") == "Monday morning | Bouncing loads 40 struts."
-  expect nursery_color(tab, on_trampoline) == fur and nursery_color(tab, afloat) != fur
-  expect xray_sample(tab)[0] == TestColor { r: 255, g: 157, b: 46, a: 255 }
+  expect color_in(tab, :nursery, on_trampoline) == fur and color_in(tab, :nursery, afloat) != fur
+  expect xray_sample(tab)[0] == amber
   expect changes_in_beat(tab) == (false, false)
   expect becomes_true(3s, () => title(tab) == "Monday night")
-  expect nursery_color(tab, in_bed) == fur and nursery_color(tab, on_trampoline) != fur
-  expect nursery_color(tab, far_floor) == by_day
+  expect color_in(tab, :nursery, in_bed) == fur and color_in(tab, :nursery, on_trampoline) != fur
+  expect color_in(tab, :nursery, far_floor) == by_day
   expect changes_in_beat(tab) == (false, false)
 
   // Nor does she leap from her toy when the week is skipped.
   tab.click("Skip")
   wait(frame)
-  expect nursery_color(tab, afloat) == fur
+  expect color_in(tab, :nursery, afloat) == fur
 }
 
 test "with less motion, neither picture changes within any playtime or night of a fast week" {
@@ -151,22 +142,22 @@ test "with less motion, neither picture changes within any playtime or night of 
   start_week(tab)
   tab.click("Fast")
   for _ in 0..21 {
-    if title(tab) == "Saturday afternoon" { expect nursery_color(tab, afloat) == fur }
+    if title(tab) == "Saturday afternoon" { expect color_in(tab, :nursery, afloat) == fur }
     expect changes_in_beat(tab) == (false, false)
   }
 
-  expect title(tab).starts_with("Week 1") and nursery_color(tab, afloat) == fur
+  expect title(tab).starts_with("Week 1") and color_in(tab, :nursery, afloat) == fur
 }
 
 test "for everyone else she moves, the marks pulse, and the night is dark" {
   set_time_limit(2m)
   tab = open_with(false)
   start_week(tab)
-  by_day = nursery_color(tab, far_floor)
+  by_day = color_in(tab, :nursery, far_floor)
   expect changes_in_beat(tab) == (true, true)
   expect becomes_true(3s, () => title(tab) == "Monday night")
   wait(500ms)
-  expect nursery_color(tab, far_floor).r < by_day.r - 50
+  expect color_in(tab, :nursery, far_floor).r < by_day.r - 50
 }
 
 test "a change of the setting takes effect within the playtime" {

@@ -1,10 +1,11 @@
 // What the page tests share: ways to open the page, and to read it back.
 import json
-import test_tabs { BrowserTab, TestColor, becomes_true, css, open_blank_tab, wait }
+import test_tabs { BrowserTab, becomes_true, css, open_blank_tab, wait }
 
-import ./draw/lattice
 import ./draw/point { Point, at }
+import ./pixels { in_pixels }
 import ./rules/nursery { Story }
+import ./rules/plan { Plan }
 
 pub fn open_nursery(story: Story? = none) -> BrowserTab {
   tab = open_blank_tab()
@@ -18,6 +19,11 @@ pub fn open_nursery(story: Story? = none) -> BrowserTab {
 // A tab that's frozen, or in the back/forward cache, doesn't hear what the others save.
 pub fn save_elsewhere(tab: BrowserTab, story: Story, is_heard: Bool = true) {
   tab.store(:local, "moon-goat-story", json.encode(story), is_heard: is_heard)
+}
+
+// Sets the plan for the days to come, as another tab would. With none, it's as it's first set.
+pub fn store_plan(tab: BrowserTab, plan: Plan?) {
+  tab.store(:local, "moon-goat-plan", plan.map(it => json.encode(it)))
 }
 
 pub fn open_on_phone(height: Int = 800) -> BrowserTab {
@@ -45,18 +51,14 @@ pub fn expect_wednesday_goat(tab: BrowserTab) {
 
 pub fn text_of(tab: BrowserTab, selector: Literal) -> Text { tab.texts(css(selector)).join(" | ") }
 
-fn on_screen(tab: BrowserTab, point: Point) -> Point {
-  point * (tab.bounding_box(css("#xray")).width / lattice.width)
-}
+// A game's row, under the pads.
+pub fn row(game: Str) -> Text { css(".appeal", showing: game) }
 
 pub fn click_xray(tab: BrowserTab, point: Point) {
-  tab.point_at(css("#xray"), on_screen(tab, point).x, on_screen(tab, point).y)
+  pixel = in_pixels(tab, :xray, point)
+  tab.point_at(css("#xray"), pixel.x, pixel.y)
   tab.pointer_down()
   tab.pointer_up()
-}
-
-pub fn xray_color(tab: BrowserTab, point: Point) -> TestColor {
-  tab.color_at(css("#xray"), on_screen(tab, point).x, on_screen(tab, point).y)
 }
 
 pub type Pointer = finger | mouse

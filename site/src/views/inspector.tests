@@ -1,11 +1,10 @@
-import json
 import test_tabs { BrowserTab, TestColor, css, wait }
 
-import ../draw/lattice { along }
 import ../draw/point { at }
+import ../pixels { beside }
 import ../rules/stories { cinder_after, cinder_plan }
 import ../visits {
-  Pointer, open_nursery, open_on_phone, press_for, save_elsewhere, text_of, xray_color,
+  Pointer, open_nursery, open_on_phone, press_for, row, save_elsewhere, store_plan, text_of,
 }
 
 with test_tabs
@@ -13,12 +12,11 @@ with test_tabs
 const slider = "Week of the X-ray"
 const shin_brace = "Left hind leg, shin, forward brace"
 
-fn row(game: Str) -> Text { css(".appeal", showing: game) }
 fn reading(tab: BrowserTab) -> Text { text_of(tab, ".exposure, .reading span") }
 
 fn raise_cinder(tab: BrowserTab) {
   save_elsewhere(tab, cinder_after(35))
-  tab.store(:local, "moon-goat-plan", json.encode(cinder_plan(34)))
+  store_plan(tab, cinder_plan(34))
   tab.type("Strut", shin_brace)
 }
 
@@ -70,9 +68,7 @@ fn ask(tab: BrowserTab, asking: Asking) {
 }
 
 // The caption, the figure, and the edge of a strut that has thickened since her birth.
-fn all_shown(tab: BrowserTab) -> (Text, TestColor) {
-  (reading(tab), xray_color(tab, along(8, 0.5) + at(2.6, 0.0)))
-}
+fn all_shown(tab: BrowserTab) -> (Text, TestColor) { (reading(tab), beside(tab, 8, 2.6)) }
 
 test "whatever is previewed, the slider shows its own week, until a preview is asked for again" {
   set_time_limit(2m)

@@ -1,18 +1,15 @@
-import json
 import test_tabs { BrowserTab, css, wait }
 
-import ../draw/lattice { along }
-import ../draw/point { at }
+import ../pixels { amber, beside }
 import ../rules/plan { Plan }
 import ../rules/stories { four_weeks_of_diving }
-import ../visits { open_nursery, open_on_phone, save_elsewhere, text_of, xray_color }
+import ../visits { open_nursery, open_on_phone, row, save_elsewhere, store_plan, text_of }
 
 with test_tabs
 
 const diving = "When she's fresh, diving loads 33 struts"
 const bouncing = "When she's fresh, the trampoline loads 26 struts"
 
-fn row(game: Str) -> Text { css(".appeal", showing: game) }
 fn exposure(tab: BrowserTab) -> Text { text_of(tab, ".exposure") }
 fn shows_week_4(tab: BrowserTab) -> Bool { exposure(tab).starts_with("X-ray after week 4: ") }
 
@@ -21,18 +18,14 @@ fn tab_to_diving(tab: BrowserTab) {
   expect tab.is_focused(row("Diving"))
 }
 
-// Strut 28 is the front wall of her left shin, which a dive loads and a bounce doesn't.
-fn is_shin_marked(tab: BrowserTab) -> Bool {
-  color = xray_color(tab, along(28, 0.5) + at(4.0, 0.0))
-  (color.r, color.g, color.b) == (255, 157, 46)
-}
-
 test "pointing at a game's row previews it, in the saddlebags that are packed" {
   tab = open_nursery(four_weeks_of_diving())
+
+  // Strut 28 is the front wall of her left shin, which a dive loads and a bounce doesn't.
   tab.hover(row("Diving"))
-  expect exposure(tab) == diving and is_shin_marked(tab)
+  expect exposure(tab) == diving and beside(tab, 28, 4.0) == amber
   tab.hover(row("Bouncing"))
-  expect exposure(tab) == bouncing and not is_shin_marked(tab)
+  expect exposure(tab) == bouncing and beside(tab, 28, 4.0) != amber
   tab.hover(css("h1"))
   expect shows_week_4(tab)
   tab.click("3 in left bag")
@@ -117,9 +110,9 @@ test "a row's preview ends if its game is taken away, and doesn't come back with
   tab = open_nursery(four_weeks_of_diving())
   if each(false, true) { tab_to_diving(tab) } else { tab.hover(row("Diving")) }
   expect exposure(tab) == diving
-  tab.store(:local, "moon-goat-plan", json.encode(Plan {}))
+  store_plan(tab, Plan {})
   expect shows_week_4(tab)
   tab.hover(css("h1"))
-  tab.store(:local, "moon-goat-plan", none)
+  store_plan(tab, none)
   expect tab.is_visible(row("Diving")) and shows_week_4(tab)
 }

@@ -2,7 +2,8 @@ import test_tabs { BrowserTab, css, wait }
 
 import ../draw/point { Point, at }
 import ../visits {
-  Pointer, empty_the_nursery, open_nursery, open_on_phone, press_for, skip_a_week, text_of,
+  Pointer, empty_the_nursery, open_nursery, open_on_phone, press_for, skip_a_week, store_plan,
+  text_of,
 }
 
 with test_tabs
@@ -150,7 +151,7 @@ test "a slow tap or an unsteady click on Put it here puts the toy there" {
 }
 
 fn hold_from_the_first_plan(tab: BrowserTab, toy: Str) {
-  tab.store(:local, "moon-goat-plan", none)
+  store_plan(tab, none)
   wait(1s)
   tab.click(toy)
 }

@@ -1,13 +1,11 @@
 import test_tabs { css, wait }
 
-import ../draw/lattice { along }
+import ../pixels { beside }
 import ../rules/keepers { habits }
 import ../rules/nursery { Deed, Story }
 import ../rules/plan { Floor, Plan }
 import ../rules/stories { flown, followed_by, lopsided, well_raised }
-import ../visits {
-  agree_to_start_over, open_nursery, save_elsewhere, skip_a_week, text_of, xray_color,
-}
+import ../visits { agree_to_start_over, open_nursery, save_elsewhere, skip_a_week, text_of }
 
 with test_tabs
 
@@ -79,7 +77,7 @@ test "a strong goat is examined, flies, and is still on Earth after a reload" {
   story = well_raised()
   tab = open_nursery(story)
   expect text_of(tab, ".readiness span") == "48 of 48 struts ready"
-  expect xray_color(tab, along(8, 0.5)).g == 242  // A strut that's ready is green.
+  expect beside(tab, 8, 0.0).g == 242  // A strut that's ready is green.
   expect not tab.is_visible("Fly to Earth")
   tab.click("Earth checkup")
   expect tab.is_visible("Pebble is cleared for Earth")

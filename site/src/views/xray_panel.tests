@@ -1,14 +1,14 @@
-import test_tabs { BrowserTab, css }
+import test_tabs { css }
 
-import ../draw/lattice { along }
 import ../draw/point { at }
+import ../pixels { amber, beside, pale, violet }
 import ../rules/advice { hardest_presses }
 import ../rules/anatomy { strut_name }
 import ../rules/kid { Kid }
 import ../rules/nursery { Story }
 import ../rules/plan { Bags }
 import ../rules/stories { floated_for, four_weeks_of_diving, lopsided }
-import ../visits { click_xray, empty_the_nursery, open_nursery, skip_a_week, text_of, xray_color }
+import ../visits { click_xray, empty_the_nursery, open_nursery, skip_a_week, text_of }
 
 with test_tabs
 
@@ -24,17 +24,8 @@ test "the X-ray reads out a strut that's chosen from the list, or clicked" {
   expect text_of(tab, ".reading > *") == "40% of Earth strength | 401 of 1,000 mg"
 }
 
-// The color this far to the right of the middle of a wall. Struts 8 and 32 are the front walls of
-// her left fore and hind cannons, and she's born with 521 and 459 mg in them.
-fn beside(tab: BrowserTab, id: Int, distance: F64) -> (Int, Int, Int) {
-  color = xray_color(tab, along(id, 0.5) + at(distance, 0.0))
-  (color.r, color.g, color.b)
-}
-
-const pale = (196, 220, 255)
-const amber = (255, 157, 46)
-const violet = (180, 92, 255)
-
+// Struts 8 and 32 are the front walls of her left fore and hind cannons, and she's born with 521
+// and 459 mg in them.
 test "pointing at a toy marks what it would load, in the saddlebags that are packed" {
   tab = open_nursery()
   tab.hover("Trampoline")
