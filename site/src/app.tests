@@ -1,33 +1,9 @@
-import test_tabs { css, wait }
+import test_tabs { css, role, wait }
 
 import ./rules/stories { lopsided }
-import ./visits { agree_to_start_over, open_nursery, skip_a_week, text_of }
+import ./visits { open_nursery, skip_a_week, text_of }
 
 with test_tabs
-
-test "starting over asks first, and then forgets the weeks and the plan" {
-  set_time_limit(2m)
-  tab = open_nursery()
-  tab.click("Rich")
-  skip_a_week(tab)
-  tab.click("New kid")
-  tab.click("Raise Cinder")
-  expect tab.is_visible("Pebble's 1 week of play will be forgotten.")
-  tab.press("escape")
-  expect tab.is_visible("Play week 2")
-
-  // This time it's done in the middle of a week.
-  tab.click("Play week 2")
-  tab.click("New kid")
-  tab.click("Raise Cinder")
-  agree_to_start_over(tab)
-  wait(1s)
-  expect tab.is_visible("Cinder would rather float") and tab.is_visible("Play week 1")
-  expect text_of(tab, ".segmented [aria-pressed=true]") == "0 | 0 | Hearty"
-
-  // Bouncing is what Cinder likes least.
-  expect text_of(tab, "b.comfort") == "60 | 66 | 64"
-}
 
 test "the handbook opens and closes" {
   tab = open_nursery()

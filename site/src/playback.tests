@@ -80,20 +80,7 @@ test "the diary gives away nothing of the days that are being shown" {
   expect text_of(tab, ".calcium dd") == "43,083 | 1,028 | 27,749 | 140"
 }
 
-test "no day begins while the keeper is asked about starting over" {
-  set_time_limit(2m)
-  tab = open_nursery()
-  tab.click("Play week 1")
-  tab.click("New kid")
-  tab.click("Raise Toffee")
-  wait(15s)
-  expect tab.is_visible("Pebble's 1 day of play will be forgotten.")
-  if each(true, false) {
-    tab.click("Start over")
-    wait(15s)
-    expect tab.is_visible("Toffee would rather float") and tab.count(css("dialog[open]")) == 0
-  } else {
-    tab.press("escape")
-    wait_for(tab, "Tuesday morning")
-  }
+test "after Wednesday, every panel counts her three days" {
+  tab = open_nursery(pebble_after(3))
+  expect_wednesday_goat(tab)
 }

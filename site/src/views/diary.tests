@@ -1,5 +1,7 @@
 import test_tabs { css }
 
+import ../rules/nursery { Story }
+import ../rules/plan { Bags, Plan, Ration }
 import ../visits { empty_the_nursery, open_nursery, skip_a_week, text_of }
 
 with test_tabs
@@ -31,4 +33,16 @@ test "the diary's last column is in view on a tablet" {
   skip_a_week(tab)
   last = tab.bounding_box(css(".diary tbody td:last-child"))
   expect last.x + last.width < 820.0
+}
+
+test "the diary gives each change of rocks or feed, in order" {
+  rations = [Ration.hearty, :hearty, :hearty, :rich, :rich, :light, :light, :light]
+  rocks = [0, 1, 0, 0, 0, 0, 2, 2]
+  plans = List.filled_by(8, day => Plan { ration: rations[day], bags: Bags { right: rocks[day] } })
+  tab = open_nursery(Story { deeds: plans.map(plan => :play_day(plan)) })
+  cells = tab.texts(css(".diary tbody :is(td, th)"))
+  expect cells[..6] == ["Week 2 (1 day)", "None", "2", "0", "0 left, 2 right", "Light"]
+  expect cells[8] == "Week 1" and cells[13] == "Hearty; Rich from Thu; Light from Sat"
+  expect cells[12]
+    == "0 left, 0 right; 0 left, 1 right from Tue; 0 left, 0 right from Wed; 0 left, 2 right from Sun"
 }

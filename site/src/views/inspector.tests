@@ -1,107 +1,113 @@
-import test_tabs { BrowserTab, TestColor, css, wait }
-
+// What the inspector reads out and advises for a strut. Its slider is in slider.tests.
+import test_tabs
 import ../draw/point { at }
-import ../pixels { beside }
-import ../rules/stories { cinder_after, cinder_plan }
-import ../visits {
-  Pointer, open_nursery, open_on_phone, press_for, row, save_elsewhere, store_plan, text_of,
-}
+import ../rules/advice { hardest_presses }
+import ../rules/anatomy { strut_name }
+import ../rules/kid { Kid }
+import ../rules/nursery { Story }
+import ../rules/plan { Bags }
+import ../rules/stories { four_weeks_of_diving, lopsided }
+import ../visits { click_xray, empty_the_nursery, open_nursery, text_of }
 
 with test_tabs
 
-const slider = "Week of the X-ray"
-const shin_brace = "Left hind leg, shin, forward brace"
-
-fn reading(tab: BrowserTab) -> Text { text_of(tab, ".exposure, .reading span") }
-
-fn raise_cinder(tab: BrowserTab) {
-  save_elsewhere(tab, cinder_after(35))
-  store_plan(tab, cinder_plan(34))
-  tab.type("Strut", shin_brace)
-}
-
-fn drag_to_birth(tab: BrowserTab, pointer: Pointer) {
-  box = tab.bounding_box(slider)
-  (now, birth) = (at(box.width - 8.0, box.height / 2.0), at(2.0, box.height / 2.0))
-  press_for(tab, pointer, slider, 0s, point: now, path: [birth])
-}
-
-test "a finger on the slider ends a row's preview, and another tap on the row brings it back" {
-  set_time_limit(2m)
-  tab = open_on_phone(height: 844)
-  raise_cinder(tab)
-  tab.tap(row("Climbing"))
-  wait(1s)
-  drag_to_birth(tab, :finger)
-  expect reading(tab) == "X-ray at birth | 500 of 1,000 mg"
-  tab.tap(row("Climbing"))
-  expect reading(tab) == "When she's fresh, the climbing ramp loads 10 struts | 804 of 1,000 mg"
-}
-
-test "a key on the slider lets go of the toy in the hand" {
-  set_time_limit(2m)
+test "the X-ray reads out a strut that's chosen from the list, or clicked" {
   tab = open_nursery()
-  raise_cinder(tab)
-  tab.click("Boulder")
-  tab.press_in(slider, "left")
-  expect reading(tab) == "X-ray after week 4: 46 thicker, 0 thinner | 717 of 1,000 mg"
-  expect tab.count(css(".inviting")) == 0
-  for pad in ["Left pad: Climbing ramp", "Middle pad: Trampoline", "Right pad: Skid ramp"] {
-    expect tab.is_visible(pad)
+  tab.type("Strut", "Left hind leg, shin, forward brace")
+  expect text_of(tab, ".reading > *") == "40% of Earth strength | 401 of 1,000 mg"
+  click_xray(tab, at(240.0, 380.0))
+  expect text_of(tab, ".reading > *") == ""
+
+  // The leftmost leg is her left hind, and this is the top right of the cross in its middle bone.
+  click_xray(tab, at(88.0, 161.0))
+  expect text_of(tab, ".reading > *") == "40% of Earth strength | 401 of 1,000 mg"
+}
+
+test "the advice for a strut names its toy, and follows the saddlebags" {
+  tab = open_nursery()
+  tab.type("Strut", "Left hind leg, cannon, backward brace")
+  expect text_of(tab, ".advice b") == "tug rope"
+  expect text_of(tab, ".advice").ends_with("add rocks to her saddlebags, left side first.")
+  tab.click("2 in left bag")
+  expect text_of(tab, ".advice")
+    .ends_with("123% of Earth strength if she's fresh. Check again as she grows.")
+}
+
+test "the advice says to check again from a press of 100%, and to add rocks below that" {
+  tab = open_nursery()
+  tab.type("Strut", "Right hind leg, shin, forward brace")
+  expect text_of(tab, ".advice")
+    == "The climbing ramp presses it hardest. "
+      + "With today's bones, that presses it to 100% of Earth strength if she's fresh. "
+      + "Check again as she grows."
+  tab.type("Strut", "Left hind leg, shin, forward brace")
+  expect text_of(tab, ".advice")
+    == "The climbing ramp presses it hardest. "
+      + "With today's bones, that presses it to 79% of Earth strength. "
+      + "For a harder press, add rocks to her saddlebags, left side first."
+}
+
+test "a dive is advised where it presses hardest, whatever is on the pads" {
+  tab = open_nursery(four_weeks_of_diving())
+  if each(false, true) { empty_the_nursery(tab) }
+  tab.type("Strut", "Left hind leg, shin, front wall")
+  expect text_of(tab, ".reading span") == "887 of 1,000 mg"
+  expect text_of(tab, ".advice")
+    == "Diving presses it hardest, with the trampoline just right of the climbing ramp. "
+      + "With today's bones, that presses it to 100% of Earth strength if she's fresh. "
+      + "Check again as she grows."
+}
+
+test "any strut's advice gives the press that play gives it today, and not where it will end up" {
+  set_time_limit(2m)
+  (story, bags) = each(
+    (Story {}, Bags {}),
+    (Story { kid: :toffee }, Bags { right: 1 }),
+    (Story { ..lopsided(), kid: :cinder }, Bags { left: 2 }),
+  )
+
+  tab = open_nursery(story)
+  tab.click("{bags.left} in left bag")
+  tab.click("{bags.right} in right bag")
+  goat = story.replay().goat
+  for id, press in hardest_presses(goat, bags) {
+    tab.type("Strut", strut_name(id))
+    mass = goat.body.struts[id].mass
+    today = "With today's bones, that presses it to {press / 10}% of Earth strength"
+    expected: Text = if mass >= 1000 {
+      "It's strong enough, but it will thin if it isn't used."
+    } else if press <= mass {
+      "Even that is too light to thicken it now, so add rocks to her saddlebags, left side first."
+    } else if press < 1000 {
+      "{today}. For a harder press, add rocks to her saddlebags, left side first."
+    } else {
+      "{today} if she's fresh. Check again as she grows."
+    }
+
+    // The first sentence names the game. Another test checks which bag is named.
+    (game, rest) = text_of(tab, ".advice").cut_text(". ")
+    expect game.contains("presses it hardest") and not game.bytes.any(c => c.is_digit())
+    expect rest?.replace("right side", "left side") == expected
   }
 }
 
-// Every way to ask for a preview.
-type Asking = point_at_toy | point_at_row | tap_row | tab_to_row | click_toy | tap_toy | click_pad
-
-fn ask(tab: BrowserTab, asking: Asking) {
-  tab.hover(css("h1"))
-  match asking {
-    :point_at_toy => tab.hover("Boulder")
-    :point_at_row => tab.hover(row("Climbing"))
-    :tap_row => tab.tap(row("Climbing"))
-    :tab_to_row => tab.press_in(row("Climbing"), "tab")
-    :click_toy => tab.click("Boulder")
-    :tap_toy => tab.tap("Boulder")
-    :click_pad => tab.click("Left pad: Climbing ramp")
-  }
-}
-
-// The caption, the figure, and the edge of a strut that has thickened since her birth.
-fn all_shown(tab: BrowserTab) -> (Text, TestColor) { (reading(tab), beside(tab, 8, 2.6)) }
-
-test "whatever is previewed, the slider shows its own week, until a preview is asked for again" {
+test "with any saddlebags, the advice names one with room, and the strut's own if that has any" {
   set_time_limit(2m)
+  (kid, strut, own, other) = each(
+    (Kid.pebble, "Left hind leg, shin, forward brace", "left", "right"),
+    (:cinder, "Right hind leg, shin, forward brace", "right", "left"),
+  )
 
-  // With no pointer, it's moved by a key.
-  pointer: Pointer? = each(some(Pointer.finger), some(Pointer.mouse), none)
-  tab = open_nursery()
-  raise_cinder(tab)
-  tab.type(slider, "0")
-  at_birth = all_shown(tab)
-  for asking in Asking.all {
-    tab.type(slider, "5")
-    ask(tab, asking)
-    preview = all_shown(tab)
-    expect preview.0.starts_with("When she's fresh") and preview.1 != at_birth.1
-
-    if pointer is some(it) { drag_to_birth(tab, it) } else { tab.press_in(slider, "home") }
-    wait(1s)
-    expect all_shown(tab) == at_birth and tab.count(css(".inviting")) == 0
-    ask(tab, asking)
-    expect all_shown(tab) == preview
+  // Each strut is on the side that she spares, where it takes full bags to go all the way.
+  tab = open_nursery(Story { ..lopsided(), kid })
+  tab.type("Strut", strut)
+  for in_own in 0..=3 {
+    tab.click("{in_own} in {own} bag")
+    for in_other in 0..=3 {
+      tab.click("{in_other} in {other} bag")
+      advice = text_of(tab, ".advice")
+      expect advice.contains("{own} side first") == (in_own < 3)
+      expect advice.contains("{other} side first") == (in_own == 3 and in_other < 3)
+    }
   }
-}
-
-test "a mouse that lets go of the slider over a toy hasn't asked for it, until it moves" {
-  set_time_limit(2m)
-  tab = open_nursery()
-  raise_cinder(tab)
-  (box, toy) = (tab.bounding_box(slider), tab.bounding_box("Seesaw"))
-  over_toy = at(toy.x + 30.0 - box.x, toy.y + 30.0 - box.y)
-  press_for(tab, :mouse, slider, 0s, point: at(box.width - 8.0, 9.0), path: [over_toy])
-  wait(1s)
-  expect reading(tab) == "X-ray at birth | 500 of 1,000 mg"
-  tab.hover("Seesaw")
-  expect reading(tab).starts_with("When she's fresh, the seesaw loads")
 }

@@ -1,9 +1,64 @@
 import test_tabs { BrowserTab, css, wait }
 
-import ../rules/stories { floated_for, flown, well_raised }
-import ../visits { agree_to_start_over, open_nursery, save_elsewhere, saved, skip_a_week, text_of }
+import ../rules/nursery { Story }
+import ../rules/stories { floated_for, flown, pebble_after, well_raised }
+import ../visits {
+  agree_to_start_over, open_nursery, save_elsewhere, saved, skip_a_week, text_of, wait_for,
+}
 
 with test_tabs
+
+test "starting over asks first, and then forgets the weeks and the plan" {
+  set_time_limit(2m)
+  tab = open_nursery()
+  tab.click("Rich")
+  skip_a_week(tab)
+  tab.click("New kid")
+  tab.click("Raise Cinder")
+  expect tab.is_visible("Pebble's 1 week of play will be forgotten.")
+  tab.press("escape")
+  expect tab.is_visible("Play week 2")
+
+  // This time it's done in the middle of a week.
+  tab.click("Play week 2")
+  tab.click("New kid")
+  tab.click("Raise Cinder")
+  agree_to_start_over(tab)
+  wait(1s)
+  expect tab.is_visible("Cinder would rather float") and tab.is_visible("Play week 1")
+  expect text_of(tab, ".segmented [aria-pressed=true]") == "0 | 0 | Hearty"
+
+  // Bouncing is what Cinder likes least.
+  expect text_of(tab, "b.comfort") == "60 | 66 | 64"
+}
+
+test "starting over names the weeks and days that would be lost, and declining keeps them" {
+  (days, lost) = each((1, "1 day"), (3, "3 days"), (9, "1 week and 2 days"))
+  tab = open_nursery(pebble_after(days))
+  tab.click("New kid")
+  tab.click("Raise Toffee")
+  expect tab.is_visible("Pebble's {lost} of play will be forgotten.")
+  tab.press("escape")
+  expect saved(tab) == pebble_after(days)
+}
+
+test "no day begins while the keeper is asked about starting over" {
+  set_time_limit(2m)
+  tab = open_nursery()
+  tab.click("Play week 1")
+  tab.click("New kid")
+  tab.click("Raise Toffee")
+  wait(15s)
+  expect tab.is_visible("Pebble's 1 day of play will be forgotten.")
+  if each(true, false) {
+    tab.click("Start over")
+    wait(15s)
+    expect tab.is_visible("Toffee would rather float") and tab.count(css("dialog[open]")) == 0
+  } else {
+    tab.press("escape")
+    wait_for(tab, "Tuesday morning")
+  }
+}
 
 test "agreeing to give up one kid doesn't give up another that a second tab has raised since" {
   tab = open_nursery(floated_for(1, :pebble))

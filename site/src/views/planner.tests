@@ -1,6 +1,9 @@
-import test_tabs { css, wait }
+import test_tabs { css, role, wait }
 
-import ../visits { open_nursery, text_of }
+import ../rules/keepers { habits }
+import ../rules/nursery { Deed, Story }
+import ../rules/plan { Plan }
+import ../visits { open_nursery, store_plan, text_of }
 
 with test_tabs
 
@@ -38,4 +41,12 @@ test "the keyboard can find out that the food store can run out" {
   tab.press_in("3 in right bag", "tab")
   wait(1s)
   expect text_of(tab, "[role=tooltip]").ends_with("and the store can run out.")
+}
+
+test "the days that she has lived show what they were, whatever the plan now says" {
+  tab = open_nursery(Story { deeds: List.filled(3, Deed.play_day(habits(0))) })
+  plan = Plan { rest_days: [true, false, false, true, false, false, false] }
+  store_plan(tab, plan)
+  expect text_of(tab, ".day small") == "Play | Play | Rest | Rest | Play | Play | Play"
+  expect tab.is_disabled("Rest on Wednesday") and tab.is_enabled("Rest on Thursday")
 }

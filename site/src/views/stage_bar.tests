@@ -5,8 +5,8 @@ import ../draw/scenery
 import ../rules/plan { warm_pad }
 import ../rules/stories { cinder_after, pebble_after }
 import ../visits {
-  days_saved, expect_wednesday_goat, open_nursery, open_on_phone, save_elsewhere, saved,
-  skip_a_week, skip_days, text_of, wait_for,
+  days_saved, expect_wednesday_goat, open_nursery, open_on_phone, save_elsewhere, skip_a_week,
+  skip_days, text_of, wait_for,
 }
 
 with test_tabs
@@ -113,15 +113,6 @@ test "Stop tonight on Sunday just ends the week" {
   tab.click("Stop tonight")
   wait(10s)
   expect text_of(tab, ".caption strong") == "Week 1: 11 games, 1 float" and days_saved(tab) == 7
-}
-
-test "the next day ends a checkup" {
-  set_time_limit(2m)
-  tab = open_nursery(cinder_after(73))
-  tab.click("Earth checkup")
-  tab.press("escape")
-  skip_days(tab, ["Thursday"])
-  expect saved(tab).map(story => story.replay().checkup is none) == true
 }
 
 test "no Play button is ever where Skip or Stop tonight was, at any width" {

@@ -4,8 +4,10 @@ import ../pixels { beside }
 import ../rules/keepers { habits }
 import ../rules/nursery { Deed, Story }
 import ../rules/plan { Floor, Plan }
-import ../rules/stories { flown, followed_by, lopsided, well_raised }
-import ../visits { agree_to_start_over, open_nursery, save_elsewhere, skip_a_week, text_of }
+import ../rules/stories { cinder_after, flown, followed_by, lopsided, well_raised }
+import ../visits {
+  agree_to_start_over, open_nursery, save_elsewhere, saved, skip_a_week, skip_days, text_of,
+}
 
 with test_tabs
 
@@ -148,4 +150,32 @@ test "whatever another tab does, a report opens only when it's asked for in this
 
   tab.click("Earth checkup")
   expect tab.count(css(".report")) == 1
+}
+
+test "she can pass her checkup midweek and fly, and the ending counts only the days that she lived" {
+  set_time_limit(2m)
+  tab = open_nursery(cinder_after(72))
+  expect text_of(tab, ".caption span") == "Change anything for the days that are left."
+  tab.click("Earth checkup")
+  expect text_of(tab, ".weakest :is(strong, span)")
+    == "Right hind leg, thigh, front wall | 98% of Earth strength"
+  expect tab.is_disabled("Fly to Earth")
+  tab.click("Back to the nursery")
+
+  save_elsewhere(tab, cinder_after(73))
+  expect text_of(tab, ".caption span").ends_with("Take her for her Earth checkup!")
+  tab.click("Earth checkup")
+  expect text_of(tab, ".weakest :is(strong, span)")
+    == "Right hind leg, thigh, front wall | 103% of Earth strength"
+  tab.click("Fly to Earth")
+  expect text_of(tab, ".ending dd") == "10 + 3 days | 99 | 5 | 21"
+}
+
+test "the next day ends a checkup" {
+  set_time_limit(2m)
+  tab = open_nursery(cinder_after(73))
+  tab.click("Earth checkup")
+  tab.press("escape")
+  skip_days(tab, ["Thursday"])
+  expect saved(tab).map(story => story.replay().checkup is none) == true
 }

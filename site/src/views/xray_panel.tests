@@ -1,28 +1,10 @@
 import test_tabs { css }
 
-import ../draw/point { at }
 import ../pixels { amber, beside, pale, violet }
-import ../rules/advice { hardest_presses }
-import ../rules/anatomy { strut_name }
-import ../rules/kid { Kid }
-import ../rules/nursery { Story }
-import ../rules/plan { Bags }
-import ../rules/stories { floated_for, four_weeks_of_diving, lopsided }
-import ../visits { click_xray, empty_the_nursery, open_nursery, skip_a_week, text_of }
+import ../rules/stories { cinder_after, flown, well_raised }
+import ../visits { empty_the_nursery, open_nursery, skip_a_week, text_of }
 
 with test_tabs
-
-test "the X-ray reads out a strut that's chosen from the list, or clicked" {
-  tab = open_nursery()
-  tab.type("Strut", "Left hind leg, shin, forward brace")
-  expect text_of(tab, ".reading > *") == "40% of Earth strength | 401 of 1,000 mg"
-  click_xray(tab, at(240.0, 380.0))
-  expect text_of(tab, ".reading > *") == ""
-
-  // The leftmost leg is her left hind, and this is the top right of the cross in its middle bone.
-  click_xray(tab, at(88.0, 161.0))
-  expect text_of(tab, ".reading > *") == "40% of Earth strength | 401 of 1,000 mg"
-}
 
 // Struts 8 and 32 are the front walls of her left fore and hind cannons, and she's born with 521
 // and 459 mg in them.
@@ -63,105 +45,21 @@ test "a strut that has been bounced on is drawn thicker" {
   expect beside(tab, 8, 2.0) == pale
 }
 
-test "the advice for a strut names its toy, and follows the saddlebags" {
-  tab = open_nursery()
-  tab.type("Strut", "Left hind leg, cannon, backward brace")
-  expect text_of(tab, ".advice b") == "tug rope"
-  expect text_of(tab, ".advice").ends_with("add rocks to her saddlebags, left side first.")
-  tab.click("2 in left bag")
-  expect text_of(tab, ".advice")
-    .ends_with("123% of Earth strength if she's fresh. Check again as she grows.")
-}
-
-test "the advice says to check again from a press of 100%, and to add rocks below that" {
-  tab = open_nursery()
-  tab.type("Strut", "Right hind leg, shin, forward brace")
-  expect text_of(tab, ".advice")
-    == "The climbing ramp presses it hardest. "
-      + "With today's bones, that presses it to 100% of Earth strength if she's fresh. "
-      + "Check again as she grows."
-  tab.type("Strut", "Left hind leg, shin, forward brace")
-  expect text_of(tab, ".advice")
-    == "The climbing ramp presses it hardest. "
-      + "With today's bones, that presses it to 79% of Earth strength. "
-      + "For a harder press, add rocks to her saddlebags, left side first."
-}
-
-test "a dive is advised where it presses hardest, whatever is on the pads" {
-  tab = open_nursery(four_weeks_of_diving())
-  if each(false, true) { empty_the_nursery(tab) }
-  tab.type("Strut", "Left hind leg, shin, front wall")
-  expect text_of(tab, ".reading span") == "887 of 1,000 mg"
-  expect text_of(tab, ".advice")
-    == "Diving presses it hardest, with the trampoline just right of the climbing ramp. "
-      + "With today's bones, that presses it to 100% of Earth strength if she's fresh. "
-      + "Check again as she grows."
-}
-
-test "any strut's advice gives the press that play gives it today, and not where it will end up" {
+test "after a midweek trip, that week's X-ray is the one at her trip, with the same counts" {
   set_time_limit(2m)
-  (story, bags) = each(
-    (Story {}, Bags {}),
-    (Story { kid: :toffee }, Bags { right: 1 }),
-    (Story { ..lopsided(), kid: :cinder }, Bags { left: 2 }),
-  )
-
-  tab = open_nursery(story)
-  tab.click("{bags.left} in left bag")
-  tab.click("{bags.right} in right bag")
-  goat = story.replay().goat
-  for id, press in hardest_presses(goat, bags) {
-    tab.type("Strut", strut_name(id))
-    mass = goat.body.struts[id].mass
-    today = "With today's bones, that presses it to {press / 10}% of Earth strength"
-    expected: Text = if mass >= 1000 {
-      "It's strong enough, but it will thin if it isn't used."
-    } else if press <= mass {
-      "Even that is too light to thicken it now, so add rocks to her saddlebags, left side first."
-    } else if press < 1000 {
-      "{today}. For a harder press, add rocks to her saddlebags, left side first."
-    } else {
-      "{today} if she's fresh. Check again as she grows."
-    }
-
-    // The first sentence names the game. Another test checks which bag is named.
-    (game, rest) = text_of(tab, ".advice").cut_text(". ")
-    expect game.contains("presses it hardest") and not game.bytes.any(c => c.is_digit())
-    expect rest?.replace("right side", "left side") == expected
-  }
+  tab = open_nursery(cinder_after(73))
+  tab.click("Earth checkup")
+  expect text_of(tab, ".exposure") == "X-ray so far in week 11: 36 thicker, 4 thinner"
+  tab.click("Fly to Earth")
+  expect text_of(tab, ".exposure") == "X-ray at her trip: 36 thicker, 4 thinner"
+  tab.type("Week of the X-ray", "10")
+  expect text_of(tab, ".exposure").starts_with("X-ray after week 10: ")
 }
 
-test "with any saddlebags, the advice names one with room, and the strut's own if that has any" {
+test "after a trip at the end of a week, the X-ray still names that week" {
   set_time_limit(2m)
-  (kid, strut, own, other) = each(
-    (Kid.pebble, "Left hind leg, shin, forward brace", "left", "right"),
-    (:cinder, "Right hind leg, shin, forward brace", "right", "left"),
-  )
-
-  // Each strut is on the side that she spares, where it takes full bags to go all the way.
-  tab = open_nursery(Story { ..lopsided(), kid })
-  tab.type("Strut", strut)
-  for in_own in 0..=3 {
-    tab.click("{in_own} in {own} bag")
-    for in_other in 0..=3 {
-      tab.click("{in_other} in {other} bag")
-      advice = text_of(tab, ".advice")
-      expect advice.contains("{own} side first") == (in_own < 3)
-      expect advice.contains("{other} side first") == (in_own == 3 and in_other < 3)
-    }
-  }
-}
-
-test "the slider looks back at earlier X-rays, until another week is played" {
-  tab = open_nursery(floated_for(2, :pebble))
-  tab.type("Strut", "Left foreleg, cannon, front wall")
-  expect text_of(tab, ".reading span") == "451 of 1,000 mg"
-  tab.type("Week of the X-ray", "1")
-  expect text_of(tab, ".exposure") == "X-ray after week 1: 0 thicker, 48 thinner"
-  expect text_of(tab, ".reading span") == "486 of 1,000 mg"
-  tab.type("Week of the X-ray", "0")
-  expect text_of(tab, ".exposure, .reading span") == "X-ray at birth | 521 of 1,000 mg"
-  skip_a_week(tab)
-  expect text_of(tab, ".exposure").starts_with("X-ray after week 3")
-  expect tab.value("Week of the X-ray") == "3"
+  story = well_raised()
+  tab = open_nursery(flown(story))
+  expect tab.is_visible("Pebble is standing on Earth")
+  expect text_of(tab, ".exposure").starts_with("X-ray after week {story.deeds.size}: ")
 }
