@@ -84,3 +84,19 @@ test "after Wednesday, every panel counts her three days" {
   tab = open_nursery(pebble_after(3))
   expect_wednesday_goat(tab)
 }
+
+test "a day of rest has its own captions, and Fast lasts from show to show, until a reload" {
+  set_time_limit(2m)
+  tab = open_nursery()
+  for control in ["Rest on Monday", "Play Monday"] { tab.click(control) }
+  expect text_of(tab, ".caption span")
+    == "She rests, and tonight her struts can build three times as fast."
+  wait_for(tab, "Monday night")
+  expect text_of(tab, ".caption span") == "Struts: 0 thicker, 48 thinner."
+  wait(3s)
+  for control in ["Play Tuesday", "Fast", "Skip", "Play Wednesday"] { tab.click(control) }
+  expect tab.attribute("Fast", "aria-pressed") == "true"
+  tab.reload()
+  tab.click("Play Thursday")
+  expect tab.attribute("Fast", "aria-pressed") == "false"
+}

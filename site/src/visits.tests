@@ -4,6 +4,7 @@ import test_tabs { BrowserTab, becomes_true, css, open_blank_tab, wait }
 
 import ./draw/point { Point, at }
 import ./pixels { in_pixels }
+import ./rules/anatomy { strut_name }
 import ./rules/nursery { Story }
 import ./rules/plan { Plan }
 
@@ -50,6 +51,18 @@ pub fn expect_wednesday_goat(tab: BrowserTab) {
 }
 
 pub fn text_of(tab: BrowserTab, selector: Literal) -> Text { tab.texts(css(selector)).join(" | ") }
+
+// The toy on each pad, from left to right.
+pub fn pads(tab: BrowserTab) -> List<Text> {
+  [0, 1, 2].map(pad => {
+    label = tab.attribute(css("#pad-{pad} .spot"), "aria-label") else panic("a pad has a label")
+    label.cut_text(": ").1 else ""
+  })
+}
+
+pub fn is_hand_empty(tab: BrowserTab) -> Bool { tab.count(css(".carried, .inviting")) == 0 }
+
+pub fn chosen_strut(tab: BrowserTab) -> Text? { strut_name(try tab.value("Strut").to_int()) }
 
 // A game's row, under the pads.
 pub fn row(game: Str) -> Text { css(".appeal", showing: game) }

@@ -2,6 +2,7 @@ import test_tabs { css }
 
 import ../rules/nursery { Story }
 import ../rules/plan { Bags, Plan, Ration }
+import ../rules/stories { cinder_after }
 import ../visits { empty_the_nursery, open_nursery, skip_a_week, text_of }
 
 with test_tabs
@@ -45,4 +46,13 @@ test "the diary gives each change of rocks or feed, in order" {
   expect cells[8] == "Week 1" and cells[13] == "Hearty; Rich from Thu; Light from Sat"
   expect cells[12]
     == "0 left, 0 right; 0 left, 1 right from Tue; 0 left, 0 right from Wed; 0 left, 2 right from Sun"
+}
+
+test "the diary has 25 weeks to a page" {
+  set_time_limit(2m)
+  tab = open_nursery(cinder_after(200))
+  titles = css(".diary tbody tr > :first-child")
+  expect tab.texts(titles) == ["Week 29 (4 days)"] + List.filled_by(24, i => "Week {28 - i}")
+  tab.click("Next page")
+  expect tab.texts(titles) == ["Week 4", "Week 3", "Week 2", "Week 1"]
 }

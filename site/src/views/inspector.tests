@@ -111,3 +111,13 @@ test "with any saddlebags, the advice names one with room, and the strut's own i
     }
   }
 }
+
+test "with full bags, the advice for a strut that's shielded by its walls is to keep at it" {
+  tab = open_nursery(lopsided())
+  for control in ["3 in left bag", "3 in right bag"] { tab.click(control) }
+  tab.type("Strut", "Left hind leg, shin, forward brace")
+  expect text_of(tab, ".reading span") == "351 of 1,000 mg"
+  expect text_of(tab, ".advice")
+    == "The climbing ramp presses it hardest. "
+      + "Keep at it. It will take more of her weight as it thickens."
+}

@@ -3,7 +3,8 @@ import test_tabs { BrowserTab, css, wait }
 import ../rules/nursery { Story }
 import ../rules/stories { floated_for, flown, pebble_after, well_raised }
 import ../visits {
-  agree_to_start_over, open_nursery, save_elsewhere, saved, skip_a_week, text_of, wait_for,
+  agree_to_start_over, chosen_strut, is_hand_empty, open_nursery, save_elsewhere, saved,
+  skip_a_week, text_of, wait_for,
 }
 
 with test_tabs
@@ -153,4 +154,14 @@ test "a kid with no weeks is swapped without a question, even after a checkup" {
   tab.click("New kid")
   tab.click("Raise Toffee")
   expect saved(tab) == Story { kid: :toffee } and tab.is_visible("Toffee would rather float")
+}
+
+test "a new kid begins with an empty hand, no strut chosen and nothing previewed" {
+  tab = open_nursery()
+  tab.click("Boulder")
+  tab.type("Strut", "Left foreleg, cannon, front wall")
+  for control in ["New kid", "Raise Toffee"] { tab.click(control) }
+  tab.hover(css("h1"))
+  expect is_hand_empty(tab) and chosen_strut(tab) is none
+  expect text_of(tab, ".exposure") == "X-ray at birth. Point at a toy to see what it loads."
 }

@@ -1,9 +1,11 @@
-import test_tabs { BrowserTab, css, wait }
+import test_tabs { BrowserTab, css, role, wait }
 
 import ../pixels { amber, beside }
 import ../rules/plan { Plan }
 import ../rules/stories { four_weeks_of_diving }
-import ../visits { open_nursery, open_on_phone, row, save_elsewhere, store_plan, text_of }
+import ../visits {
+  is_hand_empty, open_nursery, open_on_phone, row, save_elsewhere, store_plan, text_of,
+}
 
 with test_tabs
 
@@ -115,4 +117,24 @@ test "a row's preview ends if its game is taken away, and doesn't come back with
   tab.hover(css("h1"))
   store_plan(tab, none)
   expect tab.is_visible(row("Diving")) and shows_week_4(tab)
+}
+
+test "a toy that's pointed at stops being previewed once the keeper is done with the toys" {
+  tab = open_nursery(four_weeks_of_diving())
+  tab.hover("Trampoline")
+  expect exposure(tab) == bouncing
+  for (control, key) in each(
+    [("Boulder", "escape")].list(),
+    [("Boulder", "enter"), ("Right pad: empty", "enter")].list(),
+  ) {
+    tab.press_in(control, key)
+  }
+
+  expect shows_week_4(tab)
+}
+
+test "a second click lets go of a toy, but it's still previewed while it's pointed at" {
+  tab = open_nursery(four_weeks_of_diving())
+  for _ in 0..2 { tab.click("Trampoline") }
+  expect is_hand_empty(tab) and exposure(tab) == bouncing
 }

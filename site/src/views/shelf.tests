@@ -2,18 +2,11 @@ import test_tabs { BrowserTab, css, wait }
 
 import ../draw/point { Point, at }
 import ../visits {
-  Pointer, empty_the_nursery, open_nursery, open_on_phone, press_for, skip_a_week, store_plan,
-  text_of,
+  Pointer, empty_the_nursery, is_hand_empty, open_nursery, open_on_phone, pads, press_for,
+  skip_a_week, store_plan, text_of,
 }
 
 with test_tabs
-
-fn pads(tab: BrowserTab) -> List<Text> {
-  [0, 1, 2].map(pad => {
-    label = tab.attribute(css("#pad-{pad} .spot"), "aria-label") else panic("a pad has a label")
-    label.cut_text(": ").1 else ""
-  })
-}
 
 test "a toy is picked up and put on a pad, and is still there after a reload" {
   tab = open_nursery()
@@ -46,6 +39,24 @@ test "a toy is let go by Escape, or by a second click" {
   expect tab.count(css(".inviting")) == 0
 }
 
+test "playing a day, or a checkup, empties the hand and leaves the pads as they were" {
+  tab = open_nursery()
+  tab.click("Boulder")
+  expect not is_hand_empty(tab)
+  for control in each(["Play Monday", "Skip"], ["Earth checkup", "Back to the nursery"]) {
+    tab.click(control)
+  }
+
+  expect pads(tab) == ["Climbing ramp", "Trampoline", "empty"] and is_hand_empty(tab)
+}
+
+test "the keyboard picks a toy up, and puts it on a pad" {
+  tab = open_nursery()
+  tab.press_in("Boulder", "enter")
+  tab.press_in("Middle pad: Trampoline", "space")
+  expect pads(tab) == ["Climbing ramp", "Boulder", "empty"] and is_hand_empty(tab)
+}
+
 test "a toy can be dragged to a pad, and one that's dropped elsewhere stays where it was" {
   tab = open_nursery()
   tab.drag("Tug rope", css("#pad-2"))
@@ -76,8 +87,6 @@ fn lift_by_finger(tab: BrowserTab, toy: Str) {
 }
 
 fn slide_to_pad(tab: BrowserTab, pad: Int) { tab.finger_move(css("#pad-{pad}"), 30.0, 30.0) }
-
-fn is_hand_empty(tab: BrowserTab) -> Bool { tab.count(css(".carried, .inviting")) == 0 }
 
 fn scrolled(tab: BrowserTab) -> F64 { -tab.bounding_box(css("html")).y }
 

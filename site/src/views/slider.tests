@@ -7,8 +7,8 @@ import ../rules/nursery { Story }
 import ../rules/plan { Plan }
 import ../rules/stories { cinder_after, cinder_plan, floated_for }
 import ../visits {
-  Pointer, open_nursery, open_on_phone, press_for, row, save_elsewhere, skip_a_week, store_plan,
-  text_of,
+  Pointer, chosen_strut, open_nursery, open_on_phone, press_for, row, save_elsewhere, skip_a_week,
+  store_plan, text_of,
 }
 
 with test_tabs
@@ -60,6 +60,20 @@ test "the slider's Now is the week so far, and each new day brings it back there
   })
 
   expect text_of(tab, ".reading span") == "476 of 1,000 mg"
+}
+
+test "an earlier week has no advice, and a checkup brings the slider back to Now" {
+  set_time_limit(2m)
+  tab = open_nursery()
+  raise_cinder(tab)
+  expect tab.count(css(".advice")) == 1
+  tab.type(slider, "2")
+  expect reading(tab) == "X-ray after week 2: 48 thicker, 0 thinner | 637 of 1,000 mg"
+  expect tab.count(css(".advice")) == 0
+  for control in ["Earth checkup", "Back to the nursery"] { tab.click(control) }
+  expect tab.value(slider) == "5"
+  expect reading(tab) == "X-ray after week 5: 46 thicker, 0 thinner | 692 of 1,000 mg"
+  expect chosen_strut(tab) == "Right hind leg, thigh, front wall"
 }
 
 test "a finger on the slider ends a row's preview, and another tap on the row brings it back" {

@@ -6,7 +6,8 @@ import ../rules/nursery { Deed, Story }
 import ../rules/plan { Floor, Plan }
 import ../rules/stories { cinder_after, flown, followed_by, lopsided, well_raised }
 import ../visits {
-  agree_to_start_over, open_nursery, save_elsewhere, saved, skip_a_week, skip_days, text_of,
+  agree_to_start_over, chosen_strut, open_nursery, save_elsewhere, saved, skip_a_week, skip_days,
+  text_of,
 }
 
 with test_tabs
@@ -178,4 +179,14 @@ test "the next day ends a checkup" {
   tab.press("escape")
   skip_days(tab, ["Thursday"])
   expect saved(tab).map(story => story.replay().checkup is none) == true
+}
+
+test "on Earth there's no checkup, and a strut is read out with no advice" {
+  set_time_limit(2m)
+  tab = open_nursery(cinder_after(73))
+  for control in ["Earth checkup", "Fly to Earth"] { tab.click(control) }
+  expect chosen_strut(tab) is none and not tab.is_visible("Earth checkup")
+  tab.type("Strut", "Right hind leg, thigh, front wall")
+  expect text_of(tab, ".reading > *") == "103% of Earth strength | 1,039 of 1,000 mg"
+  expect tab.count(css(".advice")) == 0
 }
