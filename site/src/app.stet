@@ -6,6 +6,7 @@ import widgets/tooltips
 import ./hand
 import ./keeper
 import ./playback
+import ./preview
 import ./taps
 import ./views/calcium { CalciumPanel }
 import ./views/diary { Diary }
@@ -34,7 +35,7 @@ view Page() {
   <div
     class="page dark"
     on.mount={taps.watch(element)}
-    on.pointermove={hand.move_pointer(event.handle)}
+    on.pointermove={preview.move_pointer(event.handle)}
     on.keydown.escape={hand.let_go()}
   >
     <Masthead/>

@@ -1,38 +1,13 @@
-// The toy that the keeper has picked up, by a click or by dragging it, and what they're looking at.
+// The toy that the keeper has picked up, by a click or by dragging it.
 import browser
 import page { Rect }
 import extra/sortable/dragging
 
 import ./keeper
-import ./rules/games { Game, Offer, game_on }
+import ./preview
 import ./rules/plan { Pad, Toy, pad_count }
 
 pub var held: Toy? = none
-
-// A game's row is reached by Tab or a tap, and the pointer may be somewhere else meanwhile.
-pub type Look = pointed_toy(Toy) | pointed_row(Offer) | reached_row(Offer)
-
-fn is_by_pointer(look: Look) -> Bool { look is not :reached_row(_) }
-
-// The pointer and the focus each have at most one, and the later is last.
-var looks: List<Look> = []
-
-// From when previews are ended until the pointer next moves, what's under it wasn't asked for.
-var is_pointer_idle = false
-
-// The X-ray previews this game.
-pub live considered: Game? = if @held is some(toy) {
-  game_on(toy)
-} else {
-  @looks.last_where(look => not (@is_pointer_idle and is_by_pointer(look))).map(game_in)
-}
-
-fn game_in(look: Look) -> Game {
-  match look {
-    :pointed_toy(toy) => game_on(toy)
-    :pointed_row(offer) | :reached_row(offer) => offer.game
-  }
-}
 
 // A press that began on a pad with a toy in the hand puts it there, if it ends where the pad was.
 data Placing { toy: Toy, pad: Pad, box: Rect, began: MonotonicTime }
@@ -93,26 +68,12 @@ pub fn lift_finger(x: F64, y: F64, has_slid: Bool) -> Bool {
 pub fn let_go() {
   @held = none
   @placing = none
-  @looks.retain(look => look is not :pointed_toy(_))
+  preview.look_away_from_toys()
 }
 
-pub fn look_at(look: Look) {
-  @looks.retain(other => is_by_pointer(other) != is_by_pointer(look))
-  @looks.push(look)
-}
-
-pub fn look_away(look: Look) { @looks.retain(other => other != look) }
-
-pub fn end_previews() {
+pub fn interrupt() {
   @drag.stop()
   let_go()
-  @looks.clear()
-  @is_pointer_idle = true
-}
-
-// A move that's pressed down may still be dragging the slider.
-pub fn move_pointer(handle: EventHandle) {
-  if browser.event_of(handle)?.as<MouseEvent>()?.buttons == 0 { @is_pointer_idle = false }
 }
 
 pub fn pick_up_or_let_go(toy: Toy) {

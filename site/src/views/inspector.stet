@@ -2,6 +2,7 @@
 import ../hand
 import ../keeper
 import ../playback
+import ../preview
 import ../rules/advice { advise, bag_to_fill }
 import ../rules/anatomy { StrutId, strut_count, strut_name }
 import ../rules/games { toy_for }
@@ -18,7 +19,8 @@ pub live week_viewed = max(keeper.weeks.size - @weeks_back, 0)
 
 fn slide_to(week: Int) {
   @weeks_back = max(keeper.weeks.size - week, 0)
-  hand.end_previews()
+  hand.interrupt()
+  preview.end_all()
 
   // A finger's drag leaves the focus behind, and a row that kept it wouldn't hear its next tap.
   Window.focus("time-lapse")

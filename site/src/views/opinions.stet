@@ -1,8 +1,8 @@
 // Under her bed is her energy, and under each pad is what she thinks of its games.
 import page
 
-import ../hand { Look }
 import ../playback
+import ../preview { Look }
 import ../rules/goat { Pastime }
 import ../rules/mood { Opinion, floating_appeal }
 import ../rules/plan { pad_count }
@@ -43,7 +43,7 @@ view Appeal(opinion: Opinion) {
 
   // A row that's taken away doesn't hear the pointer or the focus leave it.
   task end_preview_with_the_row {
-    on_exit(() => for look in [@pointed, @reached] { hand.look_away(look) })
+    on_exit(() => for look in [@pointed, @reached] { preview.look_away(look) })
     await until false
   }
 
@@ -56,11 +56,11 @@ view Appeal(opinion: Opinion) {
     tabindex="0"
     data-tip="She picks the game with the most novelty plus comfort. At {floating_appeal} or less, she'd rather float."
     data-tip-side={if opinion.offer.game == :bounce { "top" } else { "bottom" }}
-    on.pointerenter={hand.look_at(@pointed)}
-    on.pointerleave={hand.look_away(@pointed)}
+    on.pointerenter={preview.look_at(@pointed)}
+    on.pointerleave={preview.look_away(@pointed)}
     on.pointerdown={@was_tapped = event.touch or event.pen}
-    on.focus={if @was_tapped or page.exists(".appeal:focus-visible") { hand.look_at(@reached) }}
-    on.blur={hand.look_away(@reached)}
+    on.focus={if @was_tapped or page.exists(".appeal:focus-visible") { preview.look_at(@reached) }}
+    on.blur={preview.look_away(@reached)}
   >
     <p>
       <strong>{opinion.offer.game.label}</strong>

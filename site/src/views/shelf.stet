@@ -6,6 +6,7 @@ import ../draw/point { at }
 import ../draw/toys
 import ../hand
 import ../playback
+import ../preview
 import ../rules/games { game_on }
 import ../rules/plan { Toy }
 
@@ -44,8 +45,8 @@ view ToyCard(toy: Toy) {
     aria-pressed={hand.held == toy}
     disabled={playback.is_playing}
     on.pointerdown={if not playback.is_playing { hand.press_toy(toy, event.handle) }}
-    on.pointerenter={hand.look_at(:pointed_toy(toy))}
-    on.pointerleave={hand.look_away(:pointed_toy(toy))}
+    on.pointerenter={preview.look_at(:pointed_toy(toy))}
+    on.pointerleave={preview.look_away(:pointed_toy(toy))}
     on.click={hand.pick_up_or_let_go(toy)}
   >
     <ToyPicture toy={toy}/>

@@ -10,22 +10,26 @@ import ../film { Film }
 import ../hand
 import ../keeper
 import ../playback
+import ../preview
 import ../rules/advice { forecast }
-import ../rules/games { Game, toy_for }
+import ../rules/games { Game, game_on, toy_for }
 import ../rules/goat { Goat }
 import ./inspector { Inspector }
 
 data Exposure { film: Film, caption: Text }
 
+// A toy in the hand comes before one that's only looked at.
+live previewed: Game? = hand.held.map(game_on) else preview.game
+
 live exposure = if playback.beat is some(beat) {
   Exposure { film: beat.film, caption: "Live X-ray" }
-} else if hand.considered is some(game) {
-  preview(game)
+} else if @previewed is some(game) {
+  if_played(game)
 } else {
   after_week(inspector.week_viewed)
 }
 
-fn preview(game: Game) -> Exposure {
+fn if_played(game: Game) -> Exposure {
   loads = film.of_presses(playback.goat, forecast(playback.goat, game, playback.plan.bags))
   struts = loads.count(:thickening).with_noun("strut", "struts")
   subject = if toy_for(game) is some(toy) { "the {toy.label}" } else { "{game.label}" }
