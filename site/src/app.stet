@@ -3,7 +3,7 @@ import browser
 import widgets/dialog
 import widgets/tooltips
 
-import ./hand
+import ./gestures
 import ./keeper
 import ./playback
 import ./preview
@@ -36,7 +36,7 @@ view Page() {
     class="page dark"
     on.mount={taps.watch(element)}
     on.pointermove={preview.move_pointer(event.handle)}
-    on.keydown.escape={hand.let_go()}
+    on.keydown.escape={gestures.leave_toys()}
   >
     <Masthead/>
     if keeper.is_save_unreadable {

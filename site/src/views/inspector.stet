@@ -1,5 +1,5 @@
 // What the X-ray says about one strut.
-import ../hand
+import ../gestures
 import ../keeper
 import ../playback
 import ../preview
@@ -19,7 +19,8 @@ pub live week_viewed = max(keeper.weeks.size - @weeks_back, 0)
 
 fn slide_to(week: Int) {
   @weeks_back = max(keeper.weeks.size - week, 0)
-  hand.interrupt()
+  gestures.stop_dragging()
+  gestures.leave_toys()
   preview.end_all()
 
   // A finger's drag leaves the focus behind, and a row that kept it wouldn't hear its next tap.

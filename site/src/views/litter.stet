@@ -5,7 +5,7 @@ import widgets/dialog
 import ../draw/figure
 import ../draw/pen { pen_for }
 import ../draw/pose { Pose }
-import ../hand
+import ../gestures
 import ../keeper
 import ../playback
 import ../rules/kid { Kid }
@@ -40,7 +40,7 @@ action adopt(kid: Kid) {
   }
 
   playback.end()
-  hand.let_go()
+  gestures.leave_toys()
   inspector.choose(none)
 }
 

@@ -4,6 +4,7 @@ import browser
 import ../draw/pen { pen_for }
 import ../draw/point { at }
 import ../draw/toys
+import ../gestures
 import ../hand
 import ../playback
 import ../preview
@@ -23,12 +24,16 @@ pub view Shelf() {
   <section
     class="shelf"
     aria-label="Toys"
-    on.touchmove={if hand.drag.is_lifted { event.prevent_default() }}
+    on.touchmove={if gestures.drag.is_lifted { event.prevent_default() }}
   >
     for toy in Toy.all { <ToyCard toy={toy}/> }
   </section>
-  if hand.drag.is_lifted and hand.held is some(toy) {
-    <div class="carried" style.left="{hand.drag.pointer.x}px" style.top="{hand.drag.pointer.y}px">
+  if gestures.drag.is_lifted and hand.held is some(toy) {
+    <div
+      class="carried"
+      style.left="{gestures.drag.pointer.x}px"
+      style.top="{gestures.drag.pointer.y}px"
+    >
       <ToyPicture key={toy} toy={toy}/>
     </div>
   }
@@ -44,10 +49,10 @@ view ToyCard(toy: Toy) {
     aria-description="{builds(toy)}. Novelty {@novelty}."
     aria-pressed={hand.held == toy}
     disabled={playback.is_playing}
-    on.pointerdown={if not playback.is_playing { hand.press_toy(toy, event.handle) }}
+    on.pointerdown={if not playback.is_playing { gestures.press_toy(toy, event.handle) }}
     on.pointerenter={preview.look_at(:pointed_toy(toy))}
     on.pointerleave={preview.look_away(:pointed_toy(toy))}
-    on.click={hand.pick_up_or_let_go(toy)}
+    on.click={gestures.click_toy(toy)}
   >
     <ToyPicture toy={toy}/>
     <strong>{toy.label}</strong>

@@ -5,6 +5,7 @@ import icons { Icon }
 import ../draw/pen { pen_for, sharpness }
 import ../draw/scene { Scene }
 import ../draw/scenery
+import ../gestures
 import ../hand
 import ../keeper
 import ../playback
@@ -44,7 +45,7 @@ pub view Stage() {
       on.mount={await animate(element)}
     ></canvas>
     if not playback.is_playing {
-      <div class="pads" on.touchmove={if hand.drag.is_lifted { event.prevent_default() }}>
+      <div class="pads" on.touchmove={if gestures.drag.is_lifted { event.prevent_default() }}>
         for pad in 0..pad_count { <PadButton pad={pad}/> }
       </div>
     }
@@ -57,19 +58,6 @@ table pad_name(pad: Pad) -> Str {
   else => "Right pad"
 }
 
-// Unlike the pointer's events, this one still comes once the page has begun to scroll, though it
-// then can't be canceled.
-fn hear_fingers(button: HTMLButtonElement) {
-  button.on_touchend(event => {
-    finger = event.changed_touches.first() else return
-    if not hand.lift_finger(finger.client_x, finger.client_y, not event.cancelable) { return }
-
-    // A click would pick the toy up again, but it would also have moved the focus.
-    if event.cancelable { event.prevent_default() }
-    button.focus(prevent_scroll: true)
-  })
-}
-
 view PadButton(pad: Pad) {
   live toy = keeper.next_plan.floor.toys[pad]
 
@@ -78,9 +66,9 @@ view PadButton(pad: Pad) {
       class="plain spot"
       aria-label="{pad_name(pad)}: {@toy?.label else "empty"}"
       disabled={@toy is none and hand.held is none}
-      on.mount={hear_fingers(element)}
-      on.pointerdown={hand.press_pad(pad, event.handle)}
-      on.click={hand.touch_pad(pad)}
+      on.mount={gestures.watch_pad(element)}
+      on.pointerdown={gestures.press_pad(pad, event.handle)}
+      on.click={gestures.click_pad(pad)}
     >
       if hand.held is not none {
         <span>"Put it here"</span>

@@ -2,7 +2,7 @@
 import icons { Icon }
 
 import ../beats { Beat, day_names }
-import ../hand
+import ../gestures
 import ../keeper
 import ../playback { Span }
 import ../rules/anatomy { strut_name }
@@ -30,7 +30,7 @@ view Controls() {
   fn play(span: Span) {
     if taps.is_stray() { return }
     @last_played = span
-    hand.let_go()
+    gestures.leave_toys()
     playback.play(span)
 
     // The button is now disabled, and would lose the focus.

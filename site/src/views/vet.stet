@@ -5,7 +5,7 @@ import widgets/dialog
 
 import ../draw/pen { sharpness }
 import ../draw/weigh_in
-import ../hand
+import ../gestures
 import ../keeper
 import ../motion
 import ../playback
@@ -24,7 +24,7 @@ task close_with_the_checkup {
 }
 
 fn begin() {
-  hand.let_go()
+  gestures.leave_toys()
   keeper.examine()
   inspector.view_latest()
   inspector.choose(keeper.nursery.checkup?.weakest)
