@@ -1,19 +1,15 @@
 // Plays the days that the keeper has asked for. Each is saved as it's first shown or skipped, so a
 // reload loses the rest of its show, and leaves the later days unplayed. The panels read the goat
 // and the plan from here, so that they all follow it together.
-import math { pi }
 
-import ./beats { Beat, Part, beats_of, seconds_for }
-import ./draw/choreography { Move, asleep, leap, playing, still_moment }
-import ./draw/pose { floating }
+import ./animation
+import ./beats { Beat, Part, beats_of }
 import ./keeper
-import ./motion
 import ./rules/nursery { Story }
 import ./rules/plan { days_in_week }
 import ./rules/week { Week, weeks_of }
 import ./taps
 
-const leap_seconds = 0.65
 const fast_speed = 3.0
 
 // This ends with the day that's being shown.
@@ -32,16 +28,6 @@ pub var is_stopping = false
 
 // The story as this tab left it when the day began.
 var seen = Story {}
-
-// The seconds since this beat began, and how she was holding herself then.
-var elapsed = leap_seconds
-var departure = floating(0.0)
-
-// For anyone who has asked for less motion, each beat is one still picture.
-var is_still = motion.is_unwanted()
-
-// This drives the stars and her drifting, and stops for a still picture.
-pub var clock = 0.0
 
 live all_beats = @shown_week.map(week => beats_of(week)) else []
 pub live beat: Beat? = @all_beats.get(@position)
@@ -67,34 +53,6 @@ pub live days_this_week = if @shown_week is some(week) {
   week.days
 } else {
   []
-}
-
-live duration = @beat.map(now => seconds_for(now.part, now.pastime)) else 1000.0
-pub live has_arrived = @is_still or @elapsed >= leap_seconds
-
-// A night fades in and out, so that a fast week doesn't flash.
-pub live darkness = if @beat?.part == :night and not @is_still {
-  (@elapsed / @duration * pi).sin()
-} else {
-  0.0
-}
-
-// During a game, the X-ray's marks pulse with her steps.
-pub live glow = if @beat?.pastime is some(:play(_)) and not @is_still { @move.strain } else { 1.0 }
-
-pub live move = if @has_arrived {
-  routine()
-} else {
-  Move { pose: leap(@departure, routine().pose, @elapsed / leap_seconds) }
-}
-
-fn routine() -> Move {
-  match @beat?.pastime else :float {
-    :play(offer) if @is_still => playing(offer, still_moment(offer.game))
-    :play(offer) => playing(offer, max(@elapsed - leap_seconds, 0.0) / (@duration - leap_seconds))
-    :float => Move { pose: floating(@clock) }
-    :nap => Move { pose: asleep(@clock) }
-  }
 }
 
 // A week is played up to Sunday, from whichever day is next.
@@ -156,10 +114,9 @@ fn show_latest_day() {
 }
 
 fn go_to(week: Week?, next: Int) {
-  @departure = @move.pose
-  @elapsed = 0.0
   @shown_week = week
   @position = next
+  animation.begin(@beat)
 }
 
 // `play_on` can't tell if another tab has started over and then played the very same days.
@@ -167,6 +124,10 @@ task give_way_to_another_tab {
   run while not keeper.story_so_far.is_as_far_as(@seen)
 
   @days_to_come = 0
+}
+
+fn speed() -> F64 {
+  if @is_paused { 0.0 } else if @is_fast and @is_playing { fast_speed } else { 1.0 }
 }
 
 task keep_time {
@@ -177,10 +138,7 @@ task keep_time {
     // A hidden tab gets no frames, so a long gap counts as a short one.
     seconds = min(now - last_frame, 250.0) / 1000.0
     last_frame = now
-    @is_still = motion.is_unwanted()
-    if not @is_still { @clock += seconds }
-    if @is_paused { continue }
-    @elapsed += if @is_fast and @is_playing { seconds * fast_speed } else { seconds }
-    if @is_playing and @elapsed >= @duration { advance() }
+    animation.pass(seconds, speed())
+    if animation.is_beat_over() { advance() }
   }
 }

@@ -2,6 +2,7 @@
 import browser
 import icons { Icon }
 
+import ../animation
 import ../draw/pen { pen_for, sharpness }
 import ../draw/scene { Scene }
 import ../draw/scenery
@@ -13,16 +14,16 @@ import ../rules/plan { Bags, Pad, pad_count }
 
 fn current_scene() -> Scene {
   pastime = playback.beat?.pastime else :float
-  is_asleep = pastime == :nap and playback.has_arrived
+  is_asleep = pastime == :nap and animation.has_arrived
   Scene {
     kid: playback.goat.kid,
     floor: playback.plan.floor,
     bags: if pastime == :nap { Bags {} } else { playback.plan.bags },
-    move: playback.move,
+    move: animation.move,
     pad_in_use: if pastime is :play(offer) { offer.pad } else { none },
     is_asleep,
-    darkness: playback.darkness,
-    seconds: playback.clock,
+    darkness: animation.darkness,
+    seconds: animation.clock,
   }
 }
 

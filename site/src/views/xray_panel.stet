@@ -2,6 +2,7 @@
 // week.
 import browser
 
+import ../animation
 import ../draw/lattice
 import ../draw/pen { pen_for, sharpness }
 import ../draw/point { at }
@@ -64,9 +65,9 @@ fn choose_at(event: PointerEvent) {
 fn keep_painted(canvas: HTMLCanvasElement) {
   pen = pen_for(canvas) else return
   loop {
-    painted = (@exposure, playback.glow, inspector.chosen)
-    xray.paint(pen, @exposure.film, playback.glow, inspector.chosen)
-    await until (@exposure, playback.glow, inspector.chosen) != painted
+    painted = (@exposure, animation.glow, inspector.chosen)
+    xray.paint(pen, @exposure.film, animation.glow, inspector.chosen)
+    await until (@exposure, animation.glow, inspector.chosen) != painted
   }
 }
 
