@@ -1,7 +1,5 @@
 // Plays the days that the keeper has asked for. Each is saved as it's first shown or skipped, so a
-// reload loses the rest of its show, and leaves the later days unplayed. The panels read the goat
-// and the plan from here, so that they all follow it together.
-
+// reload loses the rest of its show, and leaves the later days unplayed.
 import ./animation
 import ./beats { Beat, Part, beats_of }
 import ./keeper
@@ -13,13 +11,13 @@ import ./taps
 const fast_speed = 3.0
 
 // This ends with the day that's being shown.
-var shown_week: Week? = none
+pub var shown_week: Week? = none
 var position = 0
 pub var is_fast = false
 var is_paused = false
 
 // Her life when the button was pressed, and the week that the asked days are in, counted from 1.
-var weeks_before: List<Week> = []
+pub var weeks_before: List<Week> = []
 pub var week_number = 0
 
 // How many of the days that were asked for are still to begin.
@@ -32,28 +30,6 @@ var seen = Story {}
 live all_beats = @shown_week.map(week => beats_of(week)) else []
 pub live beat: Beat? = @all_beats.get(@position)
 pub live is_playing = @beat is not none
-
-pub live goat = @beat?.goat else keeper.nursery.goat
-pub live plan = @shown_week?.last_plan() else keeper.next_plan
-
-// The days of the latest week whose nights have been shown.
-pub live days_done = if @shown_week is some(week) and @beat is some(now) {
-  week.days[..now.nights_passed()].list()
-} else {
-  keeper.weeks.last()?.days else []
-}
-
-// The weeks that can be told without giving away the show.
-pub live weeks_told = if @is_playing { @weeks_before } else { keeper.weeks }
-
-// The days that she has begun of a week that isn't over yet.
-pub live days_this_week = if @shown_week is some(week) {
-  week.days
-} else if keeper.weeks.last() is some(week) and not week.is_finished() {
-  week.days
-} else {
-  []
-}
 
 // A week is played up to Sunday, from whichever day is next.
 pub type Span = day | week
@@ -81,7 +57,7 @@ pub fn stop_tonight() {
 }
 
 pub fn skip() {
-  if @days_to_come > 0 { keeper.play_on(@plan, @days_to_come, @seen) }
+  if @days_to_come > 0 { play_on(@days_to_come) }
   end()
 }
 
@@ -99,12 +75,16 @@ pub fn set_paused(is_on: Bool) { @is_paused = is_on }
 fn advance() {
   if @position + 1 < @all_beats.size {
     go_to(@shown_week, @position + 1)
-  } else if @days_to_come > 0 and keeper.play_on(@plan, 1, @seen) {
+  } else if @days_to_come > 0 and play_on(1) {
     @days_to_come -= 1
     show_latest_day()
   } else {
     end()
   }
+}
+
+fn play_on(days: Int) -> ignorable Bool {
+  @shown_week is some(week) and keeper.play_on(week.last_plan(), days, @seen)
 }
 
 fn show_latest_day() {

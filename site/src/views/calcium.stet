@@ -1,7 +1,7 @@
 // The calcium ledger: where every milligram is, and how it moved in the latest week.
-import ../playback
 import ../rules/body { Body, total_calcium }
 import ../rules/week { total_flows }
+import ../shown
 
 table Account | label: Str {
   food        | "Food"
@@ -19,8 +19,8 @@ fn Account.balance(self, body: Body) -> Int {
   }
 }
 
-live her = playback.goat.body
-live days = playback.days_done
+live her = shown.goat.body
+live days = shown.ledger_days
 
 pub view CalciumPanel() {
   live total = Account.all.sum(account => account.balance(@her))

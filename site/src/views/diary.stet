@@ -3,12 +3,12 @@ import fields
 import extra/data_table
 
 import ../beats { short_name }
-import ../playback
 import ../rules/checkup { examine }
 import ../rules/games { Game }
 import ../rules/plan { days_in_week }
 import ../rules/strut { percent_of_earth }
 import ../rules/week { Week }
+import ../shown
 
 data Entry {
   week: Int,
@@ -60,7 +60,7 @@ fn tally(week: Week) -> Text {
 }
 
 pub view Diary() {
-  live weeks = playback.weeks_told
+  live weeks = shown.diary_weeks
   live entries = List.filled_by(@weeks.size, i => entry_for(i + 1, @weeks[i]))
   live columns = [
     data_table.column("week", "Week"),

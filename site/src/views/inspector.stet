@@ -7,6 +7,7 @@ import ../rules/advice { advise, bag_to_fill }
 import ../rules/anatomy { StrutId, strut_count, strut_name }
 import ../rules/games { toy_for }
 import ../rules/strut { earth_mass, percent_of_earth }
+import ../shown
 
 pub var chosen: StrutId? = none
 
@@ -79,8 +80,8 @@ view TimeLapse() {
 }
 
 pub view Advice(id: StrutId) {
-  live best = advise(playback.goat, id, playback.plan.bags)
-  live side = bag_to_fill(id, playback.plan.bags)
+  live best = advise(shown.goat, id, shown.plan.bags)
+  live side = bag_to_fill(id, shown.plan.bags)
   live add_rocks = "add rocks to her saddlebags, {@side.name} side first"
   live percent = @best.press * 100 / earth_mass
   live press_today = "With today's bones, that presses it to {@percent}% of Earth strength"

@@ -6,9 +6,10 @@ import ../preview { Look }
 import ../rules/goat { Pastime }
 import ../rules/mood { Opinion, floating_appeal }
 import ../rules/plan { pad_count }
+import ../shown
 
-live goat = playback.goat
-live opinions = @goat.opinions(playback.plan)
+live goat = shown.goat
+live opinions = @goat.opinions(shown.plan)
 
 pub view Opinions() {
   <div class="opinions">

@@ -4,6 +4,7 @@ import ../keeper
 import ../playback
 import ../rules/anatomy { Side }
 import ../rules/plan { Ration, Weekday, days_in_week, most_rocks }
+import ../shown
 
 pub view Planner() {
   <fieldset class="panel planner" aria-label="The week's plan" disabled={playback.is_playing}>
@@ -31,7 +32,7 @@ view Saddlebag(side: Side) {
       for rocks in 0..=most_rocks {
         <button
           aria-label="{rocks} in {side.name} bag"
-          aria-pressed={playback.plan.bags.on(side) == rocks}
+          aria-pressed={shown.plan.bags.on(side) == rocks}
           on.click={keeper.pack(side, rocks)}
         >
           {rocks}
@@ -47,11 +48,11 @@ view Feed() {
       tabindex="0"
       data-tip="Bone is built from what she eats. What she doesn't use goes to waste, and the store can run out."
     >
-      "Feed: {playback.plan.ration.calcium} mg of calcium a day"
+      "Feed: {shown.plan.ration.calcium} mg of calcium a day"
     </span>
     <div class="segmented" role="group" aria-label="Feed">
       for ration in Ration.all {
-        <button aria-pressed={playback.plan.ration == ration} on.click={keeper.feed(ration)}>
+        <button aria-pressed={shown.plan.ration == ration} on.click={keeper.feed(ration)}>
           {ration.label}
         </button>
       }
@@ -74,18 +75,18 @@ view Wrap() {
         type="checkbox"
         role="switch"
         aria-label="Warm wrap"
-        checked={playback.plan.has_wrap}
+        checked={shown.plan.has_wrap}
         on.change={keeper.set_wrap(checked)}
       />
-      if playback.plan.has_wrap { "On" } else { "Off" }
+      if shown.plan.has_wrap { "On" } else { "Off" }
     </label>
   </div>
 }
 
 // A day that she has lived shows what it was, and is locked until the week is over.
 view DayButton(day: Weekday) {
-  live lived = playback.days_this_week.get(day)
-  live is_rest = @lived?.is_rest() else playback.plan.rest_days[day]
+  live lived = shown.locked_days.get(day)
+  live is_rest = @lived?.is_rest() else shown.plan.rest_days[day]
 
   <button
     class="plain day"

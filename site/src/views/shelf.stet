@@ -10,6 +10,7 @@ import ../playback
 import ../preview
 import ../rules/games { game_on }
 import ../rules/plan { Toy }
+import ../shown
 
 table builds(toy: Toy) -> Str {
   :climbing_ramp => "Hind legs push"
@@ -40,11 +41,11 @@ pub view Shelf() {
 }
 
 view ToyCard(toy: Toy) {
-  live novelty = playback.goat.mood.novelty(game_on(toy))
+  live novelty = shown.goat.mood.novelty(game_on(toy))
 
   <button
     class="plain toy"
-    class.out={playback.plan.floor.pad_of(toy) is not none}
+    class.out={shown.plan.floor.pad_of(toy) is not none}
     aria-label={toy.label}
     aria-description="{builds(toy)}. Novelty {@novelty}."
     aria-pressed={hand.held == toy}

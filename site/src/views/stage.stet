@@ -11,14 +11,15 @@ import ../hand
 import ../keeper
 import ../playback
 import ../rules/plan { Bags, Pad, pad_count }
+import ../shown
 
 fn current_scene() -> Scene {
   pastime = playback.beat?.pastime else :float
   is_asleep = pastime == :nap and animation.has_arrived
   Scene {
-    kid: playback.goat.kid,
-    floor: playback.plan.floor,
-    bags: if pastime == :nap { Bags {} } else { playback.plan.bags },
+    kid: shown.goat.kid,
+    floor: shown.plan.floor,
+    bags: if pastime == :nap { Bags {} } else { shown.plan.bags },
     move: animation.move,
     pad_in_use: if pastime is :play(offer) { offer.pad } else { none },
     is_asleep,

@@ -9,6 +9,7 @@ import ../rules/anatomy { strut_name }
 import ../rules/checkup { examine }
 import ../rules/tips { Tip, tip_for }
 import ../rules/week { Week }
+import ../shown
 import ../taps
 
 pub view StageBar() {
@@ -25,7 +26,7 @@ pub view StageBar() {
 view Controls() {
   var last_played = Span.week
   live weeks = keeper.weeks.size
-  live days = playback.days_this_week.size
+  live days = shown.locked_days.size
 
   fn play(span: Span) {
     if taps.is_stray() { return }

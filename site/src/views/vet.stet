@@ -12,6 +12,7 @@ import ../playback
 import ../rules/anatomy { strut_count, strut_name }
 import ../rules/checkup { Checkup, ready_count }
 import ../rules/strut { percent_of_earth }
+import ../shown
 import ./inspector { Advice }
 
 var is_open = false
@@ -38,12 +39,12 @@ fn fly() {
 }
 
 pub view Readiness() {
-  live ready = ready_count(playback.goat.body)
+  live ready = ready_count(shown.goat.body)
 
   <div class="readiness">
     <span>"{@ready} of {strut_count} struts ready"</span>
     <div class="bars" aria-hidden="true">
-      for rank, mass in playback.goat.body.masses().sorted().reversed() key rank {
+      for rank, mass in shown.goat.body.masses().sorted().reversed() key rank {
         percent = min(percent_of_earth(mass), 100)
         <i class.ready={percent == 100} style.height="{percent}%"></i>
       }

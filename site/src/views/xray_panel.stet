@@ -15,6 +15,7 @@ import ../preview
 import ../rules/advice { forecast }
 import ../rules/games { Game, game_on, toy_for }
 import ../rules/goat { Goat }
+import ../shown
 import ./inspector { Inspector }
 
 data Exposure { film: Film, caption: Text }
@@ -31,7 +32,7 @@ live exposure = if playback.beat is some(beat) {
 }
 
 fn if_played(game: Game) -> Exposure {
-  loads = film.of_presses(playback.goat, forecast(playback.goat, game, playback.plan.bags))
+  loads = film.of_presses(shown.goat, forecast(shown.goat, game, shown.plan.bags))
   struts = loads.count(:thickening).with_noun("strut", "struts")
   subject = if toy_for(game) is some(toy) { "the {toy.label}" } else { "{game.label}" }
   Exposure { film: loads, caption: "When she's fresh, {subject.lower_ascii()} loads {struts}" }
