@@ -1,5 +1,5 @@
-// Plays the days that the keeper has asked for. Each is saved as it's first shown or skipped, so a
-// reload loses the rest of its show, and leaves the later days unplayed.
+// Plays the days that the keeper has asked for, as a show. Each is saved as it's first shown or
+// skipped, so a reload loses the rest of its show, and leaves the later days unplayed.
 import ./animation
 import ./beats { Beat, Part, beats_of }
 import ./keeper
@@ -8,28 +8,34 @@ import ./rules/plan { days_in_week }
 import ./rules/week { Week, weeks_of }
 import ./taps
 
-const fast_speed = 3.0
+// One press of a Play button, until its last night ends or it's skipped.
+pub data Show {
+  // Her life when the button was pressed, and the week that's being played, counted from 1.
+  weeks_before: List<Week>,
+  week_number: Int,
 
-// This ends with the day that's being shown.
-pub var shown_week: Week? = none
-var position = 0
+  // That week, up to the day that's being shown, and which of its beats this is.
+  week: Week,
+  position: Int,
+
+  // The story as this tab left it when that day began.
+  seen: Story,
+
+  // How many of the days that were asked for are still to begin.
+  days_to_come: Int,
+  is_stopping: Bool = false,
+}
+
+pub var show: Show? = none
+
+// These two set the pace, and last from one show to the next.
 pub var is_fast = false
 var is_paused = false
 
-// Her life when the button was pressed, and the week that the asked days are in, counted from 1.
-pub var weeks_before: List<Week> = []
-pub var week_number = 0
-
-// How many of the days that were asked for are still to begin.
-var days_to_come = 0
-pub var is_stopping = false
-
-// The story as this tab left it when the day began.
-var seen = Story {}
-
-live all_beats = @shown_week.map(week => beats_of(week)) else []
-pub live beat: Beat? = @all_beats.get(@position)
-pub live is_playing = @beat is not none
+pub live is_playing = @show is not none
+pub live week: Week? = @show?.week
+live all_beats = @week.map(it => beats_of(it)) else []
+pub live beat: Beat? = if @show is some(show) { @all_beats[show.position] } else { none }
 
 // A week is played up to Sunday, from whichever day is next.
 pub type Span = day | week
@@ -41,23 +47,34 @@ pub fn play(span: Span) {
   // Another tab may have flown her since this one last looked.
   if keeper.nursery.is_on_earth { return }
   lived = keeper.nursery.days.size - 1
-  @weeks_before = weeks_of(keeper.nursery.days[..lived])
-  @week_number = keeper.weeks.size
-  @days_to_come = if span == :week { days_in_week - 1 - lived % days_in_week } else { 0 }
-  @is_stopping = false
+  latest = latest_week()
+  @show = Show {
+    weeks_before: weeks_of(keeper.nursery.days[..lived]),
+    week_number: keeper.weeks.size,
+    week: latest,
+    position: last_morning(latest),
+    seen: keeper.story_so_far,
+    days_to_come: if span == :week { days_in_week - latest.days.size } else { 0 },
+  }
 
   // Skip is back, and works at once.
   taps.trust_places()
-  show_latest_day()
+  animation.begin(@beat)
 }
 
+fn latest_week() -> Week { keeper.weeks.last() else panic("she has just lived a day") }
+
+fn last_morning(week: Week) -> Int { (week.days.size - 1) * Part.all.size }
+
 pub fn stop_tonight() {
-  @days_to_come = 0
-  @is_stopping = true
+  if edit @show is some(show) {
+    show.days_to_come = 0
+    show.is_stopping = true
+  }
 }
 
 pub fn skip() {
-  if @days_to_come > 0 { play_on(@days_to_come) }
+  if @show is some(show) and show.days_to_come > 0 { play_on(show, show.days_to_come) }
   end()
 }
 
@@ -65,46 +82,55 @@ pub fn skip() {
 pub fn end() {
   // Skip and Stop tonight go, and the page may move a Play button to where they stood.
   taps.distrust_place_of("#watch")
-  @days_to_come = 0
-  go_to(none, 0)
+  @show = none
+  animation.begin(none)
+}
+
+// Saves more days by the show's own plan. Returns false if another tab has moved the story on.
+fn play_on(show: Show, days: Int) -> ignorable Bool {
+  keeper.play_on(show.week.last_plan(), days, show.seen)
+}
+
+fn advance() {
+  if step_to_next_beat() or step_to_next_day() { animation.begin(@beat) } else { end() }
+}
+
+// Each of these returns false if there's nothing to step to.
+fn step_to_next_beat() -> Bool {
+  beat_count = @all_beats.size
+  if edit @show is some(show) and show.position + 1 < beat_count {
+    show.position += 1
+    return true
+  }
+
+  false
+}
+
+fn step_to_next_day() -> Bool {
+  is_saved = @show is some(show) and show.days_to_come > 0 and play_on(show, 1)
+  if not is_saved { return false }
+  (latest, story) = (latest_week(), keeper.story_so_far)
+  if edit @show is some(show) {
+    show.position = last_morning(latest)
+    show.week = latest
+    show.seen = story
+    show.days_to_come -= 1
+  }
+
+  true
+}
+
+// `play_on` can't tell if another tab has started over and then played the very same days.
+task give_way_to_another_tab {
+  run while @show is some(it) and not keeper.story_so_far.is_as_far_as(it.seen)
+
+  if edit @show is some(show) { show.days_to_come = 0 }
 }
 
 pub fn toggle_speed() { @is_fast = not @is_fast }
 pub fn set_paused(is_on: Bool) { @is_paused = is_on }
 
-fn advance() {
-  if @position + 1 < @all_beats.size {
-    go_to(@shown_week, @position + 1)
-  } else if @days_to_come > 0 and play_on(1) {
-    @days_to_come -= 1
-    show_latest_day()
-  } else {
-    end()
-  }
-}
-
-fn play_on(days: Int) -> ignorable Bool {
-  @shown_week is some(week) and keeper.play_on(week.last_plan(), days, @seen)
-}
-
-fn show_latest_day() {
-  week = keeper.weeks.last() else panic("she has just lived a day")
-  @seen = keeper.story_so_far
-  go_to(week, (week.days.size - 1) * Part.all.size)
-}
-
-fn go_to(week: Week?, next: Int) {
-  @shown_week = week
-  @position = next
-  animation.begin(@beat)
-}
-
-// `play_on` can't tell if another tab has started over and then played the very same days.
-task give_way_to_another_tab {
-  run while not keeper.story_so_far.is_as_far_as(@seen)
-
-  @days_to_come = 0
-}
+const fast_speed = 3.0
 
 fn speed() -> F64 {
   if @is_paused { 0.0 } else if @is_fast and @is_playing { fast_speed } else { 1.0 }

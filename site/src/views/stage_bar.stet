@@ -55,8 +55,8 @@ view Controls() {
       </button>
       <button id="play" class="primary" disabled={playback.is_playing} on.click={play(:week)}>
         <Icon name={icons.play}/>
-        if playback.is_playing {
-          "Week {playback.week_number}…"
+        if playback.show is some(show) {
+          "Week {show.week_number}…"
         } else if @days == 0 {
           "Play week {@weeks + 1}"
         } else {
@@ -64,10 +64,10 @@ view Controls() {
         }
       </button>
     </div>
-    if playback.is_playing {
+    if playback.show is some(show) {
       <div id="watch" class="watch">
         <button aria-pressed={playback.is_fast} on.click={playback.toggle_speed()}>"Fast"</button>
-        <button aria-pressed={playback.is_stopping} on.click={playback.stop_tonight()}>
+        <button aria-pressed={show.is_stopping} on.click={playback.stop_tonight()}>
           "Stop tonight"
         </button>
         <button on.click={skip()}>"Skip"</button>
