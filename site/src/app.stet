@@ -59,7 +59,6 @@ view Page() {
       <Diary/>
     </main>
     <Litter/>
-    <dialog.ConfirmDialog/>
     <tooltips.Tooltips/>
   </div>
 }

@@ -9,6 +9,7 @@ import browser
 import page { Rect }
 import extra/sortable/dragging
 
+import ./boxes { covers }
 import ./hand
 import ./keeper
 import ./preview
@@ -47,10 +48,6 @@ pub fn press_pad(pad: Pad, handle: EventHandle) {
 
 fn placing_at(x: F64, y: F64) -> Placing? {
   if @placing is some(it) and covers(it.box, x, y) { it } else { none }
-}
-
-fn covers(box: Rect, x: F64, y: F64) -> Bool {
-  0.0 <= x - box.x < box.width and 0.0 <= y - box.y < box.height
 }
 
 fn is_drag_placing() -> Bool { placing_at(@drag.pointer.x, @drag.pointer.y) is not none }

@@ -57,8 +57,7 @@ pub fn play(span: Span) {
     days_to_come: if span == :week { days_in_week - latest.days.size } else { 0 },
   }
 
-  // Skip is back, and works at once.
-  taps.trust_places()
+  taps.note(:show_began)
   animation.begin(@beat)
 }
 
@@ -80,8 +79,7 @@ pub fn skip() {
 
 // Ends the show at once, and leaves any days that are still to come unplayed.
 pub fn end() {
-  // Skip and Stop tonight go, and the page may move a Play button to where they stood.
-  taps.distrust_place_of("#watch")
+  taps.note(:show_ended)
   @show = none
   animation.begin(none)
 }

@@ -1,39 +1,62 @@
 // A button can come under a finger that's already on its way down. Such a tap is stray, and mustn't
 // play a day or give up a goat, since neither can be taken back. A click is a tap here too.
+//
+// The page calls `note` whenever it shifts, and Play, Skip and Start over each ask `is_stray`.
 import browser
 import page { Rect }
 
+import ./boxes
+
 const grace = 1s
+
+const watching_buttons = "#watch"
+pub const start_over_button = "dialog.confirm .danger"
+
+pub type Shift = kid_chosen | start_over_pressed | show_ended | show_began
+
+// This is all that's distrusted, and when. Call it while the page is still drawn as it was.
+pub fn note(shift: Shift) {
+  match shift {
+    // The list of kids closes, and the question or a Play button may be anywhere under it.
+    :kid_chosen => distrust(none)
+
+    // The question closes, and a Play button or a second question may be under it.
+    :start_over_pressed => distrust_place_of(start_over_button)
+
+    // Skip and Stop tonight go, and the page may move a Play button to where they stood.
+    :show_ended => distrust_place_of(watching_buttons)
+
+    // Skip is back, and works at once, unless a kid has only just been chosen.
+    :show_began => @hazards.retain(hazard => hazard.box is none)
+  }
+}
 
 // Where on the screen, and when, the pointer went down. Its click won't do, since that comes later,
 // and a browser moves a finger's click onto the nearest button.
-data Press { x: F64, y: F64, time: MonotonicTime }
+data Tap { x: F64, y: F64, time: MonotonicTime }
 
-// A press is stray if it's before this time, and inside the box if there is one.
+// A tap is stray if it's before this time, and on the box if there is one.
 data Hazard { box: Rect?, until: MonotonicTime }
 
 var hazards: List<Hazard> = []
-var latest_press: Press? = none
+var latest_tap: Tap? = none
 
-// The press that made the latest click, or none if a key made it.
-var clicked_by: Press? = none
+// The tap that made the latest click, or none if a key made it.
+var clicked_by: Tap? = none
 
-pub fn distrust_all() { distrust(none) }
+// Whether the click that's being handled is stray.
+pub fn is_stray() -> Bool {
+  tap = @clicked_by else return false
+  @hazards.any(hazard => {
+    tap.time < hazard.until and (hazard.box is not some(box) or boxes.touches(box, tap.x, tap.y))
+  })
+}
 
-// Call this while the element is still drawn.
-pub fn distrust_place_of(selector: Str) {
+fn distrust_place_of(selector: Str) {
   box = page.rect(selector) else return
   (x, y) = on_screen(box.x, box.y)
   distrust(Rect { ..box, x, y })
 }
-
-// A page that's pinched larger can also move within its window.
-fn on_screen(x: F64, y: F64) -> (F64, F64) {
-  shown = window.visual_viewport else return (x, y)
-  (x - shown.offset_left, y - shown.offset_top)
-}
-
-pub fn trust_places() { @hazards.retain(hazard => hazard.box is none) }
 
 action distrust(box: Rect?) {
   overlap if running
@@ -45,33 +68,23 @@ action distrust(box: Rect?) {
   @hazards.push(Hazard { box, until: now + grace })
 }
 
-// Whether the click that's being handled is stray.
-pub fn is_stray() -> Bool {
-  press = @clicked_by else return false
-  @hazards.any(hazard => press.time < hazard.until and is_inside(press, hazard.box))
+// A page that's pinched larger can also move within its window.
+fn on_screen(x: F64, y: F64) -> (F64, F64) {
+  shown = window.visual_viewport else return (x, y)
+  (x - shown.offset_left, y - shown.offset_top)
 }
 
-fn is_inside(press: Press, place: Rect?) -> Bool {
-  box = place else return true
-  0.0 <= press.x - box.x <= box.width and 0.0 <= press.y - box.y <= box.height
-}
-
-// These listeners hear every press inside `root`, before any handler does.
+// These listeners hear every tap inside `root`, before any handler does.
 pub fn watch(root: HTMLElement) {
-  root.on_pointerdown(hear_press, capture: true)
+  root.on_pointerdown(hear_tap, capture: true)
   root.on_click(hear_click, capture: true)
 }
 
-fn hear_press(event: browser.PointerEvent) {
+fn hear_tap(event: browser.PointerEvent) {
   (x, y) = on_screen(event.client_x, event.client_y)
-  @latest_press = Press { x, y, time: Clock.monotonic() }
+  @latest_tap = Tap { x, y, time: Clock.monotonic() }
 }
 
-// The question's buttons are dialog.confirm's, so a stray click is stopped on its way there.
-const agree_button = "dialog.confirm .danger"
-
 fn hear_click(event: browser.PointerEvent) {
-  @clicked_by = if event.detail == 0 { none } else { @latest_press.take() }
-  if event.target_element?.matches(agree_button) != true { return }
-  if is_stray() { event.stop_immediate_propagation() } else { distrust_place_of(agree_button) }
+  @clicked_by = if event.detail == 0 { none } else { @latest_tap.take() }
 }

@@ -56,12 +56,12 @@ test "a slow double tap on a kid doesn't play her first week" {
 }
 
 // Who is in the nursery when a kid is chosen.
-type Nursery = newborn | waiting | playing
+type Occupant = newborn | waiting | playing
 
-fn choose_toffee(tab: BrowserTab, nursery: Nursery) {
-  save_elsewhere(tab, pebble_after(if nursery == :newborn { 0 } else { 3 }))
+fn choose_toffee(tab: BrowserTab, occupant: Occupant) {
+  save_elsewhere(tab, pebble_after(if occupant == :newborn { 0 } else { 3 }))
   tab.reload()
-  if nursery == :playing { tab.click("Finish week 1") }
+  if occupant == :playing { tab.click("Finish week 1") }
   for control in ["New kid", "Raise Toffee"] { tab.click(control) }
 }
 
@@ -71,16 +71,16 @@ test "for a second after a kid is chosen, no press of a finger or a mouse change
   // The slow press begins within the second, and ends after it.
   (pointer, held_for) = (each(Pointer.finger, :mouse), each(0ms, 300ms))
   tab = open_nursery()
-  for (nursery, controls) in [
-    (Nursery.newborn, ["Play Monday"].list()),
-    (Nursery.newborn, ["Play week 1"].list()),
-    (Nursery.waiting, ["Start over"].list()),
-    (Nursery.waiting, ["Cancel", "Play Thursday"].list()),
-    (Nursery.waiting, ["Cancel", "Finish week 1"].list()),
-    (Nursery.playing, ["Start over"].list()),
-    (Nursery.playing, ["Cancel", "Skip"].list()),
+  for (occupant, controls) in [
+    (Occupant.newborn, ["Play Monday"].list()),
+    (Occupant.newborn, ["Play week 1"].list()),
+    (Occupant.waiting, ["Start over"].list()),
+    (Occupant.waiting, ["Cancel", "Play Thursday"].list()),
+    (Occupant.waiting, ["Cancel", "Finish week 1"].list()),
+    (Occupant.playing, ["Start over"].list()),
+    (Occupant.playing, ["Cancel", "Skip"].list()),
   ] {
-    choose_toffee(tab, nursery)
+    choose_toffee(tab, occupant)
     before = saved(tab)
     wait(950ms)
     for control in controls {
@@ -98,10 +98,11 @@ test "for a second after a kid is chosen, no press of a finger or a mouse change
 
 test "the keyboard agrees or plays at once, even after a stray click" {
   set_time_limit(2m)
-  (nursery, control, days) = each((Nursery.waiting, "Start over", 0), (:newborn, "Play week 1", 1))
+  (occupant, control, days) =
+    each((Occupant.waiting, "Start over", 0), (:newborn, "Play week 1", 1))
   tab = open_nursery()
   for key in ["enter", "space"] {
-    choose_toffee(tab, nursery)
+    choose_toffee(tab, occupant)
     wait(600ms)
     tab.click(control)
     tab.press_in(control, key)

@@ -17,3 +17,6 @@ h2 { margin: 0 }
 .kid canvas { flex: none; width: 5rem }
 .kid span { color: var(--quiet); font-size: 0.9rem }
 .kid strong { display: block; color: white; font-size: 1.05rem }
+
+/* This is only here to hear clicks, and takes no room. */
+.question { display: contents }

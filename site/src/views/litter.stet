@@ -20,7 +20,7 @@ action adopt(kid: Kid) {
   skip if running
 
   @is_open = false
-  taps.distrust_all()
+  taps.note(:kid_chosen)
 
   // No day begins while the keeper is being asked what may be lost.
   playback.set_paused(true)
@@ -66,6 +66,16 @@ pub view Litter() {
       </div>
     </dialog.Dialog>
   }
+  <div class="question" on.mount={element.on_click(hear_answer, capture: true)}>
+    <dialog.ConfirmDialog/>
+  </div>
+}
+
+// The question's buttons are dialog.confirm's own, so Start over gets its handler this way.
+fn hear_answer(event: browser.PointerEvent) {
+  if event.target_element?.matches(taps.start_over_button) != true { return }
+  if taps.is_stray() { return event.stop_immediate_propagation() }
+  taps.note(:start_over_pressed)
 }
 
 view KidCard(kid: Kid) {
