@@ -3,8 +3,9 @@
 // way of the greenhouse. All of it is counted in whole milligrams.
 import ./anatomy { StrutId, strut_count }
 import ./games { Presses }
+import ./promises { asked_for, follows, gained, grows_if_loaded, is_served_first }
 import ./shares { share_out }
-import ./strut { Mass, Strut, thickest, thinnest }
+import ./strut { Mass, Strut }
 
 pub const total_calcium = 72_000
 
@@ -114,53 +115,6 @@ pub fn Body.pass_night(
   @blood = blood - passed
   @waste = @waste - composted + passed
   Flows { ..flows, eaten, passed, composted }
-}
-
-// What a night may do to a strut.
-pub spec fn follows(evening: Strut, morning: Strut) -> Bool {
-  hardest = max(evening.today, max(evening.yesterday, evening.day_before))
-  thickens_only_if_loaded = morning.mass <= max(evening.mass, hardest)
-  thins_if_unused =
-    hardest * 2 >= evening.mass or morning.mass < evening.mass or morning.mass == thinnest
-  keeps_if_used = hardest * 2 < evening.mass or morning.mass >= evening.mass
-  forgets =
-    (morning.today, morning.yesterday, morning.day_before) == (0, evening.today, evening.yesterday)
-  thickens_only_if_loaded and thins_if_unused and keeps_if_used and forgets
-}
-
-// A loaded strut gets all that it asked for.
-pub spec fn grows_if_loaded(
-  evening: Strut,
-  morning: Strut,
-  has_rested: Bool,
-  is_wrapped: Bool,
-) -> Bool {
-  hardest = max(evening.today, max(evening.yesterday, evening.day_before))
-  if hardest <= evening.mass { return true }
-  morning.mass == evening.mass + evening.appetite(has_rested, is_wrapped: is_wrapped)
-    and (morning.mass > evening.mass or morning.mass == thickest)
-}
-
-// A wrapped strut that's loaded gains the full rate, whatever the others ask for. Only its press,
-// the ceiling and the calcium that she can spare hold it back.
-pub spec fn is_served_first(evening: Strut, morning: Strut, has_rested: Bool, spare: Int) -> Bool {
-  hardest = max(evening.today, max(evening.yesterday, evening.day_before))
-  if hardest <= evening.mass { return true }
-  full_rate = if has_rested { 54 } else { 18 }
-  morning.mass == min(evening.mass + min(full_rate, spare), min(hardest, 1300))
-}
-
-// All that her struts ask for in a night.
-pub spec fn asked_for(struts: [Strut], has_rested: Bool, wrapped: StrutId?) -> Int {
-  range_list(0, struts.size).sum(id => struts[id].appetite(has_rested, is_wrapped: wrapped == id))
-}
-
-// What was added to the struts that thickened.
-pub spec fn gained(evening: [Strut], morning: [Strut]) -> Int {
-  opaque
-
-  range_list(0, min(evening.size, morning.size))
-    .sum(id => max(morning[id].mass - evening[id].mass, 0))
 }
 
 fn remodel(edit struts: List<Strut>, spare: Calcium, has_rested: Bool, wrapped: StrutId?) -> Flows {

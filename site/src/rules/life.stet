@@ -1,11 +1,13 @@
 // The rules that span several days, proved for any day of any nursery. Days are counted from her
 // birth, and run on from one week to the next.
 import ./anatomy { StrutId }
-import ./body
+import ./body { Body }
 import ./checkup { examine }
 import ./goat { Session }
 import ./nursery { Nursery, Story, plans_in }
-import ./promises { accounts_for, at_bedtime, has_calcium_for_all, is_lived }
+import ./promises {
+  accounts_for, at_bedtime, follows, grows_if_loaded, has_calcium_for_all, is_lived,
+}
 import ./week { total_flows }
 
 spec fn press_of_game(session: Session, id: StrutId) -> Int {
@@ -90,9 +92,9 @@ proof fn night_of(nursery: Nursery, number: Int, id: StrutId) {
   spec evening = at_bedtime(day)[id]
   spec morning = day.woke_as.body.struts[id]
   claim evening.today == max(strut.today, press_on_day(nursery, number, id))
-  claim body.follows(evening, morning)
+  claim follows(evening, morning)
   claim if has_calcium_for_all(day) {
-    body.grows_if_loaded(evening, morning, day.plan.rest_days[number % 7], day.wrapped == id)
+    grows_if_loaded(evening, morning, day.plan.rest_days[number % 7], day.wrapped == id)
   }
 }
 
@@ -141,7 +143,7 @@ proof fn nights_add_up(nursery: Nursery, from: Int, to: Int) {
   if to - 1 > from { nights_add_up(nursery, from, to - 1) }
 }
 
-pub proof fn calcium_is_never_made_or_lost(her: body.Body) {
+pub proof fn calcium_is_never_made_or_lost(her: Body) {
   claim her.bone() == her.struts.sum(strut => strut.mass)
   claim her.food + her.blood + her.bone() + her.waste == 72_000
   claim [her.food, her.blood, her.bone(), her.waste].all(account => account >= 0)

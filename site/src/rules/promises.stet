@@ -1,8 +1,8 @@
-// What every day of her life keeps to, in the terms of README.md. None of this runs: it's what the
-// claims on a day and a nursery say. Figures are written out here and in life.stet, and not
-// imported, so that a change to one of the code's constants breaks a proof.
+// What every day and night of her life keeps to, in the terms of README.md. None of this runs: it's
+// what the claims on the code say. Figures are written out here and in life.stet, and not imported,
+// so that a change to one of the code's constants breaks a proof.
 import ./anatomy { StrutId, strut_count }
-import ./body { Body, Flows, asked_for, follows, gained, grows_if_loaded, is_served_first }
+import ./body { Body, Flows }
 import ./games { Game, Manner, Offer, is_on_offer, offers, presses }
 import ./goat { Day, Goat, Session }
 import ./mood { Mood }
@@ -158,6 +158,58 @@ pub spec fn bone_follows_use(day: Day, is_rest_day: Bool) -> Bool {
     } else {
       day.flows.built >= spare_calcium(day) - 48
     }
+}
+
+// The hardest press of the last three days.
+spec fn hardest_press(strut: Strut) -> Int {
+  max(strut.today, max(strut.yesterday, strut.day_before))
+}
+
+// What a night may do to a strut.
+pub spec fn follows(evening: Strut, morning: Strut) -> Bool {
+  hardest = hardest_press(evening)
+  thickens_only_if_loaded = morning.mass <= max(evening.mass, hardest)
+  thins_if_unused =
+    hardest * 2 >= evening.mass or morning.mass < evening.mass or morning.mass == 150
+  keeps_if_used = hardest * 2 < evening.mass or morning.mass >= evening.mass
+  forgets =
+    (morning.today, morning.yesterday, morning.day_before) == (0, evening.today, evening.yesterday)
+  thickens_only_if_loaded and thins_if_unused and keeps_if_used and forgets
+}
+
+// A loaded strut gets all that it asked for. How much that is goes by Strut's own sum, on trust.
+pub spec fn grows_if_loaded(
+  evening: Strut,
+  morning: Strut,
+  has_rested: Bool,
+  is_wrapped: Bool,
+) -> Bool {
+  hardest = hardest_press(evening)
+  if hardest <= evening.mass { return true }
+  morning.mass == evening.mass + evening.appetite(has_rested, is_wrapped: is_wrapped)
+    and (morning.mass > evening.mass or morning.mass == 1300)
+}
+
+// A wrapped strut that's loaded gains the full rate, whatever the others ask for. Only its press,
+// the ceiling and the calcium that she can spare hold it back.
+pub spec fn is_served_first(evening: Strut, morning: Strut, has_rested: Bool, spare: Int) -> Bool {
+  hardest = hardest_press(evening)
+  if hardest <= evening.mass { return true }
+  full_rate = if has_rested { 54 } else { 18 }
+  morning.mass == min(evening.mass + min(full_rate, spare), min(hardest, 1300))
+}
+
+// All that her struts ask for in a night.
+pub spec fn asked_for(struts: [Strut], has_rested: Bool, wrapped: StrutId?) -> Int {
+  range_list(0, struts.size).sum(id => struts[id].appetite(has_rested, is_wrapped: wrapped == id))
+}
+
+// What was added to the struts that thickened.
+pub spec fn gained(evening: [Strut], morning: [Strut]) -> Int {
+  opaque
+
+  range_list(0, min(evening.size, morning.size))
+    .sum(id => max(morning[id].mass - evening[id].mass, 0))
 }
 
 // The wrap is on just when the plan says so. It goes on her weakest strut, or on the first of those
