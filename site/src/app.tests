@@ -1,6 +1,6 @@
 import test_tabs { css, role, wait }
 
-import ./rules/stories { lopsided }
+import ./rules/samples { lopsided }
 import ./visits { open_nursery, skip_a_week, text_of }
 
 with test_tabs

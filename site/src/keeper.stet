@@ -2,9 +2,10 @@
 import storage
 
 import ./rules/anatomy { Side }
+import ./rules/deed { Deed }
 import ./rules/kid { Kid }
-import ./rules/nursery { Deed, Story }
 import ./rules/plan { Pad, Plan, Ration, Rocks, Toy, Weekday, floor_of }
+import ./rules/story { Story }
 
 const first_plan = Plan {
   floor: floor_of([:climbing_ramp, :trampoline]),

@@ -2,7 +2,7 @@ import test_tabs { css, role, wait }
 
 import ./rules/keepers { habits }
 import ./rules/old_save { old_save }
-import ./rules/stories { cinder_after, cinder_plan, flown, followed_by, pebble_after }
+import ./rules/samples { cinder_after, cinder_plan, flown, followed_by, pebble_after }
 import ./visits {
   agree_to_start_over, open_nursery, save_elsewhere, saved, skip_a_week, store_plan, text_of,
   wait_for,

@@ -2,8 +2,8 @@ import test_tabs { BrowserTab, TestColor, becomes_true, css, wait }
 
 import ./draw/point { at }
 import ./pixels { amber, beside, color_in, fur }
-import ./rules/nursery { Story }
-import ./rules/stories { flown, well_raised }
+import ./rules/samples { flown, well_raised }
+import ./rules/story { Story }
 import ./visits { open_nursery, text_of }
 
 with test_tabs

@@ -3,8 +3,8 @@
 import ./animation
 import ./beats { Beat, Part, beats_of }
 import ./keeper
-import ./rules/nursery { Story }
 import ./rules/plan { days_in_week }
+import ./rules/story { Story }
 import ./rules/week { Week, weeks_of }
 import ./taps
 

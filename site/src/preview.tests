@@ -2,7 +2,7 @@ import test_tabs { BrowserTab, css, role, wait }
 
 import ./pixels { amber, beside }
 import ./rules/plan { Plan }
-import ./rules/stories { four_weeks_of_diving }
+import ./rules/samples { four_weeks_of_diving }
 import ./visits {
   is_hand_empty, open_nursery, open_on_phone, row, save_elsewhere, store_plan, text_of,
 }

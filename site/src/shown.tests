@@ -1,6 +1,6 @@
 import test_tabs { wait }
 
-import ./rules/stories { pebble_after }
+import ./rules/samples { pebble_after }
 import ./visits { expect_wednesday_goat, open_nursery, text_of, wait_for }
 
 with test_tabs

@@ -2,8 +2,8 @@
 import test_tabs { BoundingBox, BrowserTab, becomes_true, css, wait }
 
 import ./draw/point { Point, at }
-import ./rules/nursery { Story }
-import ./rules/stories { cinder_after, pebble_after }
+import ./rules/samples { cinder_after, pebble_after }
+import ./rules/story { Story }
 import ./visits {
   Pointer, days_saved, open_nursery, open_on_phone, press_for, save_elsewhere, saved,
 }

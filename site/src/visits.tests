@@ -5,8 +5,8 @@ import test_tabs { BrowserTab, becomes_true, css, open_blank_tab, wait }
 import ./draw/point { Point, at }
 import ./pixels { in_pixels }
 import ./rules/anatomy { strut_name }
-import ./rules/nursery { Story }
 import ./rules/plan { Plan }
+import ./rules/story { Story }
 
 pub fn open_nursery(story: Story? = none) -> BrowserTab {
   tab = open_blank_tab()

@@ -1,7 +1,7 @@
 // The warm wrap, as the keeper meets it. Its figures are tested in rules/wrap.tests.
 import test_tabs { BrowserTab, css, role, wait }
 
-import ./rules/stories { pebble_after }
+import ./rules/samples { pebble_after }
 import ./visits {
   empty_the_nursery, open_nursery, open_on_phone, saved, skip_a_week, skip_days, text_of, wait_for,
 }

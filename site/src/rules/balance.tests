@@ -3,8 +3,8 @@ import ./checkup { examine }
 import ./goat { Goat }
 import ./keepers { coach, habits }
 import ./kid { Kid }
-import ./nursery { Story }
 import ./plan { Bags, Floor, Plan, Ration, Toy, floor_of }
+import ./story { Story }
 import ./week { live_week }
 
 test "without rest days, the vet's advice gets no kid there, whatever she eats or carries" {

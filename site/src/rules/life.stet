@@ -3,11 +3,13 @@
 import ./anatomy { StrutId }
 import ./body { Body }
 import ./checkup { examine }
+import ./deed { plans_in }
 import ./goat { Session }
-import ./nursery { Nursery, Story, plans_in }
+import ./nursery { Nursery }
 import ./promises {
   accounts_for, at_bedtime, follows, grows_if_loaded, has_calcium_for_all, is_lived,
 }
+import ./story { Story }
 import ./week { total_flows }
 
 spec fn press_of_game(session: Session, id: StrutId) -> Int {

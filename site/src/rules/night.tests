@@ -1,8 +1,8 @@
 // Every night's bones, with the wrap on or off, against a plain model.
 import ./goat { Day }
 import ./kid { Kid }
-import ./nursery { Story }
 import ./plan { Plan }
+import ./story { Story }
 
 // A night worked out from the rules in README.md, with none of the code's own sums.
 fn masses_by_hand(day: Day) -> List<Int> {

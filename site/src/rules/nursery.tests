@@ -1,8 +1,5 @@
-import json
-
 import ./keepers { coach, habits }
-import ./plan { Bags, floor_of }
-import ./week { live_week }
+import ./story { Story }
 
 fn raised(kid: Kid) -> Nursery {
   plans = coach(kid, habits(2), 16) else panic("the vet's advice didn't get her there")
@@ -31,31 +28,6 @@ test "a newborn fails her checkup, and stays on the moon" {
   expect nursery.checkup?.is_passed() == false and not nursery.is_on_earth
 }
 
-test "any story can be saved and replayed" (kid: Kid, deeds: [Deed; 4]) {
-  story = Story { kid, deeds }
-  expect json.try_decode<Story>(json.encode(story)) == story
-  (weeks, days) = (deeds.count(it => it is :play_week(_)), deeds.count(it => it is :play_day(_)))
-  expect story.replay().days.size == 7 * weeks + days
-}
-
-test "a week gives the same days however it's split, and with any checkups between" (
-  kid: Kid,
-  weeks: [(Plan, [Bool; 7]); 2],
-) {
-  var goat = Goat(kid), whole = Story { kid }, split = Story { kid }, expected = List<Week>()
-  for (plan, checkups) in weeks {
-    expected.push(live_week(edit goat, plan))
-    whole.deeds.push(:play_week(plan))
-    for has_checkup in checkups {
-      if has_checkup { split.deeds.push(:examine) }
-      split.deeds.push(:play_day(plan))
-    }
-  }
-
-  expect whole.replay().weeks() == expected and split.replay().weeks() == expected
-  expect split.replay().goat == goat
-}
-
 test "each day goes by its own plan, and rests if that plan marks its weekday" (plans: [Plan; 9]) {
   nursery = Story { deeds: plans.map(plan => :play_day(plan)) }.replay()
   var goat = Goat(:pebble)
@@ -76,11 +48,4 @@ test "the next day ends a checkup, and no day is lived after her trip" {
   expect nursery.checkup is none and not nursery.is_on_earth
   for deed in [Deed.examine, :fly, :play_day(rest)] { nursery.apply(deed) }
   expect nursery.is_on_earth and nursery.days.size % 7 == 1
-}
-
-test "a single day isn't given up without agreement" {
-  monday = Story { deeds: [:play_day(Plan {})] }
-  var story = copy monday
-  expect not story.start_over(:toffee, none) and story == monday
-  expect story.start_over(:toffee, monday) and story == Story { kid: :toffee }
 }

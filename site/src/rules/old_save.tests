@@ -8,7 +8,9 @@ import ./anatomy { Leg }
 import ./checkup { examine }
 import ./games { Game }
 import ./kid { Kid }
-import ./nursery { Nursery, Story }
+import ./nursery { Nursery }
+import ./samples { pebble_after }
+import ./story { Story }
 import ./strut { thickest, thinnest }
 import ./week { Week, total_flows }
 
@@ -72,4 +74,11 @@ test "the old save meets every game and every limit, so that no number is left o
   expect bodies.any(body => body.masses().has(thinnest))
   expect bodies.any(body => body.masses().has(thickest))
   expect weeks.any(week => total_flows(week.days).eaten < 7 * week.last_plan().ration.calcium)
+}
+
+test "a day that was saved before there was a wrap has none" {
+  floor = `"floor":{"toys":["climbing_ramp","trampoline",null]},"bags":{"left":0,"right":0}`
+  rest = `"ration":"hearty","rest_days":[false,false,false,false,false,false,true]`
+  text = "\{\"kid\":\"pebble\",\"deeds\":[\{\"play_day\":\{{floor},{rest}}}]}"
+  expect json.try_decode<Story>(text) == pebble_after(1)
 }

@@ -1,14 +1,12 @@
 // The warm wrap. Calcium is given as food, body, bone and waste.
-import json
-
 import ./anatomy { strut_count, strut_name }
 import ./body { Body }
 import ./checkup { examine }
 import ./goat { Day, Goat }
 import ./kid { Kid }
-import ./nursery { Story }
 import ./plan { Plan }
-import ./stories { cinder_after, cinder_plan, followed_by, pebble_after, starting_plan }
+import ./samples { cinder_after, cinder_plan, followed_by, pebble_after, starting_plan }
+import ./story { Story }
 import ./strut { Mass }
 
 fn wrapping(plan: Plan) -> Plan { Plan { ..plan, has_wrap: true } }
@@ -125,11 +123,4 @@ test "the wrap costs no comfort or energy" (kid: Kid, plans: [Plan; 9]) {
     _ = bare.live_day(Plan { ..plan, has_wrap: false }, plan.rest_days[number % 7])
     expect wrapped.mood == bare.mood and wrapped.opinions(wrapping(plan)) == bare.opinions(plan)
   }
-}
-
-test "a day that was saved before there was a wrap has none" {
-  floor = `"floor":{"toys":["climbing_ramp","trampoline",null]},"bags":{"left":0,"right":0}`
-  rest = `"ration":"hearty","rest_days":[false,false,false,false,false,false,true]`
-  text = "\{\"kid\":\"pebble\",\"deeds\":[\{\"play_day\":\{{floor},{rest}}}]}"
-  expect json.try_decode<Story>(text) == pebble_after(1)
 }

@@ -1,8 +1,8 @@
 import test_tabs { css }
 
-import ../rules/nursery { Story }
 import ../rules/plan { Bags, Plan, Ration }
-import ../rules/stories { cinder_after }
+import ../rules/samples { cinder_after }
+import ../rules/story { Story }
 import ../visits { empty_the_nursery, open_nursery, skip_a_week, text_of }
 
 with test_tabs

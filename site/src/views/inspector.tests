@@ -4,9 +4,9 @@ import ../draw/point { at }
 import ../rules/advice { hardest_presses }
 import ../rules/anatomy { strut_name }
 import ../rules/kid { Kid }
-import ../rules/nursery { Story }
 import ../rules/plan { Bags }
-import ../rules/stories { four_weeks_of_diving, lopsided }
+import ../rules/samples { four_weeks_of_diving, lopsided }
+import ../rules/story { Story }
 import ../visits { click_xray, empty_the_nursery, open_nursery, text_of }
 
 with test_tabs

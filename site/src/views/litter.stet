@@ -9,8 +9,8 @@ import ../gestures
 import ../keeper
 import ../playback
 import ../rules/kid { Kid }
-import ../rules/nursery { Story }
 import ../rules/plan { Bags, days_in_week }
+import ../rules/story { Story }
 import ../taps
 import ./inspector
 

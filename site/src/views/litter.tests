@@ -1,7 +1,7 @@
 import test_tabs { BrowserTab, css, wait }
 
-import ../rules/nursery { Story }
-import ../rules/stories { floated_for, flown, pebble_after, well_raised }
+import ../rules/samples { floated_for, flown, pebble_after, well_raised }
+import ../rules/story { Story }
 import ../visits {
   agree_to_start_over, chosen_strut, is_hand_empty, open_nursery, save_elsewhere, saved,
   skip_a_week, text_of, wait_for,

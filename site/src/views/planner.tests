@@ -1,8 +1,9 @@
 import test_tabs { role, wait }
 
+import ../rules/deed { Deed }
 import ../rules/keepers { habits }
-import ../rules/nursery { Deed, Story }
 import ../rules/plan { Plan }
+import ../rules/story { Story }
 import ../visits { open_nursery, store_plan, text_of }
 
 with test_tabs

@@ -3,9 +3,9 @@ import test_tabs { BrowserTab, TestColor, css, wait }
 
 import ../draw/point { at }
 import ../pixels { beside }
-import ../rules/nursery { Story }
 import ../rules/plan { Plan }
-import ../rules/stories { cinder_after, cinder_plan, floated_for }
+import ../rules/samples { cinder_after, cinder_plan, floated_for }
+import ../rules/story { Story }
 import ../visits {
   Pointer, chosen_strut, open_nursery, open_on_phone, press_for, row, save_elsewhere, skip_a_week,
   store_plan, text_of,

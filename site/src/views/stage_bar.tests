@@ -3,7 +3,7 @@ import test_tabs { BoundingBox, BrowserTab, css, wait }
 import ../draw/point { Point, at }
 import ../draw/scenery
 import ../rules/plan { warm_pad }
-import ../rules/stories { cinder_after, pebble_after }
+import ../rules/samples { cinder_after, pebble_after }
 import ../visits {
   days_saved, expect_wednesday_goat, open_nursery, open_on_phone, save_elsewhere, skip_a_week,
   skip_days, text_of, wait_for,

@@ -1,10 +1,11 @@
 import test_tabs { css, wait }
 
 import ../pixels { beside }
+import ../rules/deed { Deed }
 import ../rules/keepers { habits }
-import ../rules/nursery { Deed, Story }
 import ../rules/plan { Floor, Plan }
-import ../rules/stories { cinder_after, flown, followed_by, lopsided, well_raised }
+import ../rules/samples { cinder_after, flown, followed_by, lopsided, well_raised }
+import ../rules/story { Story }
 import ../visits {
   agree_to_start_over, chosen_strut, open_nursery, save_elsewhere, saved, skip_a_week, skip_days,
   text_of,

@@ -1,7 +1,7 @@
 import test_tabs { css }
 
 import ../pixels { amber, beside, pale, violet }
-import ../rules/stories { cinder_after, flown, well_raised }
+import ../rules/samples { cinder_after, flown, well_raised }
 import ../visits { empty_the_nursery, open_nursery, skip_a_week, text_of }
 
 with test_tabs

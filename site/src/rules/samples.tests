@@ -1,8 +1,9 @@
 // The saves that tests begin from. They need no browser, so the rules' tests use them too.
+import ./deed { Deed }
 import ./keepers { coach, habits }
 import ./kid { Kid }
-import ./nursery { Deed, Story }
 import ./plan { Plan, Toy, floor_of }
+import ./story { Story }
 
 // The plan as the page first sets it. It's written out again, so that a change there is noticed.
 pub const starting_plan = Plan {
