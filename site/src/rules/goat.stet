@@ -7,13 +7,15 @@ import ./kid { Kid }
 import ./mood { Mood, Opinion, pick }
 import ./plan { Bags, Plan }
 import ./promises {
-  at_bedtime, carries_on, is_her_choice, is_lived, is_pressed_by_her_game, mood_after,
+  at_bedtime, carries_on, is_her_choice, is_lived, is_newborn, is_pressed_by_her_game, mood_after,
   tires_of_games,
 }
 
 pub data Goat { kid: Kid, body: Body, mood: Mood }
 
 pub fn Goat.new(kid: Kid) -> Goat {
+  claim is_newborn(result)
+
   Goat { kid, body: Body(kid.masses_at_birth()), mood: Mood {} }
 }
 

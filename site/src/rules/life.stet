@@ -7,10 +7,21 @@ import ./deed { plans_in }
 import ./goat { Session }
 import ./nursery { Nursery }
 import ./promises {
-  accounts_for, at_bedtime, follows, grows_if_loaded, has_calcium_for_all, is_lived,
+  accounts_for, at_bedtime, follows, grows_if_loaded, has_calcium_for_all, is_lived, is_newborn,
+  wraps_her_weakest,
 }
 import ./story { Story }
 import ./week { total_flows }
+
+pub proof fn she_begins_as_a_newborn(nursery: Nursery) {
+  claim is_newborn(nursery.days.first()?.morning.goat else nursery.goat)
+}
+
+pub proof fn every_day_keeps_its_promises(nursery: Nursery) {
+  claim every number, day in nursery.days {
+    is_lived(day, day.plan, day.plan.rest_days[number % 7])
+  }
+}
 
 spec fn press_of_game(session: Session, id: StrutId) -> Int {
   if session.pastime is :play(_) { session.presses[id] } else { 0 }
@@ -66,6 +77,8 @@ pub proof fn the_wrap_only_helps_play(nursery: Nursery, number: Int) {
   }
 
   if day.wrapped is some(id) {
+    prove wraps_her_weakest(day, day.plan, day.plan.rest_days[number % 7])
+    prove at_bedtime(day)[examine(before).weakest].mass == examine(before).mass
     remembers(nursery, number, id)
     night_of(nursery, number, id)
   }

@@ -4,7 +4,7 @@ import ./deed { Deed, days_asked }
 import ./goat { Day, Goat }
 import ./kid { Kid }
 import ./plan { Plan, days_in_week }
-import ./promises { day_lived_by, is_lived, is_newborn }
+import ./promises { is_lived }
 import ./strut { earth_mass }
 import ./week { Week, weeks_of }
 
@@ -14,24 +14,35 @@ pub type Nursery {
   pub readonly checkup: Checkup? = none,
   pub readonly is_on_earth: Bool = false,
 }
-  // She was born as any kid is, and only her days have changed her since.
-  claim is_newborn(@days.first()?.morning.goat else @goat)
+  // She was born as her kid always is, and only her days have changed her since.
+  claim identical(@days.first()?.morning.goat else @goat, Goat(@goat.kid))
   claim every day in 1..@days.size { identical(@days[day].morning.goat, @days[day - 1].woke_as) }
   claim if @days.last() is some(day) { identical(@goat, day.woke_as) }
-  // Each day was lived by its own plan, and the first was a Monday.
-  claim every number, day in @days { is_lived(day, day.plan, day.plan.rest_days[number % 7]) }
-  // Nothing else has a say in a day, such as where the keeper stopped, or a checkup.
-  claim identical(@days.first()?.morning.goat else @goat, Goat(@goat.kid))
-  claim every number, day in @days {
-    is_rest_day = day.plan.rest_days[number % 7]
-    day_lived_by(day.morning.goat, day.plan, is_rest_day) returns _
-      and identical(day, day_lived_by(day.morning.goat, day.plan, is_rest_day))
-  }
+  // Each day was lived by its own plan, and the first was a Monday. Nothing else has a say in a
+  // day, such as where the keeper stopped, or a checkup. life.stet proves the promises from these.
+  claim every number, day in @days { is_as_planned(day, day.plan.rest_days[number % 7]) }
   // A checkup is never out of date.
   claim if @checkup is some(checkup) { names_weakest(checkup, @goat.body) }
   // She's never on Earth without one, or with a strut that can't hold her up there.
   claim if @is_on_earth { @checkup is not none }
   claim if @is_on_earth { @goat.body.struts.all(strut => strut.mass >= earth_mass) }
+
+// The day is just what the code makes of its goat and plan. A proof knows nothing of a call that
+// runs out of memory, so `returns _` records that this one doesn't. That isn't assumed: a nursery
+// proves it as it lives the day, by making the same call.
+spec fn is_as_planned(day: Day, is_rest_day: Bool) -> Bool {
+  day_lived_by(day.morning.goat, day.plan, is_rest_day) returns _
+    and identical(day, day_lived_by(day.morning.goat, day.plan, is_rest_day))
+}
+
+// A claim can't call a method that edits, so this is a plain function.
+fn day_lived_by(take goat: Goat, plan: Plan, is_rest_day: Bool) -> Day {
+  claim is_lived(result, plan, is_rest_day)
+  claim never panics
+  claim terminates
+
+  goat.live_day(plan, is_rest_day)
+}
 
 pub fn Nursery.new(kid: Kid) -> Nursery { Nursery { goat: Goat(kid) } }
 

@@ -9,7 +9,7 @@ import ./mood { Mood }
 import ./plan { Bags, Plan, Ration }
 import ./strut { Strut }
 
-// Every day of every Nursery has to keep this.
+// Every day of every Nursery keeps this, as life.stet proves.
 pub spec fn is_lived(day: Day, plan: Plan, is_rest_day: Bool) -> Bool {
   opaque
 
@@ -26,11 +26,6 @@ pub spec fn is_lived(day: Day, plan: Plan, is_rest_day: Bool) -> Bool {
     and bone_follows_use(day, is_rest_day)
     and wraps_her_weakest(day, plan, is_rest_day)
     and calcium_is_counted(day, plan.ration)
-}
-
-// A claim can't call a method that edits, so this is a plain function.
-pub fn day_lived_by(take goat: Goat, plan: Plan, is_rest_day: Bool) -> Day {
-  goat.live_day(plan, is_rest_day)
 }
 
 // She naps on a day of rest. Otherwise she plays the most appealing game on offer, or floats if
