@@ -17,12 +17,6 @@ pub data Beat {
   wrapped: StrutId? = none,
 }
 
-pub const day_names: List<Text> = [
-  "Monday", "Tuesday", "Wednesday", "Thursday", "Friday", "Saturday", "Sunday",
-]
-
-pub fn short_name(day: Weekday) -> Text { day_names[day].first_bytes(3) }
-
 pub fn beats_of(week: Week) -> List<Beat> {
   var beats = List<Beat>()
   for weekday, day in week.days {

@@ -163,7 +163,7 @@ test "an old save gives the same goat in the browser" {
   expect text_of(tab, ".ending dl div:first-child dd") == "32"
 }
 
-test "an old plan for next week is still read" {
+test "a plan that was saved before there was a wrap is still read" {
   tab = open_nursery()
   floor = `"floor":{"toys":[null,"tug_rope",null]}`
   days = `"rest_days":[true,false,false,true,false,false,false]`

@@ -1,4 +1,5 @@
 import ./keepers { coach, habits }
+import ./samples { flown }
 import ./story { Story }
 
 fn raised(kid: Kid) -> Nursery {
@@ -24,7 +25,7 @@ test "even a strong goat can't fly without a checkup, and a week of play undoes 
 }
 
 test "a newborn fails her checkup, and stays on the moon" {
-  nursery = Story { deeds: [:examine, :fly] }.replay()
+  nursery = flown(Story {}).replay()
   expect nursery.checkup?.is_passed() == false and not nursery.is_on_earth
 }
 

@@ -1,4 +1,5 @@
-// What the keeper decides for a week: the toys, saddlebags, feed, days of rest and warm wrap.
+// What the keeper decides: the toys, saddlebags, feed, days of rest and warm wrap. Each day is
+// lived by the plan that stands then, and is a day of rest if that plan marks its weekday.
 import json { Json }
 
 import ./anatomy { Side }

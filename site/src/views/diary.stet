@@ -2,13 +2,13 @@
 import fields
 import extra/data_table
 
-import ../beats { short_name }
 import ../rules/checkup { examine }
 import ../rules/games { Game }
 import ../rules/plan { days_in_week }
 import ../rules/strut { percent_of_earth }
 import ../rules/week { Week }
 import ../shown
+import ../weekdays { short_name }
 
 data Entry {
   week: Int,

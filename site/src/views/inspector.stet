@@ -53,7 +53,7 @@ pub view Inspector(masses: [Int]) {
         <strong>"{percent_of_earth(mass)}% of Earth strength"</strong>
         <span>"{mass.with_commas()} of {earth_mass.with_commas()} mg"</span>
       </p>
-      if @weeks_back == 0 and not keeper.nursery.is_on_earth { <Advice id={id}/> }
+      if @weeks_back == 0 and not keeper.nursery.is_on_earth { <StrutAdvice id={id}/> }
     }
   </div>
 }
@@ -79,7 +79,7 @@ view TimeLapse() {
   }
 }
 
-pub view Advice(id: StrutId) {
+pub view StrutAdvice(id: StrutId) {
   live best = advise(shown.goat, id, shown.plan.bags)
   live side = bag_to_fill(id, shown.plan.bags)
   live add_rocks = "add rocks to her saddlebags, {@side.name} side first"

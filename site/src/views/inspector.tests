@@ -98,7 +98,8 @@ test "with any saddlebags, the advice names one with room, and the strut's own i
     (:cinder, "Right hind leg, shin, forward brace", "right", "left"),
   )
 
-  // Each strut is on the side that she spares, where it takes full bags to go all the way.
+  // Each strut is on the side that she spares, and is pressed too lightly, so the advice asks for
+  // rocks until both bags are full.
   tab = open_nursery(Story { ..lopsided(), kid })
   tab.type("Strut", strut)
   for in_own in 0..=3 {

@@ -1,10 +1,10 @@
-// The rest of the week's plan: the saddlebags, the feed, the warm wrap and the days of rest.
-import ../beats { day_names, short_name }
+// The plan, apart from its toys: the saddlebags, the feed, the warm wrap and the days of rest.
 import ../keeper
 import ../playback
 import ../rules/anatomy { Side }
 import ../rules/plan { Ration, Weekday, days_in_week, most_rocks }
 import ../shown
+import ../weekdays { day_names, short_name }
 
 pub view Planner() {
   <fieldset class="panel planner" aria-label="The week's plan" disabled={playback.is_playing}>

@@ -1,7 +1,7 @@
 // What's happening in the nursery, in words, and the buttons that play a day or a week.
 import icons { Icon }
 
-import ../beats { Beat, day_names }
+import ../beats { Beat }
 import ../gestures
 import ../keeper
 import ../playback { Span }
@@ -11,11 +11,12 @@ import ../rules/tips { Tip, tip_for }
 import ../rules/week { Week }
 import ../shown
 import ../taps
+import ../weekdays { day_names }
 
 pub view StageBar() {
   <div class="stage-bar">
     <div class="caption" role="status" aria-busy={playback.is_playing}>
-      if playback.beat is some(beat) { <Commentary beat={beat}/> } else { <Report/> }
+      if playback.beat is some(beat) { <Commentary beat={beat}/> } else { <WeekSummary/> }
     </div>
     <Controls/>
   </div>
@@ -101,7 +102,7 @@ fn hint_for(week: Week) -> Str {
   "Change anything for the days that are left."
 }
 
-view Report() {
+view WeekSummary() {
   if keeper.weeks.last() is some(week) {
     games = week.games_played().with_noun("game", "games")
     floats = week.times_floated().with_noun("float", "floats")

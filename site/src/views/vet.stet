@@ -13,7 +13,7 @@ import ../rules/anatomy { strut_count, strut_name }
 import ../rules/checkup { Checkup, ready_count }
 import ../rules/strut { percent_of_earth }
 import ../shown
-import ./inspector { Advice }
+import ./inspector { StrutAdvice }
 
 var is_open = false
 
@@ -60,11 +60,11 @@ pub view Readiness() {
       <Icon name={icons.stethoscope}/>
       "Earth checkup"
     </button>
-    if @is_open and keeper.nursery.checkup is some(checkup) { <Report checkup={checkup}/> }
+    if @is_open and keeper.nursery.checkup is some(checkup) { <VetReport checkup={checkup}/> }
   }
 }
 
-view Report(checkup: Checkup) {
+view VetReport(checkup: Checkup) {
   <dialog.Dialog aria-label="The vet's report" on.close={@is_open = false}>
     <div class="report" class.passed={checkup.is_passed()}>
       <canvas
@@ -92,7 +92,7 @@ view Report(checkup: Checkup) {
           "Even that one can hold her up. She'll weigh six times as much there, and she's ready for it."
         </p>
       } else {
-        <Advice id={checkup.weakest}/>
+        <StrutAdvice id={checkup.weakest}/>
         <p>"She may go once every strut is at 100%. This one is now outlined on the X-ray."</p>
       }
       <footer>

@@ -51,7 +51,7 @@ test "the vet advises a dive for newborn Cinder, and judges by the dive's press"
       + "For a harder press, add rocks to her saddlebags, right side first."
 }
 
-test "the vet doesn't promise that a hard press will take a strut all the way" {
+test "the vet gives a hard press as today's, and doesn't promise where the strut will end up" {
   var floor = Floor()
   floor.place(:skid_ramp, 1)
   week = Plan { ..habits(2), floor, rest_days: [false, false, false, false, false, false, true] }
